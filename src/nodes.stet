@@ -1,0 +1,42 @@
+// What's known about one file, folder or link, and which strangers its mode lets write to it.
+
+// A user or group number. The highest 32-bit number means "no change" to Linux, and is nobody's.
+pub type Id = Int where 0 <= it < 0xffff_ffff, "has to be a number from 0 to 4294967294"
+pub type Mode = u16 where it <= 0o7777
+
+// Devices, pipes and sockets count as files.
+pub type Kind = file | folder | link(target: Text)
+
+// Two names with the same identity are the same file, and so have the same mode.
+pub data Identity { device: Int, inode: Int }
+
+// `path` is absolute, and has no `.`, `..` or link before its last name.
+pub data Node { path: Text, kind: Kind, mode: Mode, owner: Id, group: Id, identity: Identity }
+
+pub fn Node.is_sticky(self) -> Bool { (@mode & 0o1000) != 0 }
+
+// Whoever isn't trusted is called a stranger.
+pub data Trust { users: List<Id> = [], groups: List<Id> = [] }
+
+// Root is always trusted, since no mode can stop it.
+pub fn Trust.has_user(self, user: Id) -> Bool { user == 0 or @users.has(user) }
+
+pub fn Trust.has_group(self, group: Id) -> Bool { @groups.has(group) }
+
+// The classes of a mode through which strangers can write.
+pub type Writers = group | others | both
+
+// This leaves out the owner, who can change the mode, and so is judged whatever it says.
+pub fn Node.strangers_who_write(self, trust: Trust) -> Writers? {
+  // A folder's entries can't be changed without search permission too.
+  needed: u16 = if @kind is :folder { 0o3 } else { 0o2 }
+  group_writes = ((@mode >> 3) & needed) == needed and not trust.has_group(@group)
+  others_write = (@mode & needed) == needed
+
+  match (group_writes, others_write) {
+    (true, true) => :both
+    (true, false) => :group
+    (false, true) => :others
+    (false, false) => none
+  }
+}

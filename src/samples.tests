@@ -1,0 +1,21 @@
+// Builds nodes for the tests.
+import ./nodes { Id, Identity, Kind, Mode, Node }
+
+fn node(path: Str, kind: Kind, mode: Mode, owner: Id, group: Id) -> Frozen<Node> {
+  // Different paths get different inodes.
+  var inode = 0
+  for byte in path.bytes { inode = inode *% 257 +% Int(byte) }
+  Frozen.of(Node { path, kind, mode, owner, group, identity: Identity { device: 1, inode } })
+}
+
+pub fn folder(path: Str, mode: Mode = 0o755, owner: Id = 0, group: Id = 0) -> Frozen<Node> {
+  node(path, :folder, mode, owner, group)
+}
+
+pub fn file(path: Str, mode: Mode = 0o555, owner: Id = 0, group: Id = 0) -> Frozen<Node> {
+  node(path, :file, mode, owner, group)
+}
+
+pub fn link(path: Str, target: Str, owner: Id = 0) -> Frozen<Node> {
+  node(path, :link(target), 0o777, owner, 0)
+}

@@ -1,0 +1,21 @@
+// The record of how a path was resolved, which is all that a verdict is based on.
+import ./nodes { Node }
+
+// What looking up one name in a folder came to.
+pub type Lookup =
+  | found(Frozen<Node>)
+  | missing(path: Text)
+  | unreadable
+  | dots  // `.` or `..`, which aren't entries that anyone could replace
+
+pub data Crossing { folder: Frozen<Node>, lookup: Lookup }
+
+pub type Obstacle = missing | not_folder | too_many_links | unreadable(reason: Text)
+
+// The step at which the inspection had to stop. Nothing is known of what lies past it.
+pub data Gap { path: Text, obstacle: Obstacle }
+
+pub type End = reached(Frozen<Node>) | stopped(Gap)
+
+// There's a crossing for each name that was looked up, in order.
+pub data Trail { crossings: List<Crossing>, end: End }

@@ -1,0 +1,63 @@
+// Judges a trail: finds each way in which a stranger could swap or change what it leads to.
+import ./nodes { Node, Trust, Writers }
+import ./trails { Crossing, Trail }
+
+pub type Flaw =
+  | untrusted_owner
+  | writable(Writers)
+  | sticky_entry(Frozen<Node>)  // In a sticky folder that strangers can write, one owns this entry.
+  | sticky_vacancy(path: Text)  // In such a folder, this name is free for a stranger to take.
+
+pub data Weakness { node: Frozen<Node>, flaw: Flaw }
+
+// A path that is weak may have a step that wasn't inspected as well.
+pub type Verdict = safe | weak | unknown
+
+// The flaw that a folder's mode has for this one lookup.
+fn mode_flaw(crossing: Crossing, trust: Trust) -> Flaw? {
+  writers = try crossing.folder.strangers_who_write(trust)
+  if not crossing.folder.is_sticky() { return :writable(writers) }
+
+  match crossing.lookup {
+    :found(entry) if not trust.has_user(entry.owner) => :sticky_entry(entry)
+    :missing(path) => :sticky_vacancy(path)
+    :found(_) | :unreadable | :dots => none
+  }
+}
+
+fn add_weaknesses(edit found: List<Weakness>, node: Frozen<Node>, of_mode: Flaw?, trust: Trust) {
+  if not trust.has_user(node.owner) { found.push_unique(Weakness { node, flaw: :untrusted_owner }) }
+  if of_mode is some(flaw) { found.push_unique(Weakness { node, flaw }) }
+}
+
+// Lists each weakness once, in the order in which the trail meets them.
+pub fn find(trail: Trail, trust: Trust) -> List<Weakness> {
+  var found = List<Weakness>()
+  for crossing in trail.crossings {
+    add_weaknesses(edit found, crossing.folder, mode_flaw(crossing, trust), trust)
+  }
+
+  // The sticky bit is no help to a folder at the end, such as cron.d, since strangers can add to
+  // it.
+  if trail.end is :reached(target) {
+    flaw = target.strangers_who_write(trust).map(writers => Flaw.writable(writers))
+    add_weaknesses(edit found, target, flaw, trust)
+  }
+
+  found
+}
+
+pub data Finding { verdict: Verdict, weaknesses: List<Weakness> }
+
+pub fn judge(trail: Trail, trust: Trust) -> Finding {
+  weaknesses = find(trail, trust)
+  verdict: Verdict = if not weaknesses.is_empty() {
+    :weak
+  } else if trail.end is :reached(_) {
+    :safe
+  } else {
+    :unknown
+  }
+
+  Finding { verdict, weaknesses }
+}

@@ -1,0 +1,72 @@
+import ./samples { file, folder, link }
+import ./trails { Gap, Lookup }
+
+const trust = Trust { users: [7], groups: [70] }
+
+// The flaws of a trail that makes one lookup, and ends at a well-protected file.
+fn crossing_flaws(crossed: Frozen<Node>, lookup: Lookup = :found(file("/d/job"))) -> List<Flaw> {
+  trail = Trail { crossings: [Crossing { folder: crossed, lookup }], end: :reached(file("/job")) }
+  judge(trail, trust).weaknesses.map(weakness => weakness.flaw)
+}
+
+fn target_flaws(target: Frozen<Node>) -> List<Flaw> {
+  judge(Trail { crossings: [], end: :reached(target) }, trust).weaknesses.map(each => each.flaw)
+}
+
+test "a folder is weak if strangers can write and search it" {
+  expect crossing_flaws(folder("/d", 0o755)) == []
+  expect crossing_flaws(folder("/d", 0o722)) == []
+  expect crossing_flaws(folder("/d", 0o777)) == [:writable(:both)]
+  expect crossing_flaws(folder("/d", 0o703)) == [:writable(:others)]
+  expect crossing_flaws(folder("/d", 0o730)) == [:writable(:group)]
+}
+
+test "a trusted group may write, but others still may not" {
+  expect crossing_flaws(folder("/d", 0o775, group: 70)) == []
+  expect crossing_flaws(folder("/d", 0o775, group: 7)) == [:writable(:group)]
+  expect crossing_flaws(folder("/d", 0o777, group: 70)) == [:writable(:others)]
+}
+
+test "a stranger's folder is weak whatever its mode" {
+  expect crossing_flaws(folder("/d", each(0o555, 0o1777), owner: 70)) == [:untrusted_owner]
+  expect crossing_flaws(folder("/d", owner: 7)) == []
+}
+
+test "a sticky folder protects only the entries that trusted users own" {
+  sticky = folder("/d", 0o1777)
+  planted = link("/d/job", "/job", owner: 8)
+  expect crossing_flaws(sticky, :found(link("/d/job", "/job", owner: 7))) == []
+  expect crossing_flaws(sticky, :dots) == []
+  expect crossing_flaws(sticky, :found(planted)) == [:sticky_entry(planted)]
+  expect crossing_flaws(sticky, :missing("/d/job")) == [:sticky_vacancy("/d/job")]
+}
+
+test "a stranger's link is harmless in a folder that they can't write" {
+  planted = link("/d/job", "/job", owner: 8)
+  expect crossing_flaws(folder("/d", each(0o755, 0o1755)), :found(planted)) == []
+}
+
+test "the target is judged too, and the sticky bit doesn't help it" {
+  expect target_flaws(file("/job", 0o755)) == []
+  expect target_flaws(file("/job", 0o622)) == [:writable(:both)]
+  expect target_flaws(file("/job", 0o444, owner: 8)) == [:untrusted_owner]
+  expect target_flaws(folder("/jobs", 0o1777)) == [:writable(:both)]
+}
+
+test "a folder that's crossed twice is reported once" {
+  crossing = Crossing { folder: folder("/d", 0o777), lookup: :dots }
+  trail = Trail { crossings: [crossing, crossing], end: :reached(crossing.folder) }
+  expect judge(trail, trust).weaknesses.size == 1
+}
+
+test "a trail that stops short is unknown, or weak for what was seen" {
+  for (mode, verdict) in [(u16(0o755), Verdict.unknown), (u16(0o777), Verdict.weak)] {
+    crossing = Crossing { folder: folder("/d", mode), lookup: :missing("/d/job") }
+    trail = Trail {
+      crossings: [crossing],
+      end: :stopped(Gap { path: "/d/job", obstacle: :missing }),
+    }
+
+    expect judge(trail, trust).verdict == verdict
+  }
+}
