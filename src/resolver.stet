@@ -1,0 +1,91 @@
+// Resolves a path one name at a time, as Linux does, and records each folder that it crosses.
+import ./nodes { Node }
+import ./trails { Crossing, End, Gap, Lookup, Obstacle, Trail }
+
+// Linux gives up on a path after following this many links.
+const max_links = 40
+
+// What is at an absolute path. A link there isn't followed.
+pub type Sight = found(Frozen<Node>) | missing | unreadable(reason: Text)
+
+// A resolution that's under way.
+type Walk {
+  root: Frozen<Node>,
+  below_root: List<Frozen<Node>> = [],  // the folders down to the current one
+  names_left: List<Text> = [],          // the next one is last
+  links_followed: Size = 0,
+  crossings: List<Crossing> = [],
+}
+
+fn Walk.folder(self) -> Frozen<Node> { @below_root.last() else @root }
+
+fn stop(path: Str, take obstacle: Obstacle) -> End { :stopped(Gap { path, obstacle }) }
+
+// Puts the names in `path` ahead of those that are left.
+fn Walk.follow(edit self, path: Str) {
+  if path.starts_with("/") { @below_root.clear() }
+
+  // A final slash asks for a folder, as `/.` does.
+  if path.ends_with("/") and path != "/" { @names_left.push(".") }
+  for name in reverse path.split('/').list() {
+    if not name.is_empty() { @names_left.push(name) }
+  }
+}
+
+// Moves on to an entry of the current folder. Returns the end of the trail, if this is it.
+fn Walk.enter(edit self, entry: Frozen<Node>) -> End? {
+  match entry.kind {
+    :file if @names_left.is_empty() => return :reached(entry)
+    :file => return stop(entry.path, :not_folder)
+    :folder => @below_root.push(entry)
+    :link(_) if @links_followed >= max_links => return stop(entry.path, :too_many_links)
+    :link(target) => {
+      @links_followed += 1
+      @follow(target)
+    }
+  }
+
+  none
+}
+
+// Looks up the next name. Returns the end of the trail, once it has come to that.
+fn Walk.step(edit self, look: fn(Str) -> Sight) -> End? {
+  folder = @folder()
+  name = @names_left.pop() else return :reached(folder)
+  if name == "." or name == ".." {
+    @crossings.push(Crossing { folder, lookup: :dots })
+    if name == ".." { _ = @below_root.pop() }
+    return none
+  }
+
+  path: Text = if @below_root.is_empty() { "/{name}" } else { "{folder.path}/{name}" }
+  match look(path) {
+    :found(entry) => {
+      @crossings.push(Crossing { folder, lookup: :found(entry) })
+      @enter(entry)
+    }
+    :missing => {
+      @crossings.push(Crossing { folder, lookup: :missing(path) })
+      stop(path, :missing)
+    }
+    :unreadable(reason) => {
+      @crossings.push(Crossing { folder, lookup: :unreadable })
+      stop(path, :unreadable(reason))
+    }
+  }
+}
+
+// Resolves `path` from the root folder.
+pub fn resolve(path: Str, look: fn(Str) -> Sight) -> Trail {
+  root = match look("/") {
+    :found(node) => node
+    :missing => return Trail { crossings: [], end: stop("/", :missing) }
+    :unreadable(reason) => return Trail { crossings: [], end: stop("/", :unreadable(reason)) }
+  }
+
+  var walk = Walk { root }
+  walk.follow(path)
+  loop {
+    if walk.step(look) is some(end) { return Trail { crossings: walk.crossings, end } }
+  }
+}

@@ -1,0 +1,60 @@
+import ./samples { file, folder, link }
+
+fn resolve_in(tree: [Frozen<Node>], path: Str) -> Trail {
+  resolve(path, at => {
+    if at.ends_with("/secret") { return :unreadable("access is denied") }
+    if tree.first_where(node => node.path == at) is some(node) { :found(node) } else { :missing }
+  })
+}
+
+fn crossed(trail: Trail) -> List<Text> { trail.crossings.map(each => copy each.folder.path) }
+
+fn sample(path: Str) -> Trail {
+  tree = [
+    folder("/"),
+    folder("/a"),
+    folder("/a/b"),
+    file("/a/b/job"),
+    folder("/c"),
+    link("/c/absolute", "/a/b/job"),
+    link("/c/relative", "../a/b"),
+    link("/c/slash", "/a/b/job/"),
+    link("/c/circle", "circle"),
+  ]
+
+  resolve_in(tree, path)
+}
+
+test "each folder above a file is crossed" {
+  trail = sample(each("/a/b/job", "//a///b/job"))
+  expect crossed(trail) == ["/", "/a", "/a/b"]
+  expect trail.end == :reached(file("/a/b/job"))
+  expect sample("/") == Trail { crossings: [], end: :reached(folder("/")) }
+}
+
+test "the folders behind a link are crossed" {
+  expect crossed(sample("/c/absolute")) == ["/", "/c", "/", "/a", "/a/b"]
+  expect crossed(sample("/c/relative/job")) == ["/", "/c", "/c", "/", "/a", "/a/b"]
+}
+
+test "two dots lead up from where a link went, and no higher than the root" {
+  expect sample("/c/relative/..").end == :reached(folder("/a"))
+  expect sample("/../../a").end == :reached(folder("/a"))
+}
+
+test "a trail stops at the first step that can't be inspected" {
+  expect sample("/a/gone/../b/job").end == stop("/a/gone", :missing)
+  expect sample("/a/secret/job").end == stop("/a/secret", :unreadable("access is denied"))
+  expect crossed(sample(each("/a/gone/job", "/a/secret/job"))) == ["/", "/a"]
+  expect sample(each("/a/b/job/", "/a/b/job/.", "/a/b/job/..", "/c/slash", "/c/absolute/")).end
+    == stop("/a/b/job", :not_folder)
+  expect sample("/c/circle").end == stop("/c/circle", :too_many_links)
+  expect resolve_in([], "/a").end == stop("/", :missing)
+}
+
+test "forty links are followed, and no more" {
+  var tree: List<Frozen<Node>> = [folder("/"), file("/0")]
+  for n in 1..=41 { tree.push(link("/{n}", "{n - 1}")) }
+  expect resolve_in(tree, "/40").end == :reached(file("/0"))
+  expect resolve_in(tree, "/41").end == stop("/1", :too_many_links)
+}
