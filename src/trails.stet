@@ -10,7 +10,12 @@ pub type Lookup =
 
 pub data Crossing { folder: Frozen<Node>, lookup: Lookup }
 
-pub type Obstacle = missing | not_folder | too_many_links | unreadable(reason: Text)
+pub type Obstacle =
+  | missing
+  | not_folder
+  | too_many_links
+  | unreadable(reason: Text)
+  | unconfirmed  // The names led to this file, but Linux didn't reach it by the whole path.
 
 // The step at which the inspection had to stop. Nothing is known of what lies past it.
 pub data Gap { path: Text, obstacle: Obstacle }

@@ -1,0 +1,78 @@
+// Inspects paths on the real file system. It reads metadata and links, and never a file's contents.
+import file_details
+import io
+import system
+import unix
+import ./nodes { Identity, Kind, Mode, Node }
+import ./resolver { Sight }
+import ./trails { Gap, Trail }
+
+// Each place is looked at once, so all the paths of an audit are judged by the same facts.
+pub type Inspector { seen: Map<Text, Sight> }
+
+pub fn Inspector.new() -> Inspector { Inspector { seen: Map() } }
+
+// A link may lead anywhere, and following it there is the point of the audit.
+fn place(path: Str) -> Path { system.any_path(path) }
+
+fn identity_of(metadata: unix.Metadata) -> Identity {
+  Identity { device: metadata.device, inode: metadata.inode }
+}
+
+fn read_node(path: Str) -> Node? {
+  metadata = try file_details.metadata(place(path), follow: false)
+  kind: Kind = match metadata.kind {
+    :folder => :folder
+    :link => :link(system.decode_file_name(file_details.link_target(place(path))))
+    :file | :pipe | :socket | :char_device | :block_device => :file
+    :unknown => fail io.error(place(path), :unsupported)
+  }
+
+  Node {
+    path,
+    kind,
+    mode: Mode(metadata.mode),
+    owner: metadata.user,
+    group: metadata.group,
+    identity: identity_of(metadata),
+  }
+}
+
+fn look(path: Str) -> Sight {
+  node = read_node(path) catch e { return :unreadable("{e.reason}") }
+  if node is some(found) { :found(Frozen.of(found)) } else { :missing }
+}
+
+// What Linux itself reaches by this path, if anything.
+fn destination(path: Str) -> Identity? {
+  metadata = file_details.metadata(place(path), follow: true) catch _ { return none }
+  metadata.map(found => identity_of(found))
+}
+
+// A trail only counts as complete if it ends where Linux does.
+fn confirm(take trail: Trail, expected: Identity?) -> Trail {
+  if trail.end is :reached(target) and expected != target.identity {
+    gap = Gap { path: target.path, obstacle: :unconfirmed }
+    return Trail { crossings: trail.crossings, end: :stopped(gap) }
+  }
+
+  trail
+}
+
+// A relative path is traced from the root too, by way of the working folder.
+pub fn Inspector.trace(edit self, path: Str) -> Trail {
+  var absolute: Text = path
+  if not path.starts_with("/") {
+    working_folder = io.real_path(".") catch e {
+      gap = Gap { path: ".", obstacle: :unreadable("{e.reason}") }
+      return Trail { crossings: [], end: :stopped(gap) }
+    }
+
+    absolute = "{working_folder}/{path}"
+  }
+
+  // This comes first, since it mounts any automounted folders on the way. Until then, they'd show
+  // the mode of the mount point.
+  expected = destination(absolute)
+  confirm(resolver.resolve(absolute, at => @seen.get_or_insert_by(at, () => look(at))), expected)
+}

@@ -1,0 +1,50 @@
+import system { FakeDisk }
+
+with Fs, Disk, FileInfo, FileControl = FakeDisk.new()
+
+fn make_job() {
+  io.make_folders("/here/jobs")
+  io.save("/here/jobs/run", "")
+  file_details.make_symlink("jobs/run", "/here/link")
+}
+
+fn gap_of(trail: Trail) -> Gap? {
+  if trail.end is :stopped(gap) { gap } else { none }
+}
+
+test "modes, owners and links are read from the disk" {
+  make_job()
+  file_details.chmod("/here/jobs", 0o1775)
+  file_details.chown("/here/jobs", 7, 70)
+  var inspector = Inspector.new()
+  trail = inspector.trace(each("/here/link", "link"))
+  expect trail.crossings.map(step => copy step.folder.path) == ["/", "/here", "/here", "/here/jobs"]
+  jobs = trail.crossings[3].folder
+  expect (jobs.mode, jobs.owner, jobs.group) == (0o1775, 7, 70)
+  expect trail.end is :reached(target) and target.path == "/here/jobs/run"
+}
+
+test "a folder that can't be searched leaves a gap" {
+  make_job()
+  file_details.chmod("/here/jobs", 0o600)
+  var inspector = Inspector.new()
+  expect gap_of(inspector.trace("link"))
+    == Gap { path: "/here/jobs/run", obstacle: :unreadable("access is denied") }
+}
+
+test "a link that can't be read leaves a gap" {
+  make_job()
+  FileInfo.read_link_in.answer_next(:failed(:denied))
+  var inspector = Inspector.new()
+  expect gap_of(inspector.trace("link"))
+    == Gap { path: "/here/link", obstacle: :unreadable("access is denied") }
+}
+
+test "a link that's swapped during the audit leaves a gap" {
+  make_job()
+  var inspector = Inspector.new()
+  expect gap_of(inspector.trace("link")) is none
+  io.remove("/here/link")
+  file_details.make_symlink("jobs", "/here/link")
+  expect gap_of(inspector.trace("link")) == Gap { path: "/here/jobs/run", obstacle: :unconfirmed }
+}
