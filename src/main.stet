@@ -11,8 +11,8 @@ import ./weaknesses { Verdict }
 // Exits with 0 if all are safe, 1 if any is weak, 3 if any other is unknown, and 2 on an error.
 data Options {
   paths: Paths,
-  users: List<Id>,   // trust this user, as well as root (may be repeated)
-  groups: List<Id>,  // trust the members of this group (may be repeated)
+  users: List<Id>,   // trust this user, as well as root
+  groups: List<Id>,  // trust the members of this group
   verbose: Bool,     // list every folder that's crossed
 }
 

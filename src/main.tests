@@ -47,6 +47,11 @@ test "a loose folder behind a link is explained" with scenarios {
         not inspected: /etc/gone
           It doesn't exist.
 
+      Proposed changes, best first. None has been made.
+        1. Protects 1 path, and makes 1 safe by itself (mode 0777 to 0755):
+           chmod go-w /srv
+      With every change made, 2 of 3 paths would be safe.
+
       Verdict: 1 safe, 1 weak, 1 unknown.
       {caveat}
       """

@@ -24,7 +24,11 @@ pub fn Trust.has_user(self, user: Id) -> Bool { user == 0 or @users.has(user) }
 pub fn Trust.has_group(self, group: Id) -> Bool { @groups.has(group) }
 
 // The classes of a mode through which strangers can write.
-pub type Writers = group | others | both
+pub table Writers | letters: Str | write_bits: u16 {
+  group           | "g"          | 0o020
+  others          | "o"          | 0o002
+  both            | "go"         | 0o022
+}
 
 // This leaves out the owner, who can change the mode, and so is judged whatever it says.
 pub fn Node.strangers_who_write(self, trust: Trust) -> Writers? {

@@ -1,5 +1,6 @@
 // Words an audit for the administrator. Every path in it has to go through `quote`.
 import ./audit { Audited }
+import ./changes
 import ./nodes { Id, Mode, Node, Trust, Writers }
 import ./quoting { quote }
 import ./trails { Obstacle }
@@ -85,6 +86,24 @@ fn path_section(audited: Audited, is_verbose: Bool) -> Text {
   text
 }
 
+fn plan_section(paths: [Audited]) -> Text {
+  plan = changes.plan(paths)
+  if plan.changes.is_empty() { return "" }
+
+  var text = "\nProposed changes, best first. None has been made.\n"
+  for index, change in plan.changes {
+    protected = change.paths_protected.with_noun("path", "paths")
+    text.add(
+      "  {index + 1}. Protects {protected}, and makes {change.paths_made_safe} safe by itself"
+    )
+    text.add(" (mode {octal(change.node.mode)} to {octal(change.new_mode())}):\n")
+    text.add("     {change.command()}\n")
+  }
+
+  all_paths = paths.size.with_noun("path", "paths")
+  text + "With every change made, {plan.safe_afterward} of {all_paths} would be safe.\n"
+}
+
 fn id_list(ids: [Id]) -> Text {
   if ids.is_empty() { return "none" }
   Set.of(ids).keys().sorted().map(id => "{id}").join(", ")
@@ -100,6 +119,7 @@ pub fn render(paths: [Audited], trust: Trust, is_verbose: Bool) -> Text {
   var text =
     "Trusted users: {id_list([0] + trust.users)}. Trusted groups: {id_list(trust.groups)}.\n\n"
   for audited in paths { text.add(path_section(audited, is_verbose)) }
+  text.add(plan_section(paths))
   text.add("\nVerdict: {tally(paths)}.\n")
   text + basis
 }

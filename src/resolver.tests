@@ -1,11 +1,4 @@
-import ./samples { file, folder, link }
-
-fn resolve_in(tree: [Frozen<Node>], path: Str) -> Trail {
-  resolve(path, at => {
-    if at.ends_with("/secret") { return :unreadable("access is denied") }
-    if tree.first_where(node => node.path == at) is some(node) { :found(node) } else { :missing }
-  })
-}
+import ./samples { file, folder, link, resolve_in }
 
 fn crossed(trail: Trail) -> List<Text> { trail.crossings.map(each => copy each.folder.path) }
 

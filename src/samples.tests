@@ -1,5 +1,7 @@
-// Builds nodes for the tests.
+// Builds trees in memory for the tests.
 import ./nodes { Id, Identity, Kind, Mode, Node }
+import ./resolver
+import ./trails { Trail }
 
 fn node(path: Str, kind: Kind, mode: Mode, owner: Id, group: Id) -> Frozen<Node> {
   // Different paths get different inodes.
@@ -18,4 +20,12 @@ pub fn file(path: Str, mode: Mode = 0o555, owner: Id = 0, group: Id = 0) -> Froz
 
 pub fn link(path: Str, target: Str, owner: Id = 0) -> Frozen<Node> {
   node(path, :link(target), 0o777, owner, 0)
+}
+
+// Anything named `secret` is unreadable.
+pub fn resolve_in(tree: [Frozen<Node>], path: Str) -> Trail {
+  resolver.resolve(path, at => {
+    if at.ends_with("/secret") { return :unreadable("access is denied") }
+    if tree.first_where(node => node.path == at) is some(node) { :found(node) } else { :missing }
+  })
 }

@@ -31,7 +31,6 @@ done
 audit() { "$PROGRAM" $trusted "$@"; }
 
 umask 022
-here=$(pwd -P)
 mkdir -p srv/jobs cron
 touch srv/jobs/backup
 ln -s ../srv/jobs/backup cron/backup
@@ -44,6 +43,19 @@ expect_exit 1 audit cron/backup
 expect_text out "srv (mode 0777,"
 chmod 1777 srv
 expect_exit 0 audit cron/backup
+
+# The proposed commands work as they're printed, whatever the names, and run nothing else.
+odd=$(printf 'odd\n\377\\'"'"'; touch injected; ')
+mkdir -m 2777 "$odd" "it's \$(touch injected)"
+ln -s "../$odd/../it's \$(touch injected)" cron/odd
+expect_exit 1 audit cron/odd "$odd"
+expect_text out 'Protects 2 paths'
+grep '^ *chmod ' out > commands
+sh commands 2> err || true  # A plain sh may not know $'...', but it mustn't be fooled by it.
+bash -e commands
+test ! -e injected
+test "$(stat -c %a "$odd")" = 2755
+expect_exit 0 audit cron/odd "$odd"
 
 # A pipe isn't opened, which would hang.
 mkfifo cron/pipe

@@ -1,0 +1,64 @@
+// Proposes the mode changes that would close an audit's weaknesses, and ranks them.
+import ./audit { Audited }
+import ./nodes { Identity, Mode, Node, Writers }
+import ./quoting { quote }
+import ./weaknesses { Weakness }
+
+// Takes write permission on `node` away from `writers`.
+pub data Change {
+  node: Frozen<Node>,
+  writers: Writers,
+  paths_protected: Size = 0,  // those on which it closes a weakness
+  paths_made_safe: Size = 0,  // those that need nothing else
+}
+
+pub fn Change.new_mode(self) -> Mode { @node.mode & ~@writers.write_bits }
+
+// It isn't given as a number, which could add permissions if the mode has changed since the audit.
+pub fn Change.command(self) -> Text { "chmod {@writers.letters}-w {quote(@node.path)}" }
+
+pub data Plan {
+  changes: List<Change>,
+  safe_afterward: Size,  // how many paths would be safe with all of the changes
+}
+
+// A sticky folder's own flaws propose nothing. It's shared on purpose, as /tmp is.
+fn propose(paths: [Audited]) -> Map<Identity, Change> {
+  var changes = Map<Identity, Change>()
+  for audited in paths {
+    for weakness in audited.finding.weaknesses {
+      if weakness.flaw is :writable(writers) and not changes.has(weakness.node.identity) {
+        changes[weakness.node.identity] = Change { node: weakness.node, writers }
+      }
+    }
+  }
+
+  changes
+}
+
+fn is_closed(weakness: Weakness, changes: Map<Identity, Change>) -> Bool {
+  weakness.flaw is not :untrusted_owner and changes.has(weakness.node.identity)
+}
+
+fn rank(take changes: List<Change>) -> List<Change> {
+  changes.sorted_by(change => (-change.paths_protected, -change.paths_made_safe))
+}
+
+// Changes that tie stay in the order in which the paths met them.
+pub fn plan(paths: [Audited]) -> Plan {
+  var changes = propose(paths), safe_afterward: Size = 0
+  for audited in paths {
+    closed = audited.finding.weaknesses.filter(weakness => is_closed(weakness, changes))
+    ends_safe = audited.trail.end is :reached(_) and closed.size == audited.finding.weaknesses.size
+    if ends_safe { safe_afterward += 1 }
+
+    helpful = Set.of(closed.map(weakness => weakness.node.identity))
+    for identity in helpful {
+      edit change = changes.get(identity) else panic("a closed weakness has a change")
+      change.paths_protected += 1
+      if ends_safe and helpful.size == 1 { change.paths_made_safe += 1 }
+    }
+  }
+
+  Plan { changes: rank(changes.values()), safe_afterward }
+}

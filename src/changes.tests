@@ -1,0 +1,43 @@
+import ./nodes { Trust }
+import ./samples { file, folder, link, resolve_in }
+
+fn plan_for(tree: [Frozen<Node>], paths: [Str]) -> Plan {
+  plan(paths.map(path => Audited.of(path, resolve_in(tree, path), Trust { groups: [70] })))
+}
+
+fn summary(planned: Plan) -> List<Text> {
+  planned.changes.map(each => "{each.command()} {each.paths_protected} {each.paths_made_safe}")
+}
+
+test "changes are ranked by the paths they protect, and then by those they make safe" {
+  tree = [
+    folder("/"),
+    folder("/a", 0o775),
+    file("/a/x", 0o666),
+    file("/a/y"),
+    file("/b", 0o777, group: 70),
+  ]
+
+  planned = plan_for(tree, ["/a/x", "/b", "/a/y", "/a/gone"])
+  expect summary(planned) == ["chmod g-w /a 3 1", "chmod o-w /b 1 1", "chmod go-w /a/x 1 0"]
+  expect planned.changes.map(change => change.new_mode()) == [0o755, 0o775, 0o644]
+  expect planned.safe_afterward == 3
+}
+
+test "a file with two names gets one change" {
+  original = file("/a", 0o666)
+  tree = [folder("/"), original, Frozen.of(Node { ..original.value, path: "/b" })]
+  expect summary(plan_for(tree, ["/a", "/b"])) == ["chmod go-w /a 2 2"]
+}
+
+test "no mode makes up for an untrusted owner" {
+  planned = plan_for([folder("/"), file("/a", 0o666, owner: 8), file("/b", owner: 8)], ["/a", "/b"])
+  expect summary(planned) == ["chmod go-w /a 1 0"]
+  expect planned.safe_afterward == 0
+}
+
+test "a sticky folder is only closed if it was itself named" {
+  tree = [folder("/"), folder("/tmp", 0o1777), link("/tmp/job", "/job", owner: 8), file("/job")]
+  expect summary(plan_for(tree, ["/tmp/job", "/tmp/gone"])) == []
+  expect summary(plan_for(tree, ["/tmp/job", "/tmp/gone", "/tmp"])) == ["chmod go-w /tmp 3 2"]
+}
