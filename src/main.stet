@@ -1,6 +1,8 @@
-// who-could-swap [-u UID]... [-g GID]... PATH...
+// who-could-swap [-u UID]... [-g GID]... [-l FILE]... [-v] [PATH]...
 import cli
+import error
 import io
+import system
 import ./audit { Audited }
 import ./disk
 import ./nodes { Id, Trust }
@@ -10,16 +12,16 @@ import ./weaknesses { Verdict }
 // Finds the loosely protected folders and links on the way to each PATH, by modes and owners alone.
 // Exits with 0 if all are safe, 1 if any is weak, 3 if any other is unknown, and 2 on an error.
 data Options {
-  paths: Paths,
-  users: List<Id>,   // trust this user, as well as root
-  groups: List<Id>,  // trust the members of this group
-  verbose: Bool,     // list every folder that's crossed
+  paths: List<cli.File>,
+  lists: List<cli.FileOrDash>,  // also audit each line of FILE, or of standard input for -
+  users: List<Id>,              // trust this user, as well as root
+  groups: List<Id>,             // trust the members of this group
+  verbose: Bool,                // list every folder that's crossed
 }
-
-type Paths = List<cli.File> where it.size > 0
 
 Options is cli.Cli {
   paths as "PATH",
+  lists as "-l --list FILE",
   users as "-u --trust-user UID",
   groups as "-g --trust-group GID",
   verbose as "-v --verbose"
@@ -33,12 +35,33 @@ table exit_code(verdict: Verdict) -> u8 {
   :unknown => 3
 }
 
+// Lines are taken exactly as they are, since a name may hold any byte but a NUL.
+fn read_list(list: cli.FileOrDash) -> List<Text> {
+  contents = io.reader_or_stdin(list.path()).read_all()
+  if contents.has(0) {
+    fail error.other("{list.text()} has a NUL byte, so it isn't a list of paths")
+  }
+
+  contents.split('\n')
+    .filter(line => not line.is_empty())
+    .map(line => system.decode_file_name(line))
+}
+
+// A path that's given twice counts once.
+fn paths_to_audit(options: Options) -> List<Text> {
+  var paths = Set.of(options.paths.map(file => copy file.text()))
+  for list in options.lists { paths.extend(read_list(list)) }
+
+  // An audit of nothing would pass for a safe one.
+  if paths.is_empty() { fail error.other("no paths were given (see --help)") }
+  paths.keys()
+}
+
 fn main() -> u8 {
   options = cli.read<Options>("who-could-swap") catch e { return cli.report(e) }
   trust = Trust { users: options.users, groups: options.groups }
+  paths = paths_to_audit(options) catch e { return io.report(error_code, "who-could-swap: {e}") }
 
-  // A path that's given twice counts once.
-  paths = Set.of(options.paths.map(file => copy file.text())).keys()
   var inspector = disk.Inspector.new()
   audited = paths.map(path => Audited.of(path, inspector.trace(path), trust))
 

@@ -104,6 +104,27 @@ test "--verbose lists the whole route" with scenarios {
   })
 }
 
+test "paths can come from lists" with scenarios {
+  with_jobs(() => {
+    scenarios.write_file("list", "/etc/backup\n\n/etc/motd\n")
+    expect run_command("/etc/motd -l list -l -", input: "/srv/jobs/rotate")
+      == run_command("/etc/motd /etc/backup /srv/jobs/rotate")
+  })
+}
+
+test "a list that's missing, empty or binary audits nothing" with scenarios {
+  with_jobs(() => {
+    for (arguments, input, message) in [
+      ("/etc -l gone", "", "\"gone\": no such file or folder"),
+      ("-l -", "\n", "no paths were given (see --help)"),
+      ("-l -", "/etc\0/srv\0", "\"-\" has a NUL byte, so it isn't a list of paths"),
+    ] {
+      expect run_command(arguments, input: input)
+        == CommandResult { exit_code: 2, stderr: "who-could-swap: {message}\n" }
+    }
+  })
+}
+
 test "a bad command line audits nothing" with scenarios {
   with_jobs(() => {
     result = run_command(each("", "''", "-u root /etc", "-u -1 /etc", "-g 4294967295 /etc"))
