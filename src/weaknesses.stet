@@ -1,5 +1,6 @@
 // Judges a trail: finds each way in which a stranger could swap or change what it leads to.
 import ./nodes { Node, Trust, Writers }
+import ./permissions { Person, can_swap, can_tamper, can_write, is_stranger }
 import ./trails { Crossing, Trail }
 
 pub type Flaw =
@@ -30,8 +31,27 @@ fn add_weaknesses(edit found: List<Weakness>, node: Frozen<Node>, of_mode: Flaw?
   if of_mode is some(flaw) { found.push_unique(Weakness { node, flaw }) }
 }
 
+spec fn lists(found: [Weakness], node: Frozen<Node>) -> Bool {
+  any weakness in found { weakness.node == node }
+}
+
 // Lists each weakness once, in the order in which the trail meets them.
 pub fn find(trail: Trail, trust: Trust) -> List<Weakness> {
+  // Every folder that a stranger could use is listed, and not just the first.
+  claim every person: Person {
+    every crossing in trail.crossings {
+      if is_stranger(person, trust) and can_swap(person, crossing) {
+        lists(result, crossing.folder)
+      }
+    }
+  }
+
+  claim every person: Person {
+    if is_stranger(person, trust) and trail.end is :reached(target) and can_write(person, target) {
+      lists(result, target)
+    }
+  }
+
   var found = List<Weakness>()
   for crossing in trail.crossings {
     add_weaknesses(edit found, crossing.folder, mode_flaw(crossing, trust), trust)
@@ -50,6 +70,18 @@ pub fn find(trail: Trail, trust: Trust) -> List<Weakness> {
 pub data Finding { verdict: Verdict, weaknesses: List<Weakness> }
 
 pub fn judge(trail: Trail, trust: Trust) -> Finding {
+  // A path with an uninspected step is never called safe.
+  claim if result.verdict == :safe { trail.end is :reached(_) }
+
+  // If any stranger could tamper with any step, the path is called weak.
+  claim every person: Person {
+    if is_stranger(person, trust) and can_tamper(person, trail) { result.verdict == :weak }
+  }
+
+  // A path is only denied the verdict safe for a reason that's reported.
+  claim (result.verdict == :weak) == (result.weaknesses.size > 0)
+  claim if result.verdict == :unknown { trail.end is :stopped(_) }
+
   weaknesses = find(trail, trust)
   verdict: Verdict = if not weaknesses.is_empty() {
     :weak

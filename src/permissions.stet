@@ -1,0 +1,39 @@
+// Linux's permission rules, from the side of someone who wants to swap a script. Only claims use
+// them, and they share no code with the audit that they check.
+import ./nodes { Id, Node, Trust }
+import ./trails { Crossing, Trail }
+
+pub data Person { user: Id, groups: List<Id> }
+
+pub spec fn is_stranger(person: Person, trust: Trust) -> Bool {
+  person.user != 0
+    and not trust.users.has(person.user)
+    and every group in person.groups { not trust.groups.has(group) }
+}
+
+// An owner can give themselves any permission. Anyone else gets the bits of one class.
+spec fn is_granted(person: Person, node: Node, group_bit: u16, others_bit: u16) -> Bool {
+  person.user == node.owner
+    or (node.mode & if person.groups.has(node.group) { group_bit } else { others_bit }) != 0
+}
+
+// Whether they can write to a file, or add an entry to a folder.
+pub spec fn can_write(person: Person, node: Node) -> Bool {
+  is_granted(person, node, 0o020, 0o002)
+    and (node.kind is not :folder or is_granted(person, node, 0o010, 0o001))
+}
+
+// Whether they can put an entry of their own where the lookup was made.
+pub spec fn can_swap(person: Person, crossing: Crossing) -> Bool {
+  is_unrestricted = (crossing.folder.mode & 0o1000) == 0 or person.user == crossing.folder.owner
+  can_write(person, crossing.folder) and match crossing.lookup {
+    :found(entry) => is_unrestricted or person.user == entry.owner
+    :missing(_) => true
+    :unreadable | :dots => is_unrestricted
+  }
+}
+
+pub spec fn can_tamper(person: Person, trail: Trail) -> Bool {
+  (any crossing in trail.crossings { can_swap(person, crossing) })
+    or (trail.end is :reached(target) and can_write(person, target))
+}
