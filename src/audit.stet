@@ -13,6 +13,8 @@ pub fn Audited.of(path: Str, take trail: Trail, trust: Trust) -> Audited {
 
 // The worst verdict of any path.
 pub fn overall_verdict(paths: [Audited]) -> Verdict {
+  claim (result == :safe) == every each in paths { each.finding.verdict == :safe }
+
   if paths.any(each => each.finding.verdict == :weak) { return :weak }
   if paths.any(each => each.finding.verdict == :unknown) { :unknown } else { :safe }
 }

@@ -1,6 +1,7 @@
 // Proposes the mode changes that would close an audit's weaknesses, and ranks them.
 import ./audit { Audited }
-import ./nodes { Identity, Mode, Node, Writers }
+import ./nodes { Identity, Mode, Node, Trust, Writers }
+import ./permissions { Person, can_write, is_stranger }
 import ./quoting { quote }
 import ./weaknesses { Weakness }
 
@@ -12,10 +13,30 @@ pub data Change {
   paths_made_safe: Size = 0,  // those that need nothing else
 }
 
-pub fn Change.new_mode(self) -> Mode { @node.mode & ~@writers.write_bits }
+pub fn Change.new_mode(self) -> Mode {
+  // No bit is added, and only the group's and others' write bits can go.
+  claim (result & ~@node.mode) == 0
+  claim (result | 0o022) == (@node.mode | 0o022)
+
+  @node.mode & ~@writers.write_bits
+}
 
 // It isn't given as a number, which could add permissions if the mode has changed since the audit.
-pub fn Change.command(self) -> Text { "chmod {@writers.letters}-w {quote(@node.path)}" }
+pub fn Change.command(self) -> Text {
+  claim result.starts_with("chmod g-w ")
+    or result.starts_with("chmod o-w ")
+    or result.starts_with("chmod go-w ")
+
+  "chmod {@writers.letters}-w {quote(@node.path)}"
+}
+
+// After a change, the only stranger who could still write there is the owner.
+pub proof fn change_shuts_out_strangers(change: Change, trust: Trust, person: Person) {
+  require change.node.strangers_who_write(trust) == change.writers
+  require is_stranger(person, trust), person.user != change.node.owner
+
+  claim not can_write(person, Node { ..change.node.value, mode: change.new_mode() })
+}
 
 pub data Plan {
   changes: List<Change>,
@@ -46,6 +67,10 @@ fn rank(take changes: List<Change>) -> List<Change> {
 
 // Changes that tie stay in the order in which the paths met them.
 pub fn plan(paths: [Audited]) -> Plan {
+  claim every at in 1..result.changes.size {
+    result.changes[at - 1].paths_protected >= result.changes[at].paths_protected
+  }
+
   var changes = propose(paths), safe_afterward: Size = 0
   for audited in paths {
     closed = audited.finding.weaknesses.filter(weakness => is_closed(weakness, changes))

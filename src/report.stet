@@ -116,6 +116,8 @@ fn tally(paths: [Audited]) -> Text {
 }
 
 pub fn render(paths: [Audited], trust: Trust, is_verbose: Bool) -> Text {
+  claim result.ends_with(basis)
+
   var text =
     "Trusted users: {id_list([0] + trust.users)}. Trusted groups: {id_list(trust.groups)}.\n\n"
   for audited in paths { text.add(path_section(audited, is_verbose)) }
