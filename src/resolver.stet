@@ -75,8 +75,31 @@ fn Walk.step(edit self, look: fn(Str) -> Sight) -> End? {
   }
 }
 
+spec fn was_inspected(crossing: Crossing) -> Bool { crossing.lookup is :found(_) | :dots }
+
+// Whether `node` is the root, or was found in a folder whose crossing is on record.
+spec fn has_known_way_in(node: Frozen<Node>, root: Frozen<Node>, crossings: [Crossing]) -> Bool {
+  node == root or any crossing in crossings { crossing.lookup == :found(node) }
+}
+
+spec fn is_unbroken(trail: Trail) -> Bool {
+  first = trail.crossings.first() else return true
+  (every crossing in trail.crossings {
+    has_known_way_in(crossing.folder, first.folder, trail.crossings)
+  })
+    and if trail.end is :reached(target) { has_known_way_in(target, first.folder, trail.crossings) }
+}
+
 // Resolves `path` from the root folder.
 pub fn resolve(path: Str, look: fn(Str) -> Sight) -> Trail {
+  // A trail only reaches its target if every lookup succeeded.
+  claim if result.end is :reached(_) {
+    every crossing in result.crossings { was_inspected(crossing) }
+  }
+
+  // No folder on the way down from the first is left off the record.
+  claim is_unbroken(result)
+
   root = match look("/") {
     :found(node) => node
     :missing => return Trail { crossings: [], end: stop("/", :missing) }
@@ -86,6 +109,21 @@ pub fn resolve(path: Str, look: fn(Str) -> Sight) -> Trail {
   var walk = Walk { root }
   walk.follow(path)
   loop {
+    invariant every crossing in walk.crossings { was_inspected(crossing) }
+    invariant if walk.crossings.first() is some(first) {
+      first.folder == walk.root
+    } else {
+      walk.below_root.is_empty()
+    }
+
+    invariant every folder in walk.below_root {
+      has_known_way_in(folder, walk.root, walk.crossings)
+    }
+
+    invariant every crossing in walk.crossings {
+      has_known_way_in(crossing.folder, walk.root, walk.crossings)
+    }
+
     if walk.step(look) is some(end) { return Trail { crossings: walk.crossings, end } }
   }
 }
