@@ -20,6 +20,8 @@ fn mode_flaw(crossing: Crossing, trust: Trust) -> Flaw? {
   if not crossing.folder.is_sticky() { return :writable(writers) }
 
   match crossing.lookup {
+    // The folder's owner needs no mode to replace an entry, and is judged as its owner.
+    :found(entry) if entry.owner == crossing.folder.owner => none
     :found(entry) if not trust.has_user(entry.owner) => :sticky_entry(entry)
     :missing(path) => :sticky_vacancy(path)
     :found(_) | :unreadable | :dots => none

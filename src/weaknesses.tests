@@ -41,6 +41,11 @@ test "a sticky folder protects only the entries that trusted users own" {
   expect crossing_flaws(sticky, :missing("/d/job")) == [:sticky_vacancy("/d/job")]
 }
 
+test "a stranger's entry in their own sticky folder isn't a second weakness" {
+  expect crossing_flaws(folder("/d", 0o1777, owner: 8), :found(link("/d/job", "/job", owner: 8)))
+    == [:untrusted_owner]
+}
+
 test "a stranger's link is harmless in a folder that they can't write" {
   planted = link("/d/job", "/job", owner: 8)
   expect crossing_flaws(folder("/d", each(0o755, 0o1755)), :found(planted)) == []

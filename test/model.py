@@ -1,0 +1,163 @@
+#!/usr/bin/env python3
+"""Audits random trees on the real disk, and compares the reports with a plain model.
+
+The model leaves links to realpath, and tries out a few people on each folder. The counts beside
+a proposed change are checked by making that change, and asking the model again.
+"""
+import os
+import random
+import re
+import stat
+import subprocess
+from pathlib import Path
+
+ME, FRIEND, STRANGER, PASSERBY = os.getuid(), 60001, 60002, 60003
+MY_GROUP, FRIENDS, STRANGERS = os.getgid(), 60011, 60012
+TOP = Path.cwd()
+ABOVE = [os.stat(folder) for folder in [TOP, *TOP.parents]]
+TRUSTED_USERS = {0, ME, FRIEND} | {folder.st_uid for folder in ABOVE}
+TRUSTED_GROUPS = {FRIENDS} | {folder.st_gid for folder in ABOVE if folder.st_gid != MY_GROUP}
+PEOPLE = [
+    (user, groups)
+    for user in (STRANGER, PASSERBY)
+    for groups in ((), (STRANGERS,), (MY_GROUP,))
+]
+NAMES = ["a", "b", "c"]
+
+
+def may(person, info, wanted):
+    user, groups = person
+    bits = info.st_mode >> 3 if info.st_gid in groups else info.st_mode
+    return user == info.st_uid or bits & wanted == wanted
+
+
+def may_swap(person, folder, name):
+    info = os.stat(folder)
+    if not may(person, info, 3):
+        return False
+    if not info.st_mode & stat.S_ISVTX or person[0] == info.st_uid:
+        return True
+    if name in (".", ".."):
+        return False
+    entry = os.path.join(folder, name)
+    return not os.path.lexists(entry) or os.lstat(entry).st_uid == person[0]
+
+
+def lookups(path, links):
+    """Returns each folder and name that is looked up, and whether all of them were there."""
+    made, done = [], "/"
+    for name in filter(None, path.split("/")):
+        if not os.path.isdir(done):
+            return made, False
+        folder = os.path.realpath(done)
+        made.append((folder, name))
+        done = os.path.join(folder, name)
+        if os.path.islink(done):
+            links.append(done)
+            if len(links) > 40:
+                return made, False
+            # The folders above the link come up again here, which changes nothing.
+            behind, is_whole = lookups(os.path.join(folder, os.readlink(done)), links)
+            made += behind
+            if not is_whole:
+                return made, False
+        elif not os.path.lexists(done):
+            return made, False
+    return made, True
+
+
+def model(path):
+    """Returns the verdict, and for each weak place, who could use it."""
+    made, _ = lookups(path, [])
+    uses = {(at, who) for at, name in made for who in PEOPLE if may_swap(who, at, name)}
+    if os.path.exists(path):
+        wanted = 3 if os.path.isdir(path) else 2
+        uses |= {(os.path.realpath(path), who) for who in PEOPLE if may(who, os.stat(path), wanted)}
+    return "WEAK" if uses else "SAFE" if os.path.exists(path) else "UNKNOWN", uses
+
+
+def random_path(rng):
+    return "/".join(rng.choices(NAMES * 4 + [".", ".."], k=rng.randint(1, 3)))
+
+
+def fill(rng, top, folder, depth):
+    for name in NAMES:
+        path = folder / name
+        kind = rng.choice(["folder"] * (4 - depth) * (depth < 3) + ["file", "link"])
+        if kind == "link":
+            path.symlink_to(rng.choice(["", "../", f"{top}/"]) + random_path(rng))
+        elif kind == "file":
+            path.touch()
+            path.chmod(rng.choice([0o755] * 6 + [0o664, 0o646, 0o666]))
+        else:
+            path.mkdir()
+            fill(rng, top, path, depth + 1)
+            path.chmod(rng.choice([0o755] * 8 + [0o1777] * 3 + [0o777, 0o2775, 0o757, 0o766, 0o1770]))
+        if ME == 0:  # Nobody else can give a file away.
+            owner = rng.choice([ME, FRIEND] * (1 if kind == "link" else 5) + [STRANGER])
+            os.lchown(path, owner, rng.choice([MY_GROUP, FRIENDS, STRANGERS]))
+
+
+def audit(paths):
+    trust = [f"-u{user}" for user in TRUSTED_USERS] + [f"-g{group}" for group in TRUSTED_GROUPS]
+    return subprocess.run([os.environ["PROGRAM"], *trust, *paths], capture_output=True, text=True)
+
+
+def count_safe(paths):
+    return sum(model(path)[0] == "SAFE" for path in paths)
+
+
+def check_verdicts(run, expected):
+    sections = re.findall(r"^(SAFE|WEAK|UNKNOWN) (.*)\n((?:  .*\n)*)", run.stdout, re.M)
+    assert [path for _, path, _ in sections] == list(expected)
+    for verdict, path, details in sections:
+        places = set(re.findall(r"weakness: .* (/\S*) \(mode", details))
+        wanted, uses = expected[path]
+        assert (verdict, places) == (wanted, {at for at, _ in uses}), (path, details, uses)
+        assert ("not inspected" in details) == (not os.path.exists(path)), (path, details)
+    verdicts = {verdict for verdict, _ in expected.values()}
+    assert run.returncode == (1 if "WEAK" in verdicts else 3 if "UNKNOWN" in verdicts else 0)
+
+
+def check_changes(report, before):
+    pattern = r"Protects (\d+) .* makes (\d+) .*mode (\d+) to (\d+)\):\n +(chmod \S+ (.*))"
+    changes = re.findall(pattern, report)
+    ranks = [(int(protected), int(made_safe)) for protected, made_safe, *_ in changes]
+    assert ranks == sorted(ranks, reverse=True)
+
+    safe_before = count_safe(before)
+    for protected, made_safe, old, new, command, place in changes:
+        assert place.startswith(f"{TOP}/"), "a change outside the test's folder"
+        assert stat.S_IMODE(os.stat(place).st_mode) == int(old, 8)
+        subprocess.run(command.split(), check=True)
+        assert stat.S_IMODE(os.stat(place).st_mode) == int(new, 8) and int(new, 8) & ~int(old, 8) == 0
+        assert sum(model(path)[1] < before[path][1] for path in before) == int(protected), command
+        assert count_safe(before) - safe_before == int(made_safe), command
+        os.chmod(place, int(old, 8))
+
+    for *_, command, _ in changes:
+        subprocess.run(command.split(), check=True)
+    if changes:
+        assert f"every change made, {count_safe(before)} of" in report
+    assert "chmod" not in audit(before).stdout
+    return len(changes)
+
+
+os.umask(0o022)
+seen, changes_checked = [], 0
+for seed in range(40):
+    print("seed", seed, flush=True)
+    rng = random.Random(seed)
+    top = TOP / str(seed) / "1/2/3/4/5/6"  # Deep enough that `..` stays in the test's folder.
+    top.mkdir(parents=True)
+    fill(rng, top, top, 0)
+    expected = {path: model(path) for path in (f"{top}/{random_path(rng)}" for _ in range(40))}
+    run = audit(expected)
+    check_verdicts(run, expected)
+    changes_checked += check_changes(run.stdout, expected)
+    seen += [verdict for verdict, _ in expected.values()]
+
+# The trees have to be varied enough to show something.
+counts = [seen.count(verdict) for verdict in ("SAFE", "WEAK", "UNKNOWN")] + [changes_checked]
+print("safe, weak, unknown, changes:", counts)
+assert min(counts) >= 40
