@@ -86,22 +86,24 @@ fn path_section(audited: Audited, is_verbose: Bool) -> Text {
   text
 }
 
+fn count_paths(count: Size) -> Text {
+  if count == 1 { "1 path" } else { "{count} paths" }
+}
+
 fn plan_section(paths: [Audited]) -> Text {
   plan = changes.plan(paths)
   if plan.changes.is_empty() { return "" }
 
   var text = "\nProposed changes, best first. None has been made.\n"
   for index, change in plan.changes {
-    protected = change.paths_protected.with_noun("path", "paths")
-    text.add(
-      "  {index + 1}. Protects {protected}, and makes {change.paths_made_safe} safe by itself"
-    )
+    text.add("  {index + 1}. Protects {count_paths(change.paths_protected)},")
+    text.add(" and makes {change.paths_made_safe} safe by itself")
     text.add(" (mode {octal(change.node.mode)} to {octal(change.new_mode())}):\n")
     text.add("     {change.command()}\n")
   }
 
-  all_paths = paths.size.with_noun("path", "paths")
-  text + "With every change made, {plan.safe_afterward} of {all_paths} would be safe.\n"
+  text
+    + "With every change made, {plan.safe_afterward} of {count_paths(paths.size)} would be safe.\n"
 }
 
 fn id_list(ids: [Id]) -> Text {

@@ -1,0 +1,54 @@
+#!/usr/bin/env python3
+"""Audits very many paths, and the longest routes that a stranger could build."""
+import os
+import subprocess
+import time
+
+
+def audit(paths):
+    started = time.monotonic()
+    run = subprocess.run(
+        [os.environ["PROGRAM"], "--list", "-"],
+        input="\n".join(paths), capture_output=True, text=True, timeout=120,
+    )
+    print(f"{len(paths)} paths took {time.monotonic() - started:.1f} s")
+    assert run.returncode == 1, run.stderr
+    return run.stdout
+
+
+os.umask(0)
+top = os.getcwd()
+
+paths = []
+for group in range(100):
+    os.makedirs(f"many/{group}")
+    for job in range(1000):
+        paths.append(f"many/{group}/{job}")
+        os.close(os.open(paths[-1], os.O_CREAT, 0o755))
+report = audit(paths)
+assert "Verdict: 0 safe, 100000 weak, 0 unknown." in report
+assert report.count("Protects 1000 paths") == 100
+
+# Forty links, each of which goes all the way down through the same loose folders.
+depth = (4000 - len(top)) // 2
+bottom = top
+for _ in range(depth):
+    bottom += "/d"
+    os.mkdir(bottom)
+for number in range(40):
+    os.symlink(f"{bottom}/{number - 1}" if number else bottom, f"{bottom}/{number}")
+
+# Linux follows this link, but no call can name what's behind it in full.
+long_name = "n" * 200
+os.chdir(bottom)
+os.mkdir(long_name, 0o755)
+os.symlink(long_name, "beyond")
+os.chdir(top)
+
+try:
+    report = audit([f"{bottom}/39"])
+    assert report.count("through link") == 40 and "not inspected" not in report
+    assert report.count(f"chmod go-w {top}/d") == depth
+    assert f"not inspected: {bottom}/{long_name}\n" in audit([f"{bottom}/beyond"])
+finally:
+    subprocess.run(["rm", "-rf", "d"], check=True)  # It's too deep for some tools to remove.
