@@ -25,3 +25,13 @@
 - Each folder is judged by itself. A loose one is weak even below a folder that strangers can't
   enter, since they may hold it open or reach it by another mount.
 - A link's owner only matters in a sticky folder that strangers can write. Its mode never does.
+- A relative path is judged from the root down, by way of the working folder's real path.
+- A path that's spelled the same way twice counts once. A file with several names gets one change.
+- Changes that tie on both counts stay in the order in which the paths met them.
+- A change is still proposed for what a stranger owns, though the path stays weak until it has a
+  trusted owner. A change of owner is only advised, and never given as a command.
+- A link in /proc is an uninspected step, since where it leads can depend on who follows it. So is a
+  41st link, and a place whose full path is longer than the 4,095 bytes that Linux accepts.
+- A list's lines are taken exactly, apart from empty ones. A list with a NUL byte is refused, and so
+  is an audit of no paths.
+- A name with unprintable bytes is shown as `$'…'`, with octal escapes, which bash reads back.
