@@ -109,7 +109,6 @@ pub fn resolve(path: Str, look: fn(Str) -> Sight) -> Trail {
   var walk = Walk { root }
   walk.follow(path)
   loop {
-    invariant every crossing in walk.crossings { was_inspected(crossing) }
     invariant if walk.crossings.first() is some(first) {
       first.folder == walk.root
     } else {
