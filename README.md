@@ -57,16 +57,15 @@ It exits with 0 if every path is safe, 1 if any is weak, 3 if none is weak but s
   owners and sticky folders, as src/permissions.stet states them.
 - A path is only judged safe if every lookup succeeded and its target was reached. If it was
   reached, and no weakness was found, it is judged safe.
-- The record skips no folder. Each one in it, and the target, is where the walk began or was found
-  in a folder that's in it too.
+- Each recorded folder, and the target, is where the walk began or was found in a recorded folder.
 - A proposed mode adds no permission, and its command begins `chmod g-w`, `o-w` or `go-w`. Changes
   are in order of their counts of protected paths.
 - Every report ends by saying that it rests on modes and owners alone.
 
-**Only tested:** that the steps are the ones Linux takes, that modes and owners are read correctly,
-that every reported weakness is real, the counts beside each change, the quoting of names, the rest
-of the report's wording, and the exit codes. test/model.py compares audits of random trees on the
-real disk with an independent model, and tries each proposed command.
+**Only tested:** that the recorded steps are all those that Linux takes, that modes and owners are
+read correctly, that every reported weakness is real, the counts beside each change, the quoting of
+names, the rest of the report's wording, and the exit codes. test/model.py compares audits of random
+trees on the real disk with an independent model, and tries each proposed command.
 
 **Checked on every run:** a path isn't safe unless Linux, given the whole path, reaches the same file.
 The limits in package.stet keep the program from writing files or starting other programs.

@@ -51,6 +51,11 @@ fn destination(path: Str) -> Identity? {
 
 // A trail only counts as complete if it ends where Linux does.
 fn confirm(take trail: Trail, expected: Identity?) -> Trail {
+  claim result.crossings == old trail.crossings
+  claim if result.end is :reached(target) {
+    result.end == old trail.end and expected == target.identity
+  }
+
   if trail.end is :reached(target) and expected != target.identity {
     gap = Gap { path: target.path, obstacle: :unconfirmed }
     return Trail { crossings: trail.crossings, end: :stopped(gap) }
