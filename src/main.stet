@@ -13,7 +13,7 @@ import ./weaknesses { Verdict }
 // Exits with 0 if all are safe, 1 if any is weak, 3 if any other is unknown, and 2 on an error.
 data Options {
   paths: List<cli.File>,
-  lists: List<cli.FileOrDash>,  // also audit each line of FILE, or of standard input for -
+  lists: List<cli.FileOrDash>,  // also audit each line of FILE
   users: List<Id>,              // trust this user, as well as root
   groups: List<Id>,             // trust the members of this group
   verbose: Bool,                // list every folder that's crossed
