@@ -139,3 +139,134 @@ test "a report that's lost doesn't pass for a safe one" with scenarios {
     expect process.wait_for_exit(1m) == 2
   })
 }
+
+// Adds /dev/zero, which anyone can write to, and a masked unit. /dev/null is there already.
+fn with_devices(scene: fn()) {
+  with_jobs(() => {
+    scenarios.write_file("/dev/zero", "")
+    file_details.chmod("/dev/zero", 0o666)
+    file_details.make_symlink("/dev/null", "/etc/masked")
+    scene()
+  })
+}
+
+test "the null device is safe, though anyone can write to it" with scenarios {
+  with_devices(() => {
+    path = each("/dev/null", "/dev/./null")
+    stdout = """
+      Trusted users: 0. Trusted groups: none.
+
+      SAFE {path}
+
+      Verdict: 1 safe, 0 weak, 0 unknown.
+      {caveat}
+      """
+    expect run_command(path) == CommandResult { stdout }
+  })
+}
+
+test "--verbose calls the null device a device" with scenarios {
+  with_devices(() => {
+    stdout = """
+      Trusted users: 0. Trusted groups: none.
+
+      SAFE /dev/null
+        through folder / (mode 0755, owner 0, group 0)
+        through folder /dev (mode 0755, owner 0, group 0)
+        to device /dev/null (mode 0666, owner 0, group 0)
+
+      Verdict: 1 safe, 0 weak, 0 unknown.
+      {caveat}
+      """
+    expect run_command("-v /dev/null") == CommandResult { stdout }
+  })
+}
+
+test "a path that goes on past the null device is unknown" with scenarios {
+  with_devices(() => {
+    stdout = """
+      Trusted users: 0. Trusted groups: none.
+
+      SAFE /dev/./null
+      UNKNOWN /dev/null/
+        not inspected: /dev/null
+          It isn't a folder.
+
+      Verdict: 1 safe, 0 weak, 1 unknown.
+      {caveat}
+      """
+    expect run_command("-l -", input: "/dev/./null\n/dev/null/\n")
+      == CommandResult { exit_code: 3, stdout }
+  })
+}
+
+test "another device that anyone can write to is weak, and gets no change" with scenarios {
+  with_devices(() => {
+    stdout = """
+      Trusted users: 0. Trusted groups: none.
+
+      WEAK /dev/zero
+        weakness: device /dev/zero (mode 0666, owner 0, group 0)
+          Anyone can write to it. Use a protected file instead.
+
+      Verdict: 0 safe, 1 weak, 0 unknown.
+      {caveat}
+      """
+    expect run_command("/dev/zero") == CommandResult { exit_code: 1, stdout }
+  })
+}
+
+test "a device's explanation says who can write to it" with scenarios {
+  with_devices(() => {
+    stdout = """
+      Trusted users: 0. Trusted groups: 0.
+
+      WEAK /dev/zero
+        weakness: device /dev/zero (mode 0666, owner 0, group 0)
+          Anyone outside group 0 can write to it. Use a protected file instead.
+      SAFE /dev/null
+
+      Verdict: 1 safe, 1 weak, 0 unknown.
+      {caveat}
+      """
+    expect run_command("-g 0 /dev/zero /dev/null") == CommandResult { exit_code: 1, stdout }
+
+    file_details.chown("/dev/zero", 0, 5)
+    file_details.chmod("/dev/zero", 0o620)
+    expect run_command("/dev/zero").stdout
+      .contains("    Anyone in group 5 can write to it. Use a protected file instead.\n")
+  })
+}
+
+test "closing a loose folder makes a masked unit safe, but not a link to another device"
+    with scenarios {
+  with_devices(() => {
+    expect run_command("/etc/masked").exit_code == 0
+
+    file_details.make_symlink("/dev/zero", "/etc/zeros")
+    file_details.chmod("/etc", 0o777)
+    stdout = """
+      Trusted users: 0. Trusted groups: none.
+
+      WEAK /etc/masked
+        through link /etc/masked -> /dev/null (owner 0)
+        weakness: folder /etc (mode 0777, owner 0, group 0)
+          Anyone can add, remove or replace its entries.
+      WEAK /etc/zeros
+        through link /etc/zeros -> /dev/zero (owner 0)
+        weakness: folder /etc (mode 0777, owner 0, group 0)
+          Anyone can add, remove or replace its entries.
+        weakness: device /dev/zero (mode 0666, owner 0, group 0)
+          Anyone can write to it. Use a protected file instead.
+
+      Proposed changes, best first. None has been made.
+        1. Protects 2 paths, and makes 1 safe by itself (mode 0777 to 0755):
+           chmod go-w /etc
+      With every change made, 1 of 2 paths would be safe.
+
+      Verdict: 0 safe, 2 weak, 0 unknown.
+      {caveat}
+      """
+    expect run_command("/etc/masked /etc/zeros") == CommandResult { exit_code: 1, stdout }
+  })
+}
