@@ -24,7 +24,8 @@ fn read_node(path: Str) -> Node? {
   kind: Kind = match metadata.kind {
     :folder => :folder
     :link => :link(system.decode_file_name(file_details.link_target(place(path))))
-    :file | :pipe | :socket | :char_device | :block_device => :file
+    :char_device => :device(metadata.major, metadata.minor)
+    :file | :pipe | :socket | :block_device => :file
     :unknown => fail io.error(place(path), :unsupported)
   }
 

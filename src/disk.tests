@@ -24,6 +24,12 @@ test "modes, owners and links are read from the disk" {
   expect trail.end is :reached(target) and target.path == "/here/jobs/run"
 }
 
+test "a character device's numbers are read from the disk" {
+  var inspector = Inspector.new()
+  expect inspector.trace("/dev/null").end is :reached(target) and target.kind == :device(1, 3)
+  expect gap_of(inspector.trace("/dev/null/")) == Gap { path: "/dev/null", obstacle: :not_folder }
+}
+
 test "a folder that can't be searched leaves a gap" {
   make_job()
   file_details.chmod("/here/jobs", 0o600)

@@ -4,8 +4,11 @@
 pub type Id = Int where 0 <= it < 0xffff_ffff, "has to be a number from 0 to 4294967294"
 pub type Mode = u16 where it <= 0o7777
 
-// Devices, pipes and sockets count as files.
-pub type Kind = file | folder | link(target: Text)
+pub type Kind =
+  | file                            // Block devices, pipes and sockets count as files.
+  | device(major: Int, minor: Int)  // a character device
+  | folder
+  | link(target: Text)
 
 // Two names with the same identity are the same file, and so have the same mode.
 pub data Identity { device: Int, inode: Int }

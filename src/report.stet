@@ -17,6 +17,7 @@ fn octal(mode: Mode) -> Text { Int(mode).to_radix(8, 4) }
 fn describe(node: Node) -> Text {
   noun = match node.kind {
     :file => "file"
+    :device(_, _) => "device"
     :folder => if node.is_sticky() { "sticky folder" } else { "folder" }
     :link(target) => return "link {quote(node.path)} -> {quote(target)} (owner {node.owner})"
   }

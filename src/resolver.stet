@@ -35,8 +35,8 @@ fn Walk.follow(edit self, path: Str) {
 // Moves on to an entry of the current folder. Returns the end of the trail, if this is it.
 fn Walk.enter(edit self, entry: Frozen<Node>) -> End? {
   match entry.kind {
-    :file if @names_left.is_empty() => return :reached(entry)
-    :file => return stop(entry.path, :not_folder)
+    :file | :device(_, _) if @names_left.is_empty() => return :reached(entry)
+    :file | :device(_, _) => return stop(entry.path, :not_folder)
     :folder => @below_root.push(entry)
     :link(_) if @links_followed >= max_links => return stop(entry.path, :too_many_links)
     :link(target) => {
