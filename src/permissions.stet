@@ -33,7 +33,19 @@ pub spec fn can_swap(person: Person, crossing: Crossing) -> Bool {
   }
 }
 
+// Whether they can change what's found at the end of a path. The null device, which is character
+// device 1, 3, discards what's written to it, so only its owner has any hold over it.
+pub spec fn can_alter(person: Person, target: Node) -> Bool {
+  if target.kind is :device(1, 3) { person.user == target.owner } else { can_write(person, target) }
+}
+
+// Whether this place is one at which they can tamper with the trail.
+pub spec fn can_tamper_at(person: Person, place: Frozen<Node>, trail: Trail) -> Bool {
+  (any crossing in trail.crossings { crossing.folder == place and can_swap(person, crossing) })
+    or (trail.end == :reached(place) and can_alter(person, place))
+}
+
 pub spec fn can_tamper(person: Person, trail: Trail) -> Bool {
   (any crossing in trail.crossings { can_swap(person, crossing) })
-    or (trail.end is :reached(target) and can_write(person, target))
+    or (trail.end is :reached(target) and can_alter(person, target))
 }

@@ -1,6 +1,6 @@
 // Judges a trail: finds each way in which a stranger could swap or change what it leads to.
-import ./nodes { Node, Trust, Writers }
-import ./permissions { Person, can_swap, can_tamper, can_write, is_stranger }
+import ./nodes { Id, Node, Trust, Writers }
+import ./permissions { Person, can_alter, can_swap, can_tamper, can_tamper_at, is_stranger }
 import ./trails { Crossing, Trail }
 
 pub type Flaw =
@@ -37,6 +37,18 @@ spec fn lists(found: [Weakness], node: Frozen<Node>) -> Bool {
   any weakness in found { weakness.node == node }
 }
 
+// Someone who could use this weakness. Where it needs no particular user, it's `anyone`.
+spec fn culprit(weakness: Weakness, anyone: Id, trust: Trust) -> Person {
+  user = match weakness.flaw {
+    :untrusted_owner => weakness.node.owner
+    :sticky_entry(entry) => entry.owner
+    :writable(_) | :sticky_vacancy(_) => anyone
+  }
+
+  needs_group = weakness.node.strangers_who_write(trust) is some(:group)
+  Person { user, groups: if needs_group { [weakness.node.group] } else { [] } }
+}
+
 // Lists each weakness once, in the order in which the trail meets them.
 pub fn find(trail: Trail, trust: Trust) -> List<Weakness> {
   // Every folder that a stranger could use is listed, and not just the first.
@@ -49,8 +61,18 @@ pub fn find(trail: Trail, trust: Trust) -> List<Weakness> {
   }
 
   claim every person: Person {
-    if is_stranger(person, trust) and trail.end is :reached(target) and can_write(person, target) {
+    if is_stranger(person, trust) and trail.end is :reached(target) and can_alter(person, target) {
       lists(result, target)
+    }
+  }
+
+  // There are no false alarms: unless everyone is trusted, a stranger could use each listed place.
+  claim every anyone: Person {
+    every weakness in result {
+      person = culprit(weakness, anyone.user, trust)
+      if is_stranger(anyone, trust) {
+        is_stranger(person, trust) and can_tamper_at(person, weakness.node, trail)
+      }
     }
   }
 
@@ -78,6 +100,13 @@ pub fn judge(trail: Trail, trust: Trust) -> Finding {
   // If any stranger could tamper with any step, the path is called weak.
   claim every person: Person {
     if is_stranger(person, trust) and can_tamper(person, trail) { result.verdict == :weak }
+  }
+
+  // And unless everyone is trusted, it's only called weak then.
+  claim every anyone: Person {
+    if is_stranger(anyone, trust) and result.verdict == :weak {
+      any person: Person { is_stranger(person, trust) and can_tamper(person, trail) }
+    }
   }
 
   // A path is only denied the verdict safe for a reason that's reported.
