@@ -6,12 +6,14 @@ import ./quoting { quote }
 import ./weaknesses { Weakness }
 
 // Takes write permission on `node` away from `writers`.
-pub data Change {
-  node: Frozen<Node>,
-  writers: Writers,
-  paths_protected: Size = 0,  // those on which it closes a weakness
-  paths_made_safe: Size = 0,  // those that need nothing else
+pub type Change {
+  pub readonly node: Frozen<Node>,
+  pub readonly writers: Writers,
+  pub readonly paths_protected: Size = 0,  // those on which it closes a weakness
+  pub readonly paths_made_safe: Size = 0,  // those that need nothing else
 }
+  // No command names a character device, or a link, which chmod could follow to one.
+  claim @node.kind is :file | :folder
 
 pub fn Change.new_mode(self) -> Mode {
   // No bit is added, and only the group's and others' write bits can go.
