@@ -23,6 +23,17 @@ PEOPLE = [
     for groups in ((), (STRANGERS,), (MY_GROUP,))
 ]
 NAMES = ["a", "b", "c"]
+NULL = (stat.S_IFCHR, os.makedev(1, 3))
+# The null device, the zero device, two whose numbers are like null's, a block device with its very
+# numbers, a pipe and a socket.
+SPECIAL_FILES = [NULL] * 3 + [
+    (stat.S_IFCHR, os.makedev(1, 5)),
+    (stat.S_IFCHR, os.makedev(1, 259)),
+    (stat.S_IFCHR, os.makedev(257, 3)),
+    (stat.S_IFBLK, os.makedev(1, 3)),
+    (stat.S_IFIFO, 0),
+    (stat.S_IFSOCK, 0),
+]
 
 
 def may(person, info, wanted):
@@ -41,6 +52,13 @@ def may_swap(person, folder, name):
         return False
     entry = os.path.join(folder, name)
     return not os.path.lexists(entry) or os.lstat(entry).st_uid == person[0]
+
+
+def may_alter(person, target):
+    info = os.stat(target)
+    if (stat.S_IFMT(info.st_mode), info.st_rdev) == NULL:
+        return person[0] == info.st_uid
+    return may(person, info, 3 if stat.S_ISDIR(info.st_mode) else 2)
 
 
 def lookups(path, links):
@@ -71,8 +89,7 @@ def model(path):
     made, _ = lookups(path, [])
     uses = {(at, who) for at, name in made for who in PEOPLE if may_swap(who, at, name)}
     if os.path.exists(path):
-        wanted = 3 if os.path.isdir(path) else 2
-        uses |= {(os.path.realpath(path), who) for who in PEOPLE if may(who, os.stat(path), wanted)}
+        uses |= {(os.path.realpath(path), who) for who in PEOPLE if may_alter(who, path)}
     return "WEAK" if uses else "SAFE" if os.path.exists(path) else "UNKNOWN", uses
 
 
@@ -80,12 +97,24 @@ def random_path(rng):
     return "/".join(rng.choices(NAMES * 4 + [".", ".."], k=rng.randint(1, 3)))
 
 
+def make_special_file(path, kind, numbers):
+    try:
+        os.mknod(path, kind, numbers)
+    except PermissionError:  # Making a device takes a privilege. The links to /dev need none.
+        path.touch()
+
+
 def fill(rng, top, folder, depth):
     for name in NAMES:
         path = folder / name
-        kind = rng.choice(["folder"] * (4 - depth) * (depth < 3) + ["file", "link"])
-        if kind == "link":
+        kind = rng.choice(["folder"] * (4 - depth) * (depth < 3) + ["file", "link", "special"])
+        if kind == "link" and rng.random() < 0.2:
+            path.symlink_to(rng.choice(["/dev/null", "/dev/zero"]))
+        elif kind == "link":
             path.symlink_to(rng.choice(["", "../", f"{top}/"]) + random_path(rng))
+        elif kind == "special":
+            make_special_file(path, *rng.choice(SPECIAL_FILES))
+            path.chmod(rng.choice([0o644, 0o620, 0o646, 0o666, 0o666]))
         elif kind == "file":
             path.touch()
             path.chmod(rng.choice([0o755] * 6 + [0o664, 0o646, 0o666]))
@@ -114,6 +143,8 @@ def check_verdicts(run, expected):
         places = set(re.findall(r"weakness: .* (/\S*) \(mode", details))
         wanted, uses = expected[path]
         assert (verdict, places) == (wanted, {at for at, _ in uses}), (path, details, uses)
+        devices = set(re.findall(r"weakness: device (/\S*)", details))
+        assert devices == {at for at in places if Path(at).is_char_device()}, (path, details)
         assert ("not inspected" in details) == (not os.path.exists(path)), (path, details)
     verdicts = {verdict for verdict, _ in expected.values()}
     assert run.returncode == (1 if "WEAK" in verdicts else 3 if "UNKNOWN" in verdicts else 0)
@@ -125,8 +156,15 @@ def check_changes(report, before):
     ranks = [(int(protected), int(made_safe)) for protected, made_safe, *_ in changes]
     assert ranks == sorted(ranks, reverse=True)
 
+    # Any other kind of target gets a change, if a stranger who owns nothing could write to it.
+    for path in before:
+        if os.path.exists(path) and not Path(path).is_char_device():
+            if any(may_alter(who, path) for who in PEOPLE if who[0] == PASSERBY):
+                assert os.path.realpath(path) in (place for *_, place in changes), path
+
     safe_before = count_safe(before)
     for protected, made_safe, old, new, command, place in changes:
+        assert not Path(place).is_char_device(), command
         assert place.startswith(f"{TOP}/"), "a change outside the test's folder"
         assert stat.S_IMODE(os.stat(place).st_mode) == int(old, 8)
         subprocess.run(command.split(), check=True)
@@ -144,20 +182,23 @@ def check_changes(report, before):
 
 
 os.umask(0o022)
-seen, changes_checked = [], 0
-for seed in range(40):
+seen, changes_checked, ends_at_device = [], 0, 0
+for seed in range(60):
     print("seed", seed, flush=True)
     rng = random.Random(seed)
     top = TOP / str(seed) / "1/2/3/4/5/6"  # Deep enough that `..` stays in the test's folder.
     top.mkdir(parents=True)
+    (TOP / str(seed)).chmod(0o700)  # Nobody really gets to use the devices in it.
     fill(rng, top, top, 0)
     expected = {path: model(path) for path in (f"{top}/{random_path(rng)}" for _ in range(40))}
     run = audit(expected)
     check_verdicts(run, expected)
     changes_checked += check_changes(run.stdout, expected)
     seen += [verdict for verdict, _ in expected.values()]
+    ends_at_device += sum(Path(path).is_char_device() for path in expected)
 
 # The trees have to be varied enough to show something.
-counts = [seen.count(verdict) for verdict in ("SAFE", "WEAK", "UNKNOWN")] + [changes_checked]
-print("safe, weak, unknown, changes:", counts)
+counts = [seen.count(verdict) for verdict in ("SAFE", "WEAK", "UNKNOWN")]
+counts += [changes_checked, ends_at_device]
+print("safe, weak, unknown, changes, devices:", counts)
 assert min(counts) >= 40
