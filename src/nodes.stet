@@ -18,6 +18,9 @@ pub data Node { path: Text, kind: Kind, mode: Mode, owner: Id, group: Id, identi
 
 pub fn Node.is_sticky(self) -> Bool { (@mode & 0o1000) != 0 }
 
+// It's known by its numbers, whatever its name.
+pub fn Node.is_null_device(self) -> Bool { @kind is :device(1, 3) }
+
 // Whoever isn't trusted is called a stranger.
 pub data Trust { users: List<Id> = [], groups: List<Id> = [] }
 

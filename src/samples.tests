@@ -18,6 +18,10 @@ pub fn file(path: Str, mode: Mode = 0o555, owner: Id = 0, group: Id = 0) -> Froz
   node(path, :file, mode, owner, group)
 }
 
+pub fn device(path: Str, major: Int, minor: Int, owner: Id = 0) -> Frozen<Node> {
+  node(path, :device(major, minor), 0o666, owner, 0)
+}
+
 pub fn link(path: Str, target: Str, owner: Id = 0) -> Frozen<Node> {
   node(path, :link(target), 0o777, owner, 0)
 }

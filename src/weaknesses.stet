@@ -28,6 +28,13 @@ fn mode_flaw(crossing: Crossing, trust: Trust) -> Flaw? {
   }
 }
 
+// The flaw that a mode has at the end of a trail. The sticky bit is no help to a folder there, such
+// as cron.d, since strangers can add to it.
+fn target_flaw(target: Node, trust: Trust) -> Flaw? {
+  if target.is_null_device() { return none }  // No write changes what's read from it.
+  :writable(try target.strangers_who_write(trust))
+}
+
 fn add_weaknesses(edit found: List<Weakness>, node: Frozen<Node>, of_mode: Flaw?, trust: Trust) {
   if not trust.has_user(node.owner) { found.push_unique(Weakness { node, flaw: :untrusted_owner }) }
   if of_mode is some(flaw) { found.push_unique(Weakness { node, flaw }) }
@@ -81,11 +88,8 @@ pub fn find(trail: Trail, trust: Trust) -> List<Weakness> {
     add_weaknesses(edit found, crossing.folder, mode_flaw(crossing, trust), trust)
   }
 
-  // The sticky bit is no help to a folder at the end, such as cron.d, since strangers can add to
-  // it.
   if trail.end is :reached(target) {
-    flaw = target.strangers_who_write(trust).map(writers => Flaw.writable(writers))
-    add_weaknesses(edit found, target, flaw, trust)
+    add_weaknesses(edit found, target, target_flaw(target, trust), trust)
   }
 
   found

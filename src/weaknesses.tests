@@ -1,4 +1,4 @@
-import ./samples { file, folder, link }
+import ./samples { device, file, folder, link }
 import ./trails { Gap, Lookup }
 
 const trust = Trust { users: [7], groups: [70] }
@@ -56,6 +56,18 @@ test "the target is judged too, and the sticky bit doesn't help it" {
   expect target_flaws(file("/job", 0o622)) == [:writable(:both)]
   expect target_flaws(file("/job", 0o444, owner: 8)) == [:untrusted_owner]
   expect target_flaws(folder("/jobs", 0o1777)) == [:writable(:both)]
+}
+
+test "the null device is known by its numbers, and not by its name" {
+  expect target_flaws(device("/sink", 1, 3)) == []
+  expect target_flaws(file("/dev/null", 0o666)) == [:writable(:both)]
+  (major, minor) = each((1, 5), (4, 3), (3, 1))
+  expect target_flaws(device("/dev/null", major, minor)) == [:writable(:both)]
+}
+
+test "a stranger's device is weak, even the null device" {
+  expect target_flaws(device("/dev/null", 1, 3, owner: 8)) == [:untrusted_owner]
+  expect target_flaws(device("/dev/zero", 1, 5, owner: 8)) == [:untrusted_owner, :writable(:both)]
 }
 
 test "a folder that's crossed twice is reported once" {
