@@ -45,11 +45,13 @@ pub data Plan {
   safe_afterward: Size,  // how many paths would be safe with all of the changes
 }
 
-// A sticky folder's own flaws propose nothing. It's shared on purpose, as /tmp is.
+// A sticky folder's own flaws propose nothing. It's shared on purpose, as /tmp is. Nor does a
+// character device, whose mode other programs rely on.
 fn propose(paths: [Audited]) -> Map<Identity, Change> {
   var changes = Map<Identity, Change>()
   for audited in paths {
     for weakness in audited.finding.weaknesses {
+      if weakness.node.kind is not :file | :folder { continue }
       if weakness.flaw is :writable(writers) and not changes.has(weakness.node.identity) {
         changes[weakness.node.identity] = Change { node: weakness.node, writers }
       }

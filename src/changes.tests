@@ -1,5 +1,5 @@
 import ./nodes { Trust }
-import ./samples { file, folder, link, resolve_in }
+import ./samples { device, file, folder, link, resolve_in }
 
 fn plan_for(tree: [Frozen<Node>], paths: [Str]) -> Plan {
   plan(paths.map(path => Audited.of(path, resolve_in(tree, path), Trust { groups: [70] })))
@@ -34,6 +34,20 @@ test "no mode makes up for an untrusted owner" {
   planned = plan_for([folder("/"), file("/a", 0o666, owner: 8), file("/b", owner: 8)], ["/a", "/b"])
   expect summary(planned) == ["chmod go-w /a 1 0"]
   expect planned.safe_afterward == 0
+}
+
+test "a device gets no change, and no change makes a path safe that it leaves weak" {
+  tree = [
+    folder("/"),
+    folder("/a", 0o777),
+    device("/a/null", 1, 3),
+    device("/a/planted", 1, 3, owner: 8),
+    device("/a/zero", 1, 5),
+  ]
+
+  planned = plan_for(tree, ["/a/null", "/a/planted", "/a/zero"])
+  expect summary(planned) == ["chmod go-w /a 3 1"]
+  expect planned.safe_afterward == 1
 }
 
 test "a sticky folder is only closed if it was itself named" {

@@ -42,6 +42,8 @@ fn explain(weakness: Weakness) -> Text {
   node = weakness.node
   match weakness.flaw {
     :untrusted_owner => "Untrusted user {node.owner} owns it, and can change it whatever its mode. It needs a trusted owner."
+    :writable(writers) if node.kind is :device(_, _) =>
+      "{who(writers, node.group)} can write to it. Use a protected file instead."
     :writable(writers) => "{who(writers, node.group)} can {writer_power(node)}."
     :sticky_entry(entry) => "Untrusted user {entry.owner} owns {quote(entry.path)}, and so can replace it. It needs a trusted owner."
     :sticky_vacancy(path) =>
