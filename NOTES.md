@@ -1,14 +1,7 @@
 # Notes
 
 ## Open questions
-- **What does it take to "protect" a path?** Here a change protects each path on which it closes a
-  weakness, even if that path has others. The report also says how many it makes safe by itself,
-  which breaks ties.
-- **Should a sticky folder on the way be closed?** Taking write permission from /tmp would protect a
-  stranger's link in it, and break the machine. So that's never proposed for a sticky folder that is
-  only crossed. The weakness is reported, with advice.
-- **Is a loose folder weak if the path only leaves it again, as in `open/../job`?** Its writers can't
-  change where `..` leads, but the spec has every crossed folder judged, so it's reported.
+None.
 
 ## Rules that must always hold
 1. A path is never called safe if modes and owners let someone I don't trust swap or change it.
@@ -18,8 +11,18 @@
 5. The change that protects the most paths comes first.
 6. Every verdict says that it rests on modes and owners alone.
 7. No file name can forge a line of the report, or add a command to a proposed one.
+8. No proposed command changes the mode of a character device.
+9. A path that ends at the null device is safe only if nobody untrusted could swap any step on the
+   way.
 
 ## Other rules
+- A change protects each path on which it closes a weakness, even if that path has others. How many
+  it makes safe by itself breaks ties.
+- Closing a sticky folder that's only crossed, such as /tmp, is never proposed, since that would
+  break the machine. The weakness is reported, with advice.
+- A loose folder is weak even if the path only leaves it again, as in `open/../job`.
+- The report calls a character device a device. Block devices, pipes and sockets are called files,
+  and are judged and given changes as files are.
 - A trusted group means that whoever writes as a member of it is trusted. Members aren't looked up.
 - Writing in a folder takes both write and search permission, so a folder of mode 0722 isn't weak.
 - Each folder is judged by itself. A loose one is weak even below a folder that strangers can't

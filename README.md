@@ -46,26 +46,37 @@ on the way, or the target. In a sticky folder such as /tmp, writing only counts 
 owns the entry, or it's missing. A path with no weakness is **safe** if every step was inspected,
 and otherwise **unknown**. Naming a folder doesn't audit the files in it, so name those too.
 
+The null device's mode is no weakness, since nobody can change what's read from it. So a masked
+systemd unit, which is a link to /dev/null, is as safe as the way there. That's the character device
+with numbers 1, 3, whatever its name, and it still needs a trusted owner. Any other character device
+that someone untrusted can write is weak. No change is proposed for one, and no change is counted as
+making such a path safe: use a protected file instead.
+
 It exits with 0 if every path is safe, 1 if any is weak, 3 if none is weak but some are unknown, and
 2 for a bad command line, an unreadable list or lost output.
 
 ## How sure it is
 
 **Proved,** of the steps that were recorded for a path:
-- If an untrusted person could swap an entry on the way, or write to the target, the path is judged
+- If an untrusted person could swap an entry on the way, or alter the target, the path is judged
   weak, and every such place is among its weaknesses. "Could" means by Linux's rules for modes,
-  owners and sticky folders, as src/permissions.stet states them.
+  owners and sticky folders, as src/permissions.stet states them. Whoever owns or can write a target
+  can alter it, except that for the null device only its owner counts.
+- Unless every user is trusted, a path is only judged weak if an untrusted person could do one of
+  those things, and one could at each place that has a weakness.
 - A path is only judged safe if every lookup succeeded and its target was reached. If it was
   reached, and no weakness was found, it is judged safe.
 - Each recorded folder, and the target, is where the walk began or was found in a recorded folder.
 - A proposed mode adds no permission, and its command begins `chmod g-w`, `o-w` or `go-w`. Changes
   are in order of their counts of protected paths.
+- No change is proposed for what was recorded as a character device or a link.
 - Every report ends by saying that it rests on modes and owners alone.
 
-**Only tested:** that the recorded steps are all those that Linux takes, that modes and owners are
-read correctly, that every reported weakness is real, the counts beside each change, the quoting of
-names, the rest of the report's wording, and the exit codes. test/model.py compares audits of random
-trees on the real disk with an independent model, and tries each proposed command.
+**Only tested:** that the recorded steps are all those that Linux takes, that modes, owners, kinds
+of file and device numbers are read correctly, the reason given for each weakness, which changes are
+proposed and the counts beside them, the path in each command, the quoting of names, the rest of the
+report's wording, and the exit codes. test/model.py compares audits of random trees on the real disk
+with an independent model, and tries each proposed command.
 
 **Checked on every run:** a path isn't safe unless Linux, given the whole path, reaches the same file.
 The limits in package.stet keep the program from writing files or starting other programs.
