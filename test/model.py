@@ -97,11 +97,13 @@ def random_path(rng):
     return "/".join(rng.choices(NAMES * 4 + [".", ".."], k=rng.randint(1, 3)))
 
 
-def make_special_file(path, kind, numbers):
+def make_special_file(path, special, mode):
     try:
-        os.mknod(path, kind, numbers)
-    except PermissionError:  # Making a device takes a privilege. The links to /dev need none.
-        path.touch()
+        os.mknod(path, *special)
+    except PermissionError:  # Making a device takes a privilege, and linking to one doesn't.
+        path.symlink_to("/dev/null" if special == NULL else "/dev/zero")
+    else:
+        path.chmod(mode)
 
 
 def fill(rng, top, folder, depth):
@@ -113,8 +115,8 @@ def fill(rng, top, folder, depth):
         elif kind == "link":
             path.symlink_to(rng.choice(["", "../", f"{top}/"]) + random_path(rng))
         elif kind == "special":
-            make_special_file(path, *rng.choice(SPECIAL_FILES))
-            path.chmod(rng.choice([0o644, 0o620, 0o646, 0o666, 0o666]))
+            special = rng.choice(SPECIAL_FILES)
+            make_special_file(path, special, rng.choice([0o644, 0o620, 0o646, 0o666, 0o666]))
         elif kind == "file":
             path.touch()
             path.chmod(rng.choice([0o755] * 6 + [0o664, 0o646, 0o666]))
