@@ -1,6 +1,8 @@
 // Judges a trail: finds each way in which a stranger could swap or change what it leads to.
 import ./nodes { Id, Node, Trust, Writers }
-import ./permissions { Person, can_alter, can_swap, can_tamper, can_tamper_at, is_stranger }
+import ./permissions {
+  Person, can_alter, can_swap, can_tamper, can_tamper_at, can_write, is_stranger,
+}
 import ./trails { Crossing, Trail }
 
 pub type Flaw =
@@ -45,15 +47,16 @@ spec fn lists(found: [Weakness], node: Frozen<Node>) -> Bool {
 }
 
 // Someone who could use this weakness. Where it needs no particular user, it's `anyone`.
-spec fn culprit(weakness: Weakness, anyone: Id, trust: Trust) -> Person {
+spec fn culprit(weakness: Weakness, anyone: Id) -> Person {
   user = match weakness.flaw {
     :untrusted_owner => weakness.node.owner
     :sticky_entry(entry) => entry.owner
     :writable(_) | :sticky_vacancy(_) => anyone
   }
 
-  needs_group = weakness.node.strangers_who_write(trust) is some(:group)
-  Person { user, groups: if needs_group { [weakness.node.group] } else { [] } }
+  outsider = Person { user, groups: [] }
+  if can_write(outsider, weakness.node) { return outsider }
+  Person { user, groups: [weakness.node.group] }
 }
 
 // Lists each weakness once, in the order in which the trail meets them.
@@ -76,7 +79,7 @@ pub fn find(trail: Trail, trust: Trust) -> List<Weakness> {
   // There are no false alarms: unless everyone is trusted, a stranger could use each listed place.
   claim every anyone: Person {
     every weakness in result {
-      person = culprit(weakness, anyone.user, trust)
+      person = culprit(weakness, anyone.user)
       if is_stranger(anyone, trust) {
         is_stranger(person, trust) and can_tamper_at(person, weakness.node, trail)
       }
