@@ -87,7 +87,14 @@ pub fn find(trail: Trail, trust: Trust) -> List<Weakness> {
   }
 
   var found = List<Weakness>()
-  for crossing in trail.crossings {
+  for at, crossing in trail.crossings {
+    // The prover can find this by itself, but only by a long search.
+    invariant every done in trail.crossings[..at] {
+      if not trust.has_user(done.folder.owner) or mode_flaw(done, trust) is not none {
+        lists(found, done.folder)
+      }
+    }
+
     add_weaknesses(edit found, crossing.folder, mode_flaw(crossing, trust), trust)
   }
 
