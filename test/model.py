@@ -9,6 +9,8 @@ import random
 import re
 import stat
 import subprocess
+from collections import Counter
+from functools import cache
 from pathlib import Path
 
 ME, FRIEND, STRANGER, PASSERBY = os.getuid(), 60001, 60002, 60003
@@ -84,17 +86,25 @@ def lookups(path, links):
     return made, True
 
 
+@cache  # Only modes change once a tree is built.
+def route(working_folder, path):
+    """Returns the lookups, the links among them, and the path's end if it has one."""
+    links = []
+    made, _ = lookups(os.path.join(working_folder, path), links)
+    return made, links, [os.path.realpath(path)] if os.path.exists(path) else []
+
+
 def model(path):
     """Returns the verdict, and for each weak place, who could use it."""
-    made, _ = lookups(path, [])
-    uses = {(at, who) for at, name in made for who in PEOPLE if may_swap(who, at, name)}
-    if os.path.exists(path):
-        uses |= {(os.path.realpath(path), who) for who in PEOPLE if may_alter(who, path)}
-    return "WEAK" if uses else "SAFE" if os.path.exists(path) else "UNKNOWN", uses
+    made, _, ends = route(os.getcwd(), path)
+    uses = {(at, who) for at, name in set(made) for who in PEOPLE if may_swap(who, at, name)}
+    uses |= {(end, who) for end in ends for who in PEOPLE if may_alter(who, end)}
+    return "WEAK" if uses else "SAFE" if ends else "UNKNOWN", uses
 
 
 def random_path(rng):
-    return "/".join(rng.choices(NAMES * 4 + [".", ".."], k=rng.randint(1, 3)))
+    names = rng.choices(NAMES * 4 + [".", ".."], k=rng.randint(1, 3))
+    return rng.choice(["/"] * 9 + ["//"]).join(names) + rng.choice([""] * 8 + ["/", "//"])
 
 
 def make_special_file(path, special, mode):
@@ -129,17 +139,45 @@ def fill(rng, top, folder, depth):
             os.lchown(path, owner, rng.choice([MY_GROUP, FRIENDS, STRANGERS]))
 
 
-def audit(paths):
+def add_hard_links(rng, top):
+    """Turns some entries into second names for others, and returns those pairs of names."""
+    entries = sorted(
+        os.path.join(folder, name)
+        for folder, folders, others in os.walk(top)
+        for name in folders + others
+    )
+    entries = [path for path in entries if not stat.S_ISDIR(os.lstat(path).st_mode)]
+    names = []
+    for path in entries:
+        original = rng.choice(entries)
+        if original != path and rng.random() < 0.3:
+            os.unlink(path)
+            os.link(original, path, follow_symlinks=False)
+            names += [original, path]
+    return names
+
+
+def audit(paths, *options):
     trust = [f"-u{user}" for user in TRUSTED_USERS] + [f"-g{group}" for group in TRUSTED_GROUPS]
-    return subprocess.run([os.environ["PROGRAM"], *trust, *paths], capture_output=True, text=True)
+    command = [os.environ["PROGRAM"], *trust, *options, *paths]
+    return subprocess.run(command, capture_output=True, text=True)
 
 
-def count_safe(paths):
-    return sum(model(path)[0] == "SAFE" for path in paths)
+def sections_of(report):
+    return re.findall(r"^(SAFE|WEAK|UNKNOWN) (.*)\n((?:  .*\n)*)", report, re.M)
+
+
+def identity(path):
+    info = os.stat(path)
+    return info.st_dev, info.st_ino
+
+
+def count_safe(judged):
+    return sum(verdict == "SAFE" for verdict, _ in judged.values())
 
 
 def check_verdicts(run, expected):
-    sections = re.findall(r"^(SAFE|WEAK|UNKNOWN) (.*)\n((?:  .*\n)*)", run.stdout, re.M)
+    sections = sections_of(run.stdout)
     assert [path for _, path, _ in sections] == list(expected)
     for verdict, path, details in sections:
         places = set(re.findall(r"weakness: .* (/\S*) \(mode", details))
@@ -152,39 +190,71 @@ def check_verdicts(run, expected):
     assert run.returncode == (1 if "WEAK" in verdicts else 3 if "UNKNOWN" in verdicts else 0)
 
 
+def check_routes(report):
+    """Checks that --verbose lists every folder and link on the way, and not just the weak ones."""
+    for _, path, details in sections_of(report):
+        made, links, ends = route(os.getcwd(), path)
+        assert re.findall(r"through link (\S*)", details) == links, (path, details)
+        assert re.findall(r"^  to .* (/\S*) \(mode", details, re.M) == ends, (path, details)
+        # After a final slash, the last folder is listed as crossed too.
+        crossed = re.findall(r"through .*folder (\S*)", details)
+        assert {*crossed, *ends} == {at for at, _ in made} | {*ends}, (path, details)
+
+
 def check_changes(report, before):
     pattern = r"Protects (\d+) .* makes (\d+) .*mode (\d+) to (\d+)\):\n +(chmod \S+ (.*))"
     changes = re.findall(pattern, report)
     ranks = [(int(protected), int(made_safe)) for protected, made_safe, *_ in changes]
     assert ranks == sorted(ranks, reverse=True)
 
+    # A file gets one change, however many names it has.
+    changed = [identity(place) for *_, place in changes]
+    assert len(set(changed)) == len(changed)
+
     # Any other kind of target gets a change, if a stranger who owns nothing could write to it.
     for path in before:
         if os.path.exists(path) and not Path(path).is_char_device():
             if any(may_alter(who, path) for who in PEOPLE if who[0] == PASSERBY):
-                assert os.path.realpath(path) in (place for *_, place in changes), path
+                assert identity(path) in changed, path
 
-    safe_before = count_safe(before)
     for protected, made_safe, old, new, command, place in changes:
         assert not Path(place).is_char_device(), command
         assert place.startswith(f"{TOP}/"), "a change outside the test's folder"
         assert stat.S_IMODE(os.stat(place).st_mode) == int(old, 8)
         subprocess.run(command.split(), check=True)
         assert stat.S_IMODE(os.stat(place).st_mode) == int(new, 8) and int(new, 8) & ~int(old, 8) == 0
-        assert sum(model(path)[1] < before[path][1] for path in before) == int(protected), command
-        assert count_safe(before) - safe_before == int(made_safe), command
+        after = {path: model(path) for path in before}
+        assert sum(after[path][1] < before[path][1] for path in before) == int(protected), command
+        assert count_safe(after) - count_safe(before) == int(made_safe), command
         os.chmod(place, int(old, 8))
 
     for *_, command, _ in changes:
         subprocess.run(command.split(), check=True)
     if changes:
-        assert f"every change made, {count_safe(before)} of" in report
+        after = {path: model(path) for path in before}
+        assert f"every change made, {count_safe(after)} of" in report
     assert "chmod" not in audit(before).stdout
     return len(changes)
 
 
+def features(paths):
+    """Names the cases that these paths try, once for each path."""
+    names = {}
+    for path, (verdict, _) in paths.items():
+        yield verdict
+        if not path.startswith("/"):
+            yield f"relative and {verdict}"
+        if path.endswith("/") and os.path.exists(path.rstrip("/")):
+            yield "slash after a folder" if os.path.isdir(path) else "slash after a file"
+        if Path(path).is_char_device():
+            yield "device"
+        elif verdict == "WEAK" and os.path.exists(path):
+            if names.setdefault(identity(path), os.path.realpath(path)) != os.path.realpath(path):
+                yield "weak, by a second name"
+
+
 os.umask(0o022)
-seen, changes_checked, ends_at_device = [], 0, 0
+seen = Counter()
 for seed in range(60):
     print("seed", seed, flush=True)
     rng = random.Random(seed)
@@ -192,15 +262,17 @@ for seed in range(60):
     top.mkdir(parents=True)
     (TOP / str(seed)).chmod(0o700)  # Nobody really gets to use the devices in it.
     fill(rng, top, top, 0)
-    expected = {path: model(path) for path in (f"{top}/{random_path(rng)}" for _ in range(40))}
+    linked = add_hard_links(rng, top)
+    os.chdir(rng.choice(sorted(folder for folder, _, _ in os.walk(top))))
+    starts = [f"{top}/"] * 40 + [os.path.relpath(top) + "/"] * 10 + [""] * 10
+    paths = [start + random_path(rng) for start in starts] + linked[:20]
+    expected = {path: model(path) for path in paths}
     run = audit(expected)
     check_verdicts(run, expected)
-    changes_checked += check_changes(run.stdout, expected)
-    seen += [verdict for verdict, _ in expected.values()]
-    ends_at_device += sum(Path(path).is_char_device() for path in expected)
+    check_routes(audit(expected, "--verbose").stdout)
+    seen["changes"] += check_changes(run.stdout, expected)
+    seen.update(features(expected))
 
 # The trees have to be varied enough to show something.
-counts = [seen.count(verdict) for verdict in ("SAFE", "WEAK", "UNKNOWN")]
-counts += [changes_checked, ends_at_device]
-print("safe, weak, unknown, changes, devices:", counts)
-assert min(counts) >= 40
+print(seen)
+assert len(seen) == 11 and min(seen.values()) >= 40
