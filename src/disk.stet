@@ -4,13 +4,13 @@ import io
 import system
 import unix
 import ./nodes { Identity, Kind, Mode, Node }
-import ./resolver { Sight }
+import ./resolver
+import ./surveys { Sight, Survey }
 import ./trails { Gap, Trail }
 
-// Each place is looked at once, so all the paths of an audit are judged by the same facts.
-pub type Inspector { seen: Map<Text, Sight> }
+pub type Inspector { survey: Survey }
 
-pub fn Inspector.new() -> Inspector { Inspector { seen: Map() } }
+pub fn Inspector.new() -> Inspector { Inspector { survey: Survey.new() } }
 
 // A link may lead anywhere, and following it there is the point of the audit.
 fn place(path: Str) -> Path { system.any_path(path) }
@@ -80,5 +80,5 @@ pub fn Inspector.trace(edit self, path: Str) -> Trail {
   // This comes first, since it mounts any automounted folders on the way. Until then, they'd show
   // the mode of the mount point.
   expected = destination(absolute)
-  confirm(resolver.resolve(absolute, at => @seen.get_or_insert_by(at, () => look(at))), expected)
+  confirm(resolver.resolve(absolute, edit @survey, look), expected)
 }

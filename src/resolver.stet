@@ -1,12 +1,10 @@
 // Resolves a path one name at a time, as Linux does, and records each folder that it crosses.
 import ./nodes { Node }
+import ./surveys { Sight, Survey }
 import ./trails { Crossing, End, Gap, Lookup, Obstacle, Trail }
 
 // Linux gives up on a path after following this many links.
 const max_links = 40
-
-// What is at an absolute path. A link there isn't followed.
-pub type Sight = found(Frozen<Node>) | missing | unreadable(reason: Text)
 
 // A resolution that's under way.
 type Walk {
@@ -49,7 +47,7 @@ fn Walk.enter(edit self, entry: Frozen<Node>) -> End? {
 }
 
 // Looks up the next name. Returns the end of the trail, once it has come to that.
-fn Walk.step(edit self, look: fn(Str) -> Sight) -> End? {
+fn Walk.step(edit self, edit survey: Survey, look: fn(Str) -> Sight) -> End? {
   folder = @folder()
   name = @names_left.pop() else return :reached(folder)
   if name == "." or name == ".." {
@@ -59,7 +57,7 @@ fn Walk.step(edit self, look: fn(Str) -> Sight) -> End? {
   }
 
   path: Text = if @below_root.is_empty() { "/{name}" } else { "{folder.path}/{name}" }
-  match look(path) {
+  match survey.at(path, look) {
     :found(entry) => {
       @crossings.push(Crossing { folder, lookup: :found(entry) })
       @enter(entry)
@@ -90,8 +88,8 @@ spec fn is_unbroken(trail: Trail) -> Bool {
     and if trail.end is :reached(target) { has_known_way_in(target, first.folder, trail.crossings) }
 }
 
-// Resolves `path` from the root folder.
-pub fn resolve(path: Str, look: fn(Str) -> Sight) -> Trail {
+// Resolves `path` from the root folder. It calls `look` for the places that the survey lacks.
+pub fn resolve(path: Str, edit survey: Survey, look: fn(Str) -> Sight) -> Trail {
   // A trail only reaches its target if every lookup succeeded.
   claim if result.end is :reached(_) {
     every crossing in result.crossings { was_inspected(crossing) }
@@ -100,7 +98,7 @@ pub fn resolve(path: Str, look: fn(Str) -> Sight) -> Trail {
   // No folder on the way down from the first is left off the record.
   claim is_unbroken(result)
 
-  root = match look("/") {
+  root = match survey.at("/", look) {
     :found(node) => node
     :missing => return Trail { crossings: [], end: stop("/", :missing) }
     :unreadable(reason) => return Trail { crossings: [], end: stop("/", :unreadable(reason)) }
@@ -123,6 +121,6 @@ pub fn resolve(path: Str, look: fn(Str) -> Sight) -> Trail {
       has_known_way_in(crossing.folder, walk.root, walk.crossings)
     }
 
-    if walk.step(look) is some(end) { return Trail { crossings: walk.crossings, end } }
+    if walk.step(edit survey, look) is some(end) { return Trail { crossings: walk.crossings, end } }
   }
 }

@@ -51,3 +51,15 @@ test "forty links are followed, and no more" {
   expect resolve_in(tree, "/40").end == :reached(file("/0"))
   expect resolve_in(tree, "/41").end == stop("/1", :too_many_links)
 }
+
+test "a place is looked at once, however many paths cross it" {
+  var survey = Survey.new(), asked = List<Text>()
+  for path in ["/a/b", "/a/../a/c"] {
+    _ = resolve(path, edit survey, at => {
+      asked.push(at)
+      :found(folder(at))
+    })
+  }
+
+  expect asked == ["/", "/a", "/a/b", "/a/c"]
+}

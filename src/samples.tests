@@ -1,6 +1,7 @@
 // Builds trees in memory for the tests.
 import ./nodes { Id, Identity, Kind, Mode, Node }
 import ./resolver
+import ./surveys { Survey }
 import ./trails { Trail }
 
 fn node(path: Str, kind: Kind, mode: Mode, owner: Id, group: Id) -> Frozen<Node> {
@@ -28,7 +29,8 @@ pub fn link(path: Str, target: Str, owner: Id = 0) -> Frozen<Node> {
 
 // Anything named `secret` is unreadable.
 pub fn resolve_in(tree: [Frozen<Node>], path: Str) -> Trail {
-  resolver.resolve(path, at => {
+  var survey = Survey.new()
+  resolver.resolve(path, edit survey, at => {
     if at.ends_with("/secret") { return :unreadable("access is denied") }
     if tree.first_where(node => node.path == at) is some(node) { :found(node) } else { :missing }
   })
