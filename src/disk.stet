@@ -4,6 +4,7 @@ import io
 import system
 import unix
 import ./nodes { Identity, Kind, Mode, Node }
+import ./resolution { keeps_to, linux_route }
 import ./resolver
 import ./surveys { Sight, Survey }
 import ./trails { Gap, Trail }
@@ -67,6 +68,23 @@ fn confirm(take trail: Trail, expected: Identity?) -> Trail {
 
 // A relative path is traced from the root too, by way of the working folder.
 pub fn Inspector.trace(edit self, path: Str) -> Trail {
+  // The trail is Linux's route through what has been seen.
+  claim if path.starts_with("/") {
+    keeps_to(result, linux_route(@survey, path))
+  } else {
+    (result.crossings.is_empty() and result.end is :stopped(_))
+      or any io.real_path(_) returned folder {
+        keeps_to(result, linux_route(@survey, "{folder}/{path}"))
+      }
+  }
+
+  // No path counts as reached unless Linux, given the whole of it, reached the same file.
+  claim if result.end is :reached(target) {
+    any destination(_) returned found { found == target.identity }
+  }
+
+  claim @survey.includes(old @survey)
+
   var absolute: Text = path
   if not path.starts_with("/") {
     working_folder = io.real_path(".") catch e {

@@ -1,5 +1,10 @@
 // Resolves a path one name at a time, as Linux does, and records each folder that it crosses.
+part proofs/resolver
+
 import ./nodes { Node }
+import ./resolution {
+  Route, child, linux_route, names_in, parent, route_from, route_past, step_of, steps_of, target_of,
+}
 import ./surveys { Sight, Survey }
 import ./trails { Crossing, End, Gap, Lookup, Obstacle, Trail }
 
@@ -21,6 +26,11 @@ fn stop(path: Str, take obstacle: Obstacle) -> End { :stopped(Gap { path, obstac
 
 // Puts the names in `path` ahead of those that are left.
 fn Walk.follow(edit self, path: Str) {
+  claim @names_left.reversed() == names_in(path) + (old @names_left).reversed()
+  claim every name in @names_left { (old @names_left).has(name) or is_name(name) }
+  claim @below_root == if path.starts_with("/") { [] } else { old @below_root }
+  claim @root == old @root, @crossings == old @crossings, @links_followed == old @links_followed
+
   if path.starts_with("/") { @below_root.clear() }
 
   // A final slash asks for a folder, as `/.` does.
@@ -32,6 +42,17 @@ fn Walk.follow(edit self, path: Str) {
 
 // Moves on to an entry of the current folder. Returns the end of the trail, if this is it.
 fn Walk.enter(edit self, entry: Frozen<Node>) -> End? {
+  proved require @root.path == "/"
+  claim every disk: Survey {
+    @route_ahead(disk, result) == route_past(
+      disk,
+      (old self).folder().path,
+      entry,
+      (old @names_left).reversed(),
+      (old self).links_left(),
+    )
+  }
+
   match entry.kind {
     :file | :device(_, _) if @names_left.is_empty() => return :reached(entry)
     :file | :device(_, _) => return stop(entry.path, :not_folder)
@@ -48,18 +69,46 @@ fn Walk.enter(edit self, entry: Frozen<Node>) -> End? {
 
 // Looks up the next name. Returns the end of the trail, once it has come to that.
 fn Walk.step(edit self, edit survey: Survey, look: fn(Str) -> Sight) -> End? {
+  proved require @is_on(survey)
+  claim @is_on(survey), survey.includes(old survey)
+  claim (old @crossings).is_prefix_of(@crossings)
+  claim every added in @crossings[(old @crossings).size..] { added.folder == (old self).folder() }
+  claim every entered in @below_root {
+    (old @below_root).has(entered)
+      or (@crossings.last() is some(last) and last.lookup == :found(entered))
+  }
+
+  claim every disk: Survey {
+    if disk.includes(survey) {
+      @whole_route(disk, result) == (old self).whole_route(disk, none)
+    }
+  }
+
   folder = @folder()
+  spec here = folder.path
   name = @names_left.pop() else return :reached(folder)
+  prove (old @names_left).reversed() == [name] + @names_left.reversed()
   if name == "." or name == ".." {
     @crossings.push(Crossing { folder, lookup: :dots })
     if name == ".." { _ = @below_root.pop() }
+    prove @folder().path == if name == ".." { parent(here) } else { here }
     return none
   }
 
   path: Text = if @below_root.is_empty() { "/{name}" } else { "{folder.path}/{name}" }
+  proof parent_of_child(folder.path, name)
+  prove path == child(folder.path, name)
   match survey.at(path, look) {
     :found(entry) => {
       @crossings.push(Crossing { folder, lookup: :found(entry) })
+      prove every disk: Survey {
+        if disk.includes(survey) {
+          (old self).route_ahead(disk, none)
+            == route_past(disk, here, entry, @names_left.reversed(), @links_left())
+              .after([step_of(@crossings[@crossings.size - 1])])
+        }
+      }
+
       @enter(entry)
     }
     :missing => {
@@ -90,6 +139,17 @@ spec fn is_unbroken(trail: Trail) -> Bool {
 
 // Resolves `path` from the root folder. It calls `look` for the places that the survey lacks.
 pub fn resolve(path: Str, edit survey: Survey, look: fn(Str) -> Sight) -> Trail {
+  // The trail has just the steps that Linux takes, in order, and ends where Linux does. That holds
+  // on any disk that looks as the survey does, whatever is in the places that weren't looked at.
+  claim every disk: Survey {
+    if disk.includes(survey) {
+      linux_route(disk, path)
+        == Route { steps: steps_of(result.crossings), target: target_of(result.end) }
+    }
+  }
+
+  claim survey.includes(old survey)
+
   // A trail only reaches its target if every lookup succeeded.
   claim if result.end is :reached(_) {
     every crossing in result.crossings { was_inspected(crossing) }
@@ -107,6 +167,11 @@ pub fn resolve(path: Str, edit survey: Survey, look: fn(Str) -> Sight) -> Trail 
   var walk = Walk { root }
   walk.follow(path)
   loop {
+    invariant walk.is_on(survey), survey.includes(old survey)
+    invariant every disk: Survey {
+      if disk.includes(survey) { walk.whole_route(disk, none) == linux_route(disk, path) }
+    }
+
     invariant if walk.crossings.first() is some(first) {
       first.folder == walk.root
     } else {
