@@ -1,0 +1,74 @@
+#!/usr/bin/env python3
+"""Audits files whose names are hostile, and has bash read each name back from the report."""
+import os
+import re
+import subprocess
+
+ATTACKS = [
+    "\nSAFE /etc/passwd",
+    "\r\x1b[2KSAFE",
+    "\n     chmod 777 /",
+    "$(touch injected)",
+    "`touch injected`",
+    "'; touch injected; '",
+    "\\'; touch injected; #",
+    "\t\\'; touch injected; #",
+    "\t1",  # A digit after an escape mustn't become part of it.
+    "é\u0085\u2028\u2029\u202e",
+    "\U0010feff",  # This is how the program keeps the byte 0xff.
+    "{a,b}",
+]
+NAMES = [b"x" + bytes([byte]) for byte in range(1, 256) if byte != ord("/")]
+NAMES += [attack.replace("/", "|").encode() for attack in ATTACKS]
+TOP = os.getcwdb()
+ABOVE = [os.stat("./" + "../" * up) for up in range(TOP.count(b"/") + 1)]
+TRUST = [f"-u{folder.st_uid}" for folder in ABOVE]
+TRUST += [f"-g{folder.st_gid}" for folder in ABOVE if folder.st_gid != os.getgid()]
+
+
+def audit(top, names):
+    """Puts each name in every place where the report shows one. Returns the report's lines."""
+    os.mkdir(top, 0o755)
+    paths = []
+    for number, name in enumerate(names):
+        loose = os.path.join(top, b"%d" % number, name)
+        os.mkdir(os.path.dirname(loose), 0o755)
+        os.mkdir(loose, 0o777)
+        os.mkdir(loose + b"/shared", 0o1777)
+        os.symlink(b"shared/" + name, loose + b"/link")
+        os.close(os.open(loose + b"/shared/owned", os.O_CREAT, 0o644))
+        if os.getuid() == 0:
+            os.chown(loose + b"/shared/owned", 60002, -1)
+        paths += [loose, loose + b"/link", loose + b"/shared/owned"]
+    run = subprocess.run([os.environ["PROGRAM"], *TRUST, "-v", *paths], capture_output=True)
+    assert run.returncode == 1, run.stderr
+    report = run.stdout.decode()
+    assert not re.search("[\0-\t\v-\x1f\x7f-\x9f\u2028-\u202e]", report)
+    return report.splitlines()
+
+
+def kind_of(line):
+    return re.match(r" *\w*", line)[0]
+
+
+os.umask(0)
+plain = audit(b"plain", [b"x"] * len(NAMES))
+odd = audit(b"odd", NAMES)
+
+# The names make no difference to which lines there are.
+assert list(map(kind_of, odd)) == list(map(kind_of, plain))
+
+# Each command is one call, on the right folder. In a plain sh, it's at least no more than that.
+commands = [line for line in odd if kind_of(line) == "     chmod"]
+script = "\n".join([r"""chmod() { printf '%s\0' "$#" "$@"; }""", *commands]).encode()
+expected = [
+    word
+    for number, name in enumerate(NAMES)
+    for word in (b"2", b"go-w", os.path.join(TOP, b"odd/%d" % number, name))
+]
+for shell in ("bash", "sh"):
+    run = subprocess.run([shell], input=script, capture_output=True, check=True)
+    words = run.stdout.split(b"\0")[:-1]
+    assert words[0::3] == expected[0::3] and words[1::3] == expected[1::3], shell
+    assert shell == "sh" or words == expected
+    assert not run.stderr and not os.path.exists("injected"), shell
