@@ -72,10 +72,18 @@ fn Walk.step(edit self, edit survey: Survey, look: fn(Str) -> Sight) -> End? {
   proved require @is_on(survey)
   claim @is_on(survey), survey.includes(old survey)
   claim (old @crossings).is_prefix_of(@crossings)
-  claim every added in @crossings[(old @crossings).size..] { added.folder == (old self).folder() }
+  claim every added in @crossings[(old @crossings).size..] {
+    added.folder == (old self).folder() and (was_inspected(added) or result is some(:stopped(_)))
+  }
+
   claim every entered in @below_root {
     (old @below_root).has(entered)
       or (@crossings.last() is some(last) and last.lookup == :found(entered))
+  }
+
+  claim if result is some(:reached(target)) {
+    target == (old self).folder()
+      or (@crossings.last() is some(last) and last.lookup == :found(target))
   }
 
   claim every disk: Survey {
@@ -172,6 +180,7 @@ pub fn resolve(path: Str, edit survey: Survey, look: fn(Str) -> Sight) -> Trail 
       if disk.includes(survey) { walk.whole_route(disk, none) == linux_route(disk, path) }
     }
 
+    invariant every crossing in walk.crossings { was_inspected(crossing) }
     invariant if walk.crossings.first() is some(first) {
       first.folder == walk.root
     } else {
@@ -186,6 +195,13 @@ pub fn resolve(path: Str, edit survey: Survey, look: fn(Str) -> Sight) -> Trail 
       has_known_way_in(crossing.folder, walk.root, walk.crossings)
     }
 
-    if walk.step(edit survey, look) is some(end) { return Trail { crossings: walk.crossings, end } }
+    outcome = walk.step(edit survey, look)
+
+    // This keeps the search for `is_unbroken` short.
+    prove every crossing in walk.crossings {
+      has_known_way_in(crossing.folder, walk.root, walk.crossings)
+    }
+
+    if outcome is some(end) { return Trail { crossings: walk.crossings, end } }
   }
 }
