@@ -1,19 +1,31 @@
 // The result of auditing some paths.
 import ./nodes { Trust }
 import ./trails { Trail }
-import ./weaknesses { Finding, Verdict }
+import ./weaknesses { Finding, Verdict, are_weaknesses_of }
 
 // `path` is spelled as the administrator gave it.
-pub data Audited { path: Text, trail: Trail, finding: Finding }
+pub type Audited {
+  pub readonly path: Text,
+  pub readonly trail: Trail,
+  pub readonly finding: Finding,
+  pub readonly trust: ProofOnly<Trust>,
+}
+  // The finding is this trail's own.
+  claim are_weaknesses_of(@finding.weaknesses, @trail, @trust)
+  claim (@finding.verdict == :weak) == (@finding.weaknesses.size > 0)
+  claim if @finding.verdict != :weak { (@finding.verdict == :safe) == (@trail.end is :reached(_)) }
 
 pub fn Audited.of(path: Str, take trail: Trail, trust: Trust) -> Audited {
+  claim result.path == path, result.trail == trail, result.trust == trust
+
   finding = weaknesses.judge(trail, trust)
-  Audited { path, trail, finding }
+  Audited { path, trail, finding, trust: proof_only(trust) }
 }
 
 // The worst verdict of any path.
 pub fn overall_verdict(paths: [Audited]) -> Verdict {
   claim (result == :safe) == every each in paths { each.finding.verdict == :safe }
+  claim (result == :weak) == any each in paths { each.finding.verdict == :weak }
 
   if paths.any(each => each.finding.verdict == :weak) { return :weak }
   if paths.any(each => each.finding.verdict == :unknown) { :unknown } else { :safe }

@@ -59,6 +59,33 @@ spec fn culprit(weakness: Weakness, anyone: Id) -> Person {
   Person { user, groups: [weakness.node.group] }
 }
 
+spec fn is_weakness_of(
+  weakness: Weakness,
+  node: Frozen<Node>,
+  of_mode: Flaw?,
+  trust: Trust,
+) -> Bool {
+  weakness.node == node
+    and (of_mode == weakness.flaw
+      or (weakness.flaw == :untrusted_owner and not trust.has_user(node.owner)))
+}
+
+spec fn is_on_the_way(weakness: Weakness, crossings: [Crossing], trust: Trust) -> Bool {
+  any crossing in crossings {
+    is_weakness_of(weakness, crossing.folder, mode_flaw(crossing, trust), trust)
+  }
+}
+
+// Whether `found` has all of the trail's weaknesses, and no others.
+pub spec fn are_weaknesses_of(found: [Weakness], trail: Trail, trust: Trust) -> Bool {
+  every weakness: Weakness {
+    found.has(weakness)
+      == (is_on_the_way(weakness, trail.crossings, trust)
+        or (trail.end is :reached(target)
+          and is_weakness_of(weakness, target, target_flaw(target, trust), trust)))
+  }
+}
+
 // Lists each weakness once, in the order in which the trail meets them.
 pub fn find(trail: Trail, trust: Trust) -> List<Weakness> {
   // Every folder that a stranger could use is listed, and not just the first.
@@ -86,8 +113,14 @@ pub fn find(trail: Trail, trust: Trust) -> List<Weakness> {
     }
   }
 
+  claim are_weaknesses_of(result, trail, trust)
+
   var found = List<Weakness>()
   for at, crossing in trail.crossings {
+    invariant every weakness: Weakness {
+      found.has(weakness) == is_on_the_way(weakness, trail.crossings[..at], trust)
+    }
+
     // The prover can find this by itself, but only by a long search.
     invariant every done in trail.crossings[..at] {
       if not trust.has_user(done.folder.owner) or mode_flaw(done, trust) is not none {
@@ -126,6 +159,7 @@ pub fn judge(trail: Trail, trust: Trust) -> Finding {
   // A path is only denied the verdict safe for a reason that's reported.
   claim (result.verdict == :weak) == (result.weaknesses.size > 0)
   claim if result.verdict == :unknown { trail.end is :stopped(_) }
+  claim are_weaknesses_of(result.weaknesses, trail, trust)
 
   weaknesses = find(trail, trust)
   verdict: Verdict = if not weaknesses.is_empty() {
