@@ -1,8 +1,10 @@
 // Proposes the mode changes that would close an audit's weaknesses, and ranks them.
+import system
 import ./audit { Audited }
 import ./nodes { Identity, Mode, Node, Trust, Writers }
 import ./permissions { Person, can_write, is_stranger }
 import ./quoting { quote }
+import ./shell { takes_bits }
 import ./weaknesses { Weakness }
 
 // Takes write permission on `node` away from `writers`.
@@ -14,6 +16,7 @@ pub type Change {
 }
   // No command names a character device, or a link, which chmod could follow to one.
   claim @node.kind is :file | :folder
+  claim (@node.mode & @writers.write_bits) == @writers.write_bits
 
 pub fn Change.new_mode(self) -> Mode {
   // No bit is added, and only the group's and others' write bits can go.
@@ -28,6 +31,9 @@ pub fn Change.command(self) -> Text {
   claim result.starts_with("chmod g-w ")
     or result.starts_with("chmod o-w ")
     or result.starts_with("chmod go-w ")
+
+  // It gives the change's own file the new mode that the report shows, and does nothing else.
+  claim takes_bits(result, @node.mode - @new_mode(), system.raw_name_bytes(@node.path))
 
   "chmod {@writers.letters}-w {quote(@node.path)}"
 }

@@ -15,6 +15,7 @@ pub data Identity { device: Int, inode: Int }
 
 // `path` is absolute, and has no `.`, `..` or link before its last name.
 pub data Node { path: Text, kind: Kind, mode: Mode, owner: Id, group: Id, identity: Identity }
+  where path.starts_with("/")  // So chmod can't take it for an option.
 
 pub fn Node.is_sticky(self) -> Bool { (@mode & 0o1000) != 0 }
 

@@ -1,5 +1,6 @@
-// How a shell reads a word. Only claims use this, and it shares no code with the quoting that it
-// checks. It knows just the syntax that's inert, and counts all the rest as active.
+// How a shell reads a word, and what a chmod command does. Only claims use this, and it shares no
+// code with the quoting that it checks. It knows just the syntax that's inert, and counts all the
+// rest as active.
 
 // A `plain` shell is one that doesn't know $'…', and takes the dollar sign as it is.
 pub type Shell = bash | plain
@@ -59,4 +60,16 @@ pub spec fn spells(word: [u8], name: [u8]) -> Bool {
   word.size > 0
     and read(word, :plain).state == :bare
     and read(word, :bash) == Reading { state: :bare, text: name }
+}
+
+// Whether all that `command` does is to take these `bits` from the mode of the file `name`.
+pub spec fn takes_bits(command: [u8], bits: Int, name: [u8]) -> Bool {
+  start: [u8] = match bits {
+    0o020 => "chmod g-w "
+    0o002 => "chmod o-w "
+    0o022 => "chmod go-w "
+    else => return false
+  }
+
+  command.starts_with(start) and spells(command[start.size..], name)
 }
