@@ -30,6 +30,8 @@ None.
 - A link's owner only matters in a sticky folder that strangers can write. Its mode never does.
 - A relative path is judged from the root down, by way of the working folder's real path.
 - A path that's spelled the same way twice counts once. A file with several names gets one change.
+  It's chosen for the first name that needs one. If the file's mode or group changed before another
+  name was looked at, it only counts for that name if it still shuts the strangers out.
 - Changes that tie on both counts stay in the order in which the paths met them.
 - A change is still proposed for what a stranger owns, though the path stays weak until it has a
   trusted owner. A change of owner is only advised, and never given as a command.

@@ -67,8 +67,18 @@ fn propose(paths: [Audited]) -> Map<Identity, Change> {
   changes
 }
 
-fn is_closed(weakness: Weakness, changes: Map<Identity, Change>) -> Bool {
-  weakness.flaw is not :untrusted_owner and changes.has(weakness.node.identity)
+// A second name may have been seen with another mode or group, which this change doesn't mend.
+fn Change.closes(self, weakness: Weakness, trust: Trust) -> Bool {
+  node = weakness.node
+  weakness.flaw is not :untrusted_owner
+    and node.identity == @node.identity
+    and node.kind == @node.kind
+    and node.strangers_who_write(trust) is some(writers)
+    and (writers == @writers or @writers == :both)
+}
+
+fn is_closed(weakness: Weakness, changes: Map<Identity, Change>, trust: Trust) -> Bool {
+  changes.get(weakness.node.identity) is some(change) and change.closes(weakness, trust)
 }
 
 fn rank(take changes: List<Change>) -> List<Change> {
@@ -76,14 +86,14 @@ fn rank(take changes: List<Change>) -> List<Change> {
 }
 
 // Changes that tie stay in the order in which the paths met them.
-pub fn plan(paths: [Audited]) -> Plan {
+pub fn plan(paths: [Audited], trust: Trust) -> Plan {
   claim every at in 1..result.changes.size {
     result.changes[at - 1].paths_protected >= result.changes[at].paths_protected
   }
 
   var changes = propose(paths), safe_afterward: Size = 0
   for audited in paths {
-    closed = audited.finding.weaknesses.filter(weakness => is_closed(weakness, changes))
+    closed = audited.finding.weaknesses.filter(weakness => is_closed(weakness, changes, trust))
     ends_safe = audited.trail.end is :reached(_) and closed.size == audited.finding.weaknesses.size
     if ends_safe { safe_afterward += 1 }
 

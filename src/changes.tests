@@ -2,7 +2,8 @@ import ./nodes { Trust }
 import ./samples { device, file, folder, link, resolve_in }
 
 fn plan_for(tree: [Frozen<Node>], paths: [Str]) -> Plan {
-  plan(paths.map(path => Audited.of(path, resolve_in(tree, path), Trust { groups: [70] })))
+  trust = Trust { groups: [70] }
+  plan(paths.map(path => Audited.of(path, resolve_in(tree, path), trust)), trust)
 }
 
 fn summary(planned: Plan) -> List<Text> {
@@ -28,6 +29,19 @@ test "a file with two names gets one change" {
   original = file("/a", 0o666)
   tree = [folder("/"), original, Frozen.of(Node { ..original.value, path: "/b" })]
   expect summary(plan_for(tree, ["/a", "/b"])) == ["chmod go-w /a 2 2"]
+}
+
+test "a change isn't counted for a second name that was seen with other writers" {
+  // The file's mode or group changed between the two looks, or its number went to a device.
+  original = file("/a", 0o646, group: 70)
+  later = each(
+    Node { ..original.value, path: "/b", mode: 0o666, group: 71 },
+    Node { ..original.value, path: "/b", kind: :device(1, 5) },
+  )
+
+  planned = plan_for([folder("/"), original, Frozen.of(later)], ["/a", "/b"])
+  expect summary(planned) == ["chmod o-w /a 1 1"]
+  expect planned.safe_afterward == 1
 }
 
 test "no mode makes up for an untrusted owner" {

@@ -10,7 +10,7 @@ pub type Kind =
   | folder
   | link(target: Text)
 
-// Two names with the same identity are the same file, and so have the same mode.
+// Two names with the same identity are the same file, though it may change between two looks.
 pub data Identity { device: Int, inode: Int }
 
 // `path` is absolute, and has no `.`, `..` or link before its last name.

@@ -93,8 +93,8 @@ fn count_paths(count: Size) -> Text {
   if count == 1 { "1 path" } else { "{count} paths" }
 }
 
-fn plan_section(paths: [Audited]) -> Text {
-  plan = changes.plan(paths)
+fn plan_section(paths: [Audited], trust: Trust) -> Text {
+  plan = changes.plan(paths, trust)
   if plan.changes.is_empty() { return "" }
 
   var text = "\nProposed changes, best first. None has been made.\n"
@@ -126,7 +126,7 @@ pub fn render(paths: [Audited], trust: Trust, is_verbose: Bool) -> Text {
   var text =
     "Trusted users: {id_list([0] + trust.users)}. Trusted groups: {id_list(trust.groups)}.\n\n"
   for audited in paths { text.add(path_section(audited, is_verbose)) }
-  text.add(plan_section(paths))
+  text.add(plan_section(paths, trust))
   text.add("\nVerdict: {tally(paths)}.\n")
   text + basis
 }
