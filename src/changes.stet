@@ -1,4 +1,6 @@
 // Proposes the mode changes that would close an audit's weaknesses, and ranks them.
+part proofs/changes
+
 import system
 import ./audit { Audited }
 import ./nodes { Identity, Mode, Node, Trust, Writers }
@@ -8,12 +10,7 @@ import ./shell { takes_bits }
 import ./weaknesses { Weakness }
 
 // Takes write permission on `node` away from `writers`.
-pub type Change {
-  pub readonly node: Frozen<Node>,
-  pub readonly writers: Writers,
-  pub readonly paths_protected: Size = 0,  // those on which it closes a weakness
-  pub readonly paths_made_safe: Size = 0,  // those that need nothing else
-}
+pub type Change { pub readonly node: Frozen<Node>, pub readonly writers: Writers }
   // No command names a character device, or a link, which chmod could follow to one.
   claim @node.kind is :file | :folder
   claim (@node.mode & @writers.write_bits) == @writers.write_bits
@@ -46,14 +43,28 @@ pub proof fn change_shuts_out_strangers(change: Change, trust: Trust, person: Pe
   claim not can_write(person, Node { ..change.node.value, mode: change.new_mode() })
 }
 
+pub data Proposal {
+  change: Change,
+  paths_protected: Size,  // those on which it closes a weakness
+  paths_made_safe: Size,  // those that need nothing else
+}
+
 pub data Plan {
-  changes: List<Change>,
+  proposals: List<Proposal>,
   safe_afterward: Size,  // how many paths would be safe with all of the changes
+}
+
+pub spec fn Plan.changes(self) -> [Change] { @proposals.map(proposal => proposal.change) }
+
+spec fn is_by_identity(changes: Map<Identity, Change>) -> Bool {
+  every identity, change in changes { change.node.identity == identity }
 }
 
 // A sticky folder's own flaws propose nothing. It's shared on purpose, as /tmp is. Nor does a
 // character device, whose mode other programs rely on.
 fn propose(paths: [Audited]) -> Map<Identity, Change> {
+  claim is_by_identity(result)
+
   var changes = Map<Identity, Change>()
   for audited in paths {
     for weakness in audited.finding.weaknesses {
@@ -81,29 +92,105 @@ fn is_closed(weakness: Weakness, changes: Map<Identity, Change>, trust: Trust) -
   changes.get(weakness.node.identity) is some(change) and change.closes(weakness, trust)
 }
 
-fn rank(take changes: List<Change>) -> List<Change> {
-  changes.sorted_by(change => (-change.paths_protected, -change.paths_made_safe))
+pub spec fn protects(change: Change, audited: Audited, trust: Trust) -> Bool {
+  any weakness in audited.finding.weaknesses { change.closes(weakness, trust) }
+}
+
+pub spec fn ends_safe(audited: Audited, changes: [Change], trust: Trust) -> Bool {
+  audited.trail.end is :reached(_) and every weakness in audited.finding.weaknesses {
+    any change in changes { change.closes(weakness, trust) }
+  }
+}
+
+pub spec fn makes_safe(change: Change, audited: Audited, trust: Trust) -> Bool {
+  audited.finding.verdict != :safe and ends_safe(audited, [change], trust)
+}
+
+// What the changes, by their files' identities, do for one path.
+data Benefit { helpful: Set<Identity>, is_safe_afterward: Bool }
+
+fn benefit_for(audited: Audited, changes: Map<Identity, Change>, trust: Trust) -> Benefit {
+  proved require is_by_identity(changes)
+  claim result.is_safe_afterward == ends_safe(audited, changes.values(), trust)
+  claim every identity, change in changes {
+    result.helpful.has(identity) == protects(change, audited, trust)
+  }
+
+  claim every identity, change in changes {
+    makes_safe(change, audited, trust)
+      == (result.is_safe_afterward and result.helpful.size == 1 and result.helpful.has(identity))
+  }
+
+  closed = audited.finding.weaknesses.filter(weakness => is_closed(weakness, changes, trust))
+  Benefit {
+    helpful: Set.of(closed.map(weakness => weakness.node.identity)),
+    is_safe_afterward: audited.trail.end is :reached(_)
+      and closed.size == audited.finding.weaknesses.size,
+  }
+}
+
+fn count_each(edit counts: Map<Identity, Size>, identities: Set<Identity>) {
+  claim every identity: Identity {
+    (counts.get(identity) else 0)
+      == ((old counts).get(identity) else 0) + Int(identities.has(identity))
+  }
+
+  for identity in identities { counts.get_or_insert(identity, 0) += 1 }
+}
+
+fn rank(take proposals: List<Proposal>) -> List<Proposal> {
+  proposals.sorted_by(each => (-each.paths_protected, -each.paths_made_safe))
 }
 
 // Changes that tie stay in the order in which the paths met them.
 pub fn plan(paths: [Audited], trust: Trust) -> Plan {
-  claim every at in 1..result.changes.size {
-    result.changes[at - 1].paths_protected >= result.changes[at].paths_protected
+  // The change that protects the most paths comes first, and then the one that makes most safe.
+  claim every at in 1..result.proposals.size {
+    (better, worse) = (result.proposals[at - 1], result.proposals[at])
+    better.paths_protected > worse.paths_protected
+      or (better.paths_protected == worse.paths_protected
+        and better.paths_made_safe >= worse.paths_made_safe)
   }
 
-  var changes = propose(paths), safe_afterward: Size = 0
-  for audited in paths {
-    closed = audited.finding.weaknesses.filter(weakness => is_closed(weakness, changes, trust))
-    ends_safe = audited.trail.end is :reached(_) and closed.size == audited.finding.weaknesses.size
-    if ends_safe { safe_afterward += 1 }
+  // The counts are exact.
+  claim every each in result.proposals {
+    each.paths_protected == paths.count(audited => protects(each.change, audited, trust))
+      and each.paths_made_safe == paths.count(audited => makes_safe(each.change, audited, trust))
+  }
 
-    helpful = Set.of(closed.map(weakness => weakness.node.identity))
-    for identity in helpful {
-      edit change = changes.get(identity) else panic("a closed weakness has a change")
-      change.paths_protected += 1
-      if ends_safe and helpful.size == 1 { change.paths_made_safe += 1 }
+  claim result.safe_afterward == paths.count(audited => ends_safe(audited, result.changes(), trust))
+
+  changes = propose(paths)
+  var protected = Map<Identity, Size>(), made_safe = Map<Identity, Size>(), safe_afterward: Size = 0
+  for at, path in paths {
+    invariant every identity, change in changes {
+      (protected.get(identity) else 0)
+        == paths[..at].count(audited => protects(change, audited, trust))
+    }
+
+    invariant every identity, change in changes {
+      (made_safe.get(identity) else 0)
+        == paths[..at].count(audited => makes_safe(change, audited, trust))
+    }
+
+    invariant safe_afterward
+      == paths[..at].count(audited => ends_safe(audited, changes.values(), trust))
+
+    benefit = benefit_for(path, changes, trust)
+    count_each(edit protected, benefit.helpful)
+    if benefit.is_safe_afterward {
+      safe_afterward += 1
+      if benefit.helpful.size == 1 { count_each(edit made_safe, benefit.helpful) }
     }
   }
 
-  Plan { changes: rank(changes.values()), safe_afterward }
+  proposals = changes.values().map(change => Proposal {
+    change,
+    paths_protected: protected.get(change.node.identity) else 0,
+    paths_made_safe: made_safe.get(change.node.identity) else 0,
+  })
+
+  planned = Plan { proposals: rank(proposals), safe_afterward }
+  proof order_is_ignored(paths, changes.values(), planned.changes(), trust)
+  planned
 }

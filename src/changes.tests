@@ -7,7 +7,9 @@ fn plan_for(tree: [Frozen<Node>], paths: [Str]) -> Plan {
 }
 
 fn summary(planned: Plan) -> List<Text> {
-  planned.changes.map(each => "{each.command()} {each.paths_protected} {each.paths_made_safe}")
+  planned.proposals.map(
+    each => "{each.change.command()} {each.paths_protected} {each.paths_made_safe}"
+  )
 }
 
 test "changes are ranked by the paths they protect, and then by those they make safe" {
@@ -21,7 +23,7 @@ test "changes are ranked by the paths they protect, and then by those they make 
 
   planned = plan_for(tree, ["/a/x", "/b", "/a/y", "/a/gone"])
   expect summary(planned) == ["chmod g-w /a 3 1", "chmod o-w /b 1 1", "chmod go-w /a/x 1 0"]
-  expect planned.changes.map(change => change.new_mode()) == [0o755, 0o775, 0o644]
+  expect planned.proposals.map(each => each.change.new_mode()) == [0o755, 0o775, 0o644]
   expect planned.safe_afterward == 3
 }
 

@@ -95,12 +95,13 @@ fn count_paths(count: Size) -> Text {
 
 fn plan_section(paths: [Audited], trust: Trust) -> Text {
   plan = changes.plan(paths, trust)
-  if plan.changes.is_empty() { return "" }
+  if plan.proposals.is_empty() { return "" }
 
   var text = "\nProposed changes, best first. None has been made.\n"
-  for index, change in plan.changes {
-    text.add("  {index + 1}. Protects {count_paths(change.paths_protected)},")
-    text.add(" and makes {change.paths_made_safe} safe by itself")
+  for index, proposal in plan.proposals {
+    change = proposal.change
+    text.add("  {index + 1}. Protects {count_paths(proposal.paths_protected)},")
+    text.add(" and makes {proposal.paths_made_safe} safe by itself")
     text.add(" (mode {octal(change.node.mode)} to {octal(change.new_mode())}):\n")
     text.add("     {change.command()}\n")
   }
