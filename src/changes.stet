@@ -60,10 +60,26 @@ spec fn is_by_identity(changes: Map<Identity, Change>) -> Bool {
   every identity, change in changes { change.node.identity == identity }
 }
 
+spec fn calls_for_change(weakness: Weakness) -> Bool {
+  weakness.flaw is :writable(_) and weakness.node.kind is :file | :folder
+}
+
+spec fn is_called_for(change: Change, paths: [Audited]) -> Bool {
+  any audited in paths {
+    audited.finding.weaknesses.has(Weakness { node: change.node, flaw: :writable(change.writers) })
+  }
+}
+
 // A sticky folder's own flaws propose nothing. It's shared on purpose, as /tmp is. Nor does a
 // character device, whose mode other programs rely on.
 fn propose(paths: [Audited]) -> Map<Identity, Change> {
   claim is_by_identity(result)
+  claim every _, change in result { is_called_for(change, paths) }
+  claim every audited in paths {
+    every weakness in audited.finding.weaknesses {
+      if calls_for_change(weakness) { result.has(weakness.node.identity) }
+    }
+  }
 
   var changes = Map<Identity, Change>()
   for audited in paths {
@@ -144,6 +160,38 @@ fn rank(take proposals: List<Proposal>) -> List<Proposal> {
 
 // Changes that tie stay in the order in which the paths met them.
 pub fn plan(paths: [Audited], trust: Trust) -> Plan {
+  proved require every audited in paths { audited.trust == trust }
+
+  // Each file or folder that's weak for being writable gets one change, and nothing else gets any.
+  claim every each in result.proposals { is_called_for(each.change, paths) }
+  claim result.proposals.all_distinct(each => each.change.node.identity)
+  claim every audited in paths {
+    every weakness in audited.finding.weaknesses {
+      if calls_for_change(weakness) {
+        any each in result.proposals { each.change.node.identity == weakness.node.identity }
+      }
+    }
+  }
+
+  // Each change leaves no stranger but the owner able to write there.
+  claim every each in result.proposals {
+    node = each.change.node
+    every person: Person {
+      if is_stranger(person, trust) and person.user != node.owner {
+        not can_write(person, Node { ..node.value, mode: each.change.new_mode() })
+      }
+    }
+  }
+
+  // It never shuts out a trusted group, nor closes a sticky folder that's only crossed.
+  claim every each in result.proposals {
+    node = each.change.node
+    (if trust.groups.has(node.group) { (each.change.new_mode() & 0o070) == (node.mode & 0o070) })
+      and if (node.mode & 0o1000) != 0 {
+        any audited in paths { audited.trail.end == :reached(node) }
+      }
+  }
+
   // The change that protects the most paths comes first, and then the one that makes most safe.
   claim every at in 1..result.proposals.size {
     (better, worse) = (result.proposals[at - 1], result.proposals[at])
@@ -191,6 +239,16 @@ pub fn plan(paths: [Audited], trust: Trust) -> Plan {
   })
 
   planned = Plan { proposals: rank(proposals), safe_afterward }
+  prove every each in planned.proposals { is_called_for(each.change, paths) }
+  prove every each in planned.proposals {
+    each.change.node.strangers_who_write(trust) == each.change.writers
+      and if each.change.node.is_sticky() {
+        any audited in paths { audited.trail.end == :reached(each.change.node) }
+      }
+  } by {
+    needs_its_change(each.change, paths, trust)
+  }
+
   proof order_is_ignored(paths, changes.values(), planned.changes(), trust)
   planned
 }

@@ -94,6 +94,8 @@ fn count_paths(count: Size) -> Text {
 }
 
 fn plan_section(paths: [Audited], trust: Trust) -> Text {
+  proved require every audited in paths { audited.trust == trust }
+
   plan = changes.plan(paths, trust)
   if plan.proposals.is_empty() { return "" }
 
@@ -122,6 +124,7 @@ fn tally(paths: [Audited]) -> Text {
 }
 
 pub fn render(paths: [Audited], trust: Trust, is_verbose: Bool) -> Text {
+  proved require every audited in paths { audited.trust == trust }
   claim result.ends_with(basis)
 
   var text =

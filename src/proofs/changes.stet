@@ -13,3 +13,11 @@ proof fn order_is_ignored(paths: [Audited], one: [Change], other: [Change], trus
     audited => ends_safe(audited, other, trust),
   )
 }
+
+proof fn needs_its_change(change: Change, paths: [Audited], trust: Trust) {
+  require is_called_for(change, paths), every audited in paths { audited.trust == trust }
+  claim change.node.strangers_who_write(trust) == change.writers
+  claim if change.node.is_sticky() {
+    any audited in paths { audited.trail.end == :reached(change.node) }
+  }
+}
