@@ -1,13 +1,14 @@
 // Proposes the mode changes that would close an audit's weaknesses, and ranks them.
-part proofs/changes
+part outcomes, proofs/changes
 
 import system
 import ./audit { Audited }
 import ./nodes { Identity, Mode, Node, Trust, Writers }
-import ./permissions { Person, can_write, is_stranger }
+import ./permissions { Person, can_alter, can_swap, can_tamper_at, can_write, is_stranger }
 import ./quoting { quote }
 import ./shell { takes_bits }
-import ./weaknesses { Weakness }
+import ./trails { Crossing, Trail }
+import ./weaknesses { Weakness, culprit, is_listed, is_usable }
 
 // Takes write permission on `node` away from `writers`.
 pub type Change { pub readonly node: Frozen<Node>, pub readonly writers: Writers }
@@ -200,7 +201,7 @@ pub fn plan(paths: [Audited], trust: Trust) -> Plan {
         and better.paths_made_safe >= worse.paths_made_safe)
   }
 
-  // The counts are exact.
+  // The counts are exact. outcomes.stet proves what they mean by Linux's rules.
   claim every each in result.proposals {
     each.paths_protected == paths.count(audited => protects(each.change, audited, trust))
       and each.paths_made_safe == paths.count(audited => makes_safe(each.change, audited, trust))
@@ -221,6 +222,7 @@ pub fn plan(paths: [Audited], trust: Trust) -> Plan {
         == paths[..at].count(audited => makes_safe(change, audited, trust))
     }
 
+    // Like the other two, this counts the paths so far.
     invariant safe_afterward
       == paths[..at].count(audited => ends_safe(audited, changes.values(), trust))
 

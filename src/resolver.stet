@@ -175,6 +175,7 @@ pub fn resolve(path: Str, edit survey: Survey, look: fn(Str) -> Sight) -> Trail 
   var walk = Walk { root }
   walk.follow(path)
   loop {
+    // The steps so far, and Linux's from here on, make up Linux's whole route.
     invariant walk.is_on(survey), survey.includes(old survey)
     invariant every disk: Survey {
       if disk.includes(survey) { walk.whole_route(disk, none) == linux_route(disk, path) }

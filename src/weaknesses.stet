@@ -1,4 +1,6 @@
 // Judges a trail: finds each way in which a stranger could swap or change what it leads to.
+part proofs/weaknesses
+
 import ./nodes { Id, Node, Trust, Writers }
 import ./permissions {
   Person, can_alter, can_swap, can_tamper, can_tamper_at, can_write, is_stranger,
@@ -47,7 +49,7 @@ spec fn lists(found: [Weakness], node: Frozen<Node>) -> Bool {
 }
 
 // Someone who could use this weakness. Where it needs no particular user, it's `anyone`.
-spec fn culprit(weakness: Weakness, anyone: Id) -> Person {
+pub spec fn culprit(weakness: Weakness, anyone: Id) -> Person {
   user = match weakness.flaw {
     :untrusted_owner => weakness.node.owner
     :sticky_entry(entry) => entry.owner
