@@ -41,7 +41,7 @@ fn read_node(path: Str) -> Node? {
 }
 
 fn look(path: Str) -> Sight {
-  node = read_node(path) catch e { return :unreadable("{e.reason}") }
+  node = read_node(path) catch e { return :unreadable(e.reason) }
   if node is some(found) { :found(Frozen.of(found)) } else { :missing }
 }
 
@@ -88,7 +88,7 @@ pub fn Inspector.trace(edit self, path: Str) -> Trail {
   var absolute: Text = path
   if not path.starts_with("/") {
     working_folder = io.real_path(".") catch e {
-      gap = Gap { path: ".", obstacle: :unreadable("{e.reason}") }
+      gap = Gap { path: ".", obstacle: :unreadable(e.reason) }
       return Trail { crossings: [], end: :stopped(gap) }
     }
 

@@ -35,7 +35,7 @@ test "a folder that can't be searched leaves a gap" {
   file_details.chmod("/here/jobs", 0o600)
   var inspector = Inspector.new()
   expect gap_of(inspector.trace("link"))
-    == Gap { path: "/here/jobs/run", obstacle: :unreadable("access is denied") }
+    == Gap { path: "/here/jobs/run", obstacle: :unreadable(:denied) }
 }
 
 test "a link that can't be read leaves a gap" {
@@ -43,7 +43,7 @@ test "a link that can't be read leaves a gap" {
   FileInfo.read_link_in.answer_next(:failed(:denied))
   var inspector = Inspector.new()
   expect gap_of(inspector.trace("link"))
-    == Gap { path: "/here/link", obstacle: :unreadable("access is denied") }
+    == Gap { path: "/here/link", obstacle: :unreadable(:denied) }
 }
 
 test "a link that's swapped during the audit leaves a gap" {

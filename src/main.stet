@@ -65,7 +65,7 @@ fn main() -> u8 {
   var inspector = disk.Inspector.new()
   audited = paths.map(path => Audited.of(path, inspector.trace(path), trust))
 
-  io.write_stdout(report.render(audited, trust, options.verbose)) catch e {
+  io.write_stdout(report.render(audited, trust, options.verbose).text) catch e {
     return io.report(error_code, "who-could-swap: the report is incomplete: {e}")
   }
 

@@ -2,6 +2,7 @@
 part proofs/quoting
 
 import system
+import ./lines { is_printable }
 import ./shell { Reading, Shell, is_inert, read, spells }
 
 const needs_no_quotes =
@@ -13,7 +14,7 @@ pub fn quote(path: Str) -> Text {
   claim spells(result, system.raw_name_bytes(path))
 
   // Nor can it break a line, or send the terminal a command.
-  claim every byte in result.bytes { byte >= ' ' and byte != 127 }
+  claim is_printable(result)
   claim every char in result.chars { not char.is_unsafe_to_print() }
 
   name = system.raw_name_bytes(path)

@@ -1,20 +1,80 @@
-// Words an audit for the administrator. Every path in it has to go through `quote`.
+// Words an audit for the administrator. A path that doesn't go through `quote` fails the proof.
+import system
 import ./audit { Audited }
-import ./changes
+import ./changes { Plan, Proposal }
+import ./lines { Lines, is_printable }
 import ./nodes { Id, Mode, Node, Trust, Writers }
 import ./quoting { quote }
+import ./shell { spells, takes_bits }
 import ./trails { Obstacle }
 import ./weaknesses { Verdict, Weakness }
 
-const basis = """
-  This verdict rests on modes and owners alone, as they were during the audit.
-  ACLs, capabilities, mounts and whatever the scripts read or run weren't examined.
+const rests_on = "This verdict rests on modes and owners alone, as they were during the audit."
 
-  """
+const leaves_out =
+  "ACLs, capabilities, mounts and whatever the scripts read or run weren't examined."
 
-fn octal(mode: Mode) -> Text { Int(mode).to_radix(8, 4) }
+const basis = "{rests_on}\n{leaves_out}\n"
+
+// The lines that a reader, or a script, would take for a path's verdict or for a command to run.
+spec fn is_heading(line: [u8]) -> Bool {
+  line.starts_with("SAFE") or line.starts_with("WEAK") or line.starts_with("UNKNOWN")
+}
+
+spec fn is_command(line: [u8]) -> Bool { line.starts_with("     ") }
+
+spec fn headings(report: Lines) -> [[u8]] { report.all.filter(line => is_heading(line)) }
+
+spec fn commands(report: Lines) -> [[u8]] { report.all.filter(line => is_command(line)) }
+
+spec fn is_heading_of(line: [u8], audited: Audited) -> Bool {
+  start: [u8] = match audited.finding.verdict {
+    :safe => "SAFE "
+    :weak => "WEAK "
+    :unknown => "UNKNOWN "
+  }
+
+  line.starts_with(start) and spells(line[start.size..], system.raw_name_bytes(audited.path))
+}
+
+spec fn is_command_of(line: [u8], proposal: Proposal) -> Bool {
+  change = proposal.change
+  is_command(line)
+    and takes_bits(
+      line[5..],
+      change.node.mode - change.new_mode(),
+      system.raw_name_bytes(change.node.path),
+    )
+}
+
+spec fn has_commands_of(report: Lines, proposals: [Proposal]) -> Bool {
+  commands(report).size == proposals.size
+    and every at, proposal in proposals { is_command_of(commands(report)[at], proposal) }
+}
+
+spec fn has_headings_of(report: Lines, paths: [Audited]) -> Bool {
+  headings(report).size == paths.size
+    and every at, audited in paths { is_heading_of(headings(report)[at], audited) }
+}
+
+// Adds a line that's neither a heading nor a command.
+fn add_prose(edit report: Lines, line: Str) {
+  proved require is_printable(line), not is_heading(line), not is_command(line)
+  claim headings(report) == headings(old report), commands(report) == commands(old report)
+  claim report.text == old report.text + line + "\n"
+
+  report.add(line)
+}
+
+fn octal(mode: Mode) -> Text {
+  claim is_printable(result)
+
+  Int(mode).to_radix(8, 4)
+}
 
 fn describe(node: Node) -> Text {
+  claim is_printable(result)
+
   noun = match node.kind {
     :file => "file"
     :device(_, _) => "device"
@@ -39,6 +99,8 @@ fn writer_power(node: Node) -> Str {
 }
 
 fn explain(weakness: Weakness) -> Text {
+  claim is_printable(result), result.size > 0 and result[0] != ' '
+
   node = weakness.node
   match weakness.flaw {
     :untrusted_owner => "Untrusted user {node.owner} owns it, and can change it whatever its mode. It needs a trusted owner."
@@ -52,6 +114,8 @@ fn explain(weakness: Weakness) -> Text {
 }
 
 fn explain_obstacle(obstacle: Obstacle) -> Text {
+  claim is_printable(result), result.size > 0 and result[0] != ' '
+
   match obstacle {
     :missing => "It doesn't exist."
     :not_folder => "It isn't a folder."
@@ -62,75 +126,129 @@ fn explain_obstacle(obstacle: Obstacle) -> Text {
 }
 
 // The links that were followed. If `is_verbose`, the folders that were crossed and the target too.
-fn route(audited: Audited, is_verbose: Bool) -> Text {
-  var text = ""
+fn add_route(edit report: Lines, audited: Audited, is_verbose: Bool) {
+  claim headings(report) == headings(old report), commands(report) == commands(old report)
+
   for crossing in audited.trail.crossings {
-    if is_verbose { text.add("  through {describe(crossing.folder)}\n") }
+    if is_verbose {
+      add_prose(edit report, "  through {describe(crossing.folder)}")
+    }
+
     if crossing.lookup is :found(entry) and entry.kind is :link(_) {
-      text.add("  through {describe(entry)}\n")
+      add_prose(edit report, "  through {describe(entry)}")
     }
   }
 
-  if is_verbose and audited.trail.end is :reached(target) { text.add("  to {describe(target)}\n") }
-  text
+  if is_verbose and audited.trail.end is :reached(target) {
+    add_prose(edit report, "  to {describe(target)}")
+  }
 }
 
-fn path_section(audited: Audited, is_verbose: Bool) -> Text {
-  var text = "{audited.finding.verdict.name.upper_ascii()} {quote(audited.path)}\n"
-  text.add(route(audited, is_verbose))
+fn heading(audited: Audited) -> Text {
+  claim is_printable(result), is_heading_of(result, audited)
+
+  "{audited.finding.verdict.name.upper_ascii()} {quote(audited.path)}"
+}
+
+fn add_path(edit report: Lines, audited: Audited, is_verbose: Bool) {
+  claim headings(report).last() is some(line)
+    and is_heading_of(line, audited)
+    and headings(report) == headings(old report) + [line]
+  claim commands(report) == commands(old report)
+
+  report.add(heading(audited))
+  add_route(edit report, audited, is_verbose)
   for weakness in audited.finding.weaknesses {
-    text.add("  weakness: {describe(weakness.node)}\n    {explain(weakness)}\n")
+    add_prose(edit report, "  weakness: {describe(weakness.node)}")
+    add_prose(edit report, "    {explain(weakness)}")
   }
 
   if audited.trail.end is :stopped(gap) {
-    text.add("  not inspected: {quote(gap.path)}\n    {explain_obstacle(gap.obstacle)}\n")
+    add_prose(edit report, "  not inspected: {quote(gap.path)}")
+    add_prose(edit report, "    {explain_obstacle(gap.obstacle)}")
   }
-
-  text
 }
 
 fn count_paths(count: Size) -> Text {
+  claim is_printable(result)
+
   if count == 1 { "1 path" } else { "{count} paths" }
 }
 
-fn plan_section(paths: [Audited], trust: Trust) -> Text {
-  proved require every audited in paths { audited.trust == trust }
+fn describe_benefit(proposal: Proposal) -> Text {
+  claim is_printable(result)
 
-  plan = changes.plan(paths, trust)
-  if plan.proposals.is_empty() { return "" }
+  change = proposal.change
+  "Protects {count_paths(proposal.paths_protected)},"
+    + " and makes {proposal.paths_made_safe} safe by itself"
+    + " (mode {octal(change.node.mode)} to {octal(change.new_mode())})"
+}
 
-  var text = "\nProposed changes, best first. None has been made.\n"
-  for index, proposal in plan.proposals {
-    change = proposal.change
-    text.add("  {index + 1}. Protects {count_paths(proposal.paths_protected)},")
-    text.add(" and makes {proposal.paths_made_safe} safe by itself")
-    text.add(" (mode {octal(change.node.mode)} to {octal(change.new_mode())}):\n")
-    text.add("     {change.command()}\n")
-  }
+fn add_proposal(edit report: Lines, number: Size, proposal: Proposal) {
+  claim commands(report).last() is some(line)
+    and is_command_of(line, proposal)
+    and commands(report) == commands(old report) + [line]
+  claim headings(report) == headings(old report)
 
-  text
-    + "With every change made, {plan.safe_afterward} of {count_paths(paths.size)} would be safe.\n"
+  add_prose(edit report, "  {number}. {describe_benefit(proposal)}:")
+  report.add("     {proposal.change.command()}")
+}
+
+fn add_plan(edit report: Lines, plan: Plan, path_count: Size) {
+  proved require commands(report) == []
+  claim has_commands_of(report, plan.proposals), headings(report) == headings(old report)
+
+  if plan.proposals.is_empty() { return }
+
+  add_prose(edit report, "")
+  add_prose(edit report, "Proposed changes, best first. None has been made.")
+  for index, proposal in plan.proposals { add_proposal(edit report, index + 1, proposal) }
+
+  add_prose(
+    edit report,
+    "With every change made, {plan.safe_afterward} of {count_paths(path_count)} would be safe.",
+  )
 }
 
 fn id_list(ids: [Id]) -> Text {
+  claim is_printable(result)
+
   if ids.is_empty() { return "none" }
   Set.of(ids).keys().sorted().map(id => "{id}").join(", ")
 }
 
 fn tally(paths: [Audited]) -> Text {
+  claim is_printable(result)
+
   Verdict.all
     .map(verdict => "{paths.count(each => each.finding.verdict == verdict)} {verdict.name}")
     .join(", ")
 }
 
-pub fn render(paths: [Audited], trust: Trust, is_verbose: Bool) -> Text {
+pub fn render(paths: [Audited], trust: Trust, is_verbose: Bool) -> Lines {
   proved require every audited in paths { audited.trust == trust }
-  claim result.ends_with(basis)
+  claim result.text.ends_with(basis)
 
-  var text =
-    "Trusted users: {id_list([0] + trust.users)}. Trusted groups: {id_list(trust.groups)}.\n\n"
-  for audited in paths { text.add(path_section(audited, is_verbose)) }
-  text.add(plan_section(paths, trust))
-  text.add("\nVerdict: {tally(paths)}.\n")
-  text + basis
+  // Whatever the names, there's one heading for each path, with its own verdict, and no other.
+  claim has_headings_of(result, paths)
+
+  // And the commands are just the plan's, in its order.
+  claim any changes.plan(planned_for, _) returned plan {
+    planned_for == paths and has_commands_of(result, plan.proposals)
+  }
+
+  var report = Lines.new()
+  add_prose(
+    edit report,
+    "Trusted users: {id_list([0] + trust.users)}. Trusted groups: {id_list(trust.groups)}.",
+  )
+  add_prose(edit report, "")
+  for audited in paths { add_path(edit report, audited, is_verbose) }
+
+  add_plan(edit report, changes.plan(paths, trust), paths.size)
+  add_prose(edit report, "")
+  add_prose(edit report, "Verdict: {tally(paths)}.")
+  add_prose(edit report, rests_on)
+  add_prose(edit report, leaves_out)
+  report
 }

@@ -37,7 +37,7 @@ test "two dots lead up from where a link went, and no higher than the root" {
 
 test "a trail stops at the first step that can't be inspected" {
   expect sample("/a/gone/../b/job").end == stop("/a/gone", :missing)
-  expect sample("/a/secret/job").end == stop("/a/secret", :unreadable("access is denied"))
+  expect sample("/a/secret/job").end == stop("/a/secret", :unreadable(:denied))
   expect crossed(sample(each("/a/gone/job", "/a/secret/job"))) == ["/", "/a"]
   expect sample(each("/a/b/job/", "/a/b/job/.", "/a/b/job/..", "/c/slash", "/c/absolute/")).end
     == stop("/a/b/job", :not_folder)

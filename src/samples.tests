@@ -31,7 +31,7 @@ pub fn link(path: Str, target: Str, owner: Id = 0) -> Frozen<Node> {
 pub fn resolve_in(tree: [Frozen<Node>], path: Str) -> Trail {
   var survey = Survey.new()
   resolver.resolve(path, edit survey, at => {
-    if at.ends_with("/secret") { return :unreadable("access is denied") }
+    if at.ends_with("/secret") { return :unreadable(:denied) }
     if tree.first_where(node => node.path == at) is some(node) { :found(node) } else { :missing }
   })
 }

@@ -1,8 +1,9 @@
 // What an audit has seen of the file system.
+import system { FsError }
 import ./nodes { Node }
 
 // What is at an absolute path. A link there isn't followed.
-pub type Sight = found(Frozen<Node>) | missing | unreadable(reason: Text)
+pub type Sight = found(Frozen<Node>) | missing | unreadable(reason: FsError)
 
 // Each place is looked at once, so all the paths of an audit are judged by the same facts.
 pub type Survey { pub readonly sights: Map<Text, Sight> = Map() }

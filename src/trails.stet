@@ -1,4 +1,5 @@
 // The record of how a path was resolved, which is all that a verdict is based on.
+import system { FsError }
 import ./nodes { Node }
 
 // What looking up one name in a folder came to.
@@ -14,7 +15,7 @@ pub type Obstacle =
   | missing
   | not_folder
   | too_many_links
-  | unreadable(reason: Text)
+  | unreadable(reason: FsError)
   | unconfirmed  // The names led to this file, but Linux didn't reach it by the whole path.
 
 // The step at which the inspection had to stop. Nothing is known of what lies past it.
