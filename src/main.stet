@@ -58,6 +58,20 @@ fn paths_to_audit(options: Options) -> List<Text> {
 }
 
 fn main() -> u8 {
+  // The audit changes no file, and runs nothing.
+  claim never uses files except [files.read]
+  claim never uses programs
+
+  // What's printed is the report as it was worded.
+  claim before io.write_stdout(bytes) { last report.render returned lines and bytes == lines.text }
+
+  // Once the command line is accepted, 0 means that a report was written, with every path safe.
+  claim if result == 0 and cli.read never failed {
+    io.write_stdout returned _ and any report.render(reported, _, _) returned _ {
+      every each in reported { each.finding.verdict == :safe }
+    }
+  }
+
   options = cli.read<Options>("who-could-swap") catch e { return cli.report(e) }
   trust = Trust { users: options.users, groups: options.groups }
   paths = paths_to_audit(options) catch e { return io.report(error_code, "who-could-swap: {e}") }
