@@ -27,6 +27,12 @@ test "changes are ranked by the paths they protect, and then by those they make 
   expect planned.safe_afterward == 3
 }
 
+test "changes that tie stay in the order in which the paths met them" {
+  tree = [folder("/"), file("/a", 0o666), file("/b", 0o666), file("/c", 0o666)]
+  expect summary(plan_for(tree, ["/b", "/c", "/a"]))
+    == ["chmod go-w /b 1 1", "chmod go-w /c 1 1", "chmod go-w /a 1 1"]
+}
+
 test "a file with two names gets one change" {
   original = file("/a", 0o666)
   tree = [folder("/"), original, Frozen.of(Node { ..original.value, path: "/b" })]

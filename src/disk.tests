@@ -54,3 +54,10 @@ test "a link that's swapped during the audit leaves a gap" {
   file_details.make_symlink("jobs", "/here/link")
   expect gap_of(inspector.trace("link")) == Gap { path: "/here/jobs/run", obstacle: :unconfirmed }
 }
+
+test "files on two disks are told apart, even with the same inode number" {
+  make_job()
+  metadata = file_details.metadata("/here/jobs/run", follow: false) else panic("it was just made")
+  expect identity_of(metadata)
+    != identity_of(unix.Metadata { ..metadata, device: metadata.device + 1 })
+}

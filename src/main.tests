@@ -112,6 +112,14 @@ test "paths can come from lists" with scenarios {
   })
 }
 
+test "a list's lines are taken exactly" with scenarios {
+  with_jobs(() => {
+    scenarios.write_file("list", concat(["/etc/motd \n/etc/motd\r\n/etc/", [u8(0xff)], "\n"]))
+    expect run_command("-l list").stdout.lines().filter(line => line.starts_with("UNKNOWN"))
+      == ["UNKNOWN '/etc/motd '", `UNKNOWN $'/etc/motd\015'`, `UNKNOWN $'/etc/\377'`]
+  })
+}
+
 test "a list that's missing, empty or binary audits nothing" with scenarios {
   with_jobs(() => {
     for (arguments, input, message) in [

@@ -57,6 +57,15 @@ test ! -e injected
 test "$(stat -c %a "$odd")" = 2755
 expect_exit 0 audit cron/odd "$odd"
 
+# A relative path is judged by way of the working folder, whatever its name, and unless it's gone.
+chmod 777 "$odd"
+mkdir "$odd/inner" gone
+(cd "$odd/inner" && expect_exit 1 audit . && expect_text out 'odd\012\377')
+code=0
+(cd gone && rmdir ../gone && audit .) > out || code=$?
+test "$code" = 3
+expect_text out 'not inspected: .'
+
 # A pipe isn't opened, which would hang.
 mkfifo cron/pipe
 expect_exit 0 audit cron/pipe
