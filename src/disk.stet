@@ -58,6 +58,8 @@ fn confirm(take trail: Trail, expected: Identity?) -> Trail {
     result.end == old trail.end and expected == target.identity
   }
 
+  claim if trail.end is :reached(target) and expected == target.identity { result == trail }
+
   if trail.end is :reached(target) and expected != target.identity {
     gap = Gap { path: target.path, obstacle: :unconfirmed }
     return Trail { crossings: trail.crossings, end: :stopped(gap) }
@@ -72,7 +74,7 @@ pub fn Inspector.trace(edit self, path: Str) -> Trail {
   claim if path.starts_with("/") {
     keeps_to(result, linux_route(@survey, path))
   } else {
-    (result.crossings.is_empty() and result.end is :stopped(_))
+    (io.real_path failed _ and result.crossings.is_empty() and result.end is :stopped(_))
       or any io.real_path(_) returned folder {
         keeps_to(result, linux_route(@survey, "{folder}/{path}"))
       }
