@@ -57,26 +57,62 @@ It exits with 0 if every path is safe, 1 if any is weak, 3 if none is weak but s
 
 ## How sure it is
 
-**Proved,** of the steps that were recorded for a path:
-- If an untrusted person could swap an entry on the way, or alter the target, the path is judged
-  weak, and every such place is among its weaknesses. "Could" means by Linux's rules for modes,
-  owners and sticky folders, as src/permissions.stet states them. Whoever owns or can write a target
-  can alter it, except that for the null device only its owner counts.
-- Unless every user is trusted, a path is only judged weak if an untrusted person could do one of
-  those things, and one could at each place that has a weakness.
+The proofs are about what the audit saw on the disk. They rest on three short statements of how the
+system behaves, which share no code with the audit: src/resolution.stet for how Linux follows a
+path, src/permissions.stet for who can write where, and src/shell.stet for words and `chmod`. Those
+can't be proved right, so read them. The scripts in test/ try the program on the real things.
+
+**Proved, of the way to a path:**
+- The steps that are judged are just those that Linux takes, in order, through every link, `.`, `..`
+  and final slash, until a step can't be inspected. A relative path is followed from the root, by
+  way of the working folder, and is unknown if that can't be found.
 - A path is only judged safe if every lookup succeeded and its target was reached. If it was
   reached, and no weakness was found, it is judged safe.
-- Each recorded folder, and the target, is where the walk began or was found in a recorded folder.
-- A proposed mode adds no permission, and its command begins `chmod g-w`, `o-w` or `go-w`. Changes
-  are in order of their counts of protected paths.
-- No change is proposed for what was recorded as a character device or a link.
-- Every report ends by saying that it rests on modes and owners alone.
 
-**Only tested:** that the recorded steps are all those that Linux takes, that modes, owners, kinds
-of file and device numbers are read correctly, the reason given for each weakness, which changes are
-proposed and the counts beside them, the path in each command, the quoting of names, the rest of the
-report's wording, and the exit codes. test/model.py compares audits of random trees on the real disk
-with an independent model, and tries each proposed command.
+**Proved, of a verdict:**
+- If an untrusted person could swap an entry on the way, or alter the target, the path is judged
+  weak, and every such place is among its weaknesses. Whoever owns or can write a target can alter
+  it, except that for the null device only its owner counts.
+- Unless every user is trusted, a path is only judged weak if an untrusted person could do one of
+  those things, and one could at each place that has a weakness.
 
-**Checked on every run:** a path isn't safe unless Linux, given the whole path, reaches the same file.
-The limits in package.stet keep the program from writing files or starting other programs.
+**Proved, of the changes:**
+- Each file or folder that's weak for being writable gets one change, and nothing else gets any. So
+  none is for a character device, a link, or a sticky folder that's only crossed.
+- A command takes write permission from the group or others of its own file, and does nothing else.
+  It leaves no untrusted person but the owner able to write there, and a trusted group keeps its
+  bits.
+- A path is only counted as safe after one change, or after all of them, if it was wholly inspected
+  and no untrusted person could then tamper with it. Unless every user is trusted, each such path is
+  counted, except that a change gets no credit for one that's safe already.
+- A change's count of protected paths has each path that an untrusted person could tamper with at
+  its file, if the change shuts them all out there. The file's owner is left out of this. So long as
+  two users aren't trusted, it has no other path.
+- Changes are in order of the paths that they protect, and then of those that they make safe.
+
+**Proved, of the report:**
+- Whatever the names, it has one SAFE, WEAK or UNKNOWN line for each audited path, with that path's
+  verdict, and its commands are just the proposed ones, in order. No line holds an ASCII control
+  character.
+- The name in such a line or command is one shell word, which bash reads back exactly. A shell
+  without `$'…'` may read another name, but runs nothing more.
+- It ends by saying that it rests on modes and owners alone.
+- Apart from `--help`, the program only exits with 0 after writing a report in which every path is
+  safe.
+
+**Only tested:** that modes, owners, kinds of file, device numbers, links' targets and the working
+folder are read correctly; that the paths and the trusted numbers which you gave are the ones used,
+each path with its own steps; the reason given for each weakness or uninspected step; that the
+modes, owners and counts are printed as they were worked out, and the rest of the wording; the order
+of changes that tie on both counts; and the other exit codes. test/model.py compares audits of
+random trees on the real disk with an independent model, and tries each proposed command. Its trees
+have links of both kinds and devices, and its paths may be relative or end in a slash. test/names.py
+has bash and sh read commands for names with every possible byte.
+
+**Checked on every run:** a path isn't safe unless Linux, given the whole path, reaches the same
+file. A path in a command is absolute, so it can't pass for an option. The limits in package.stet
+keep the program from writing files or starting other programs, and the compiler checks that it
+never tries.
+
+Nothing covers what changes on the disk after it was looked at. A command names a path as it was
+during the audit, so close the folders first, and audit again before you change what's in them.
