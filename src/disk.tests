@@ -61,3 +61,49 @@ test "files on two disks are told apart, even with the same inode number" {
   expect identity_of(metadata)
     != identity_of(unix.Metadata { ..metadata, device: metadata.device + 1 })
 }
+
+// Shows the folders in `unmounted` as Linux shows an automounter's, after stat(2). Each is a bare
+// mount point of root's until a lookup goes past its name, if only by a final slash.
+type Automounter { unmounted: List<Text> }
+
+Automounter is FileInfo {
+  forward stat_of,
+    id_of,
+    open_parent,
+    read_folder,
+    read_names,
+    read_link_in,
+    disk_space,
+    get_attribute,
+    read_attributes,
+    check_access,
+    has_writer_in,
+    real_path_of,
+    take_cause,
+    forget_causes,
+    are_new_files_private
+
+  fn stat(edit self, at: system.At, follow: Bool) -> FileInfo.stat {
+    :path(asked) = at else panic("the audit only looks by path")
+    path: Text = if follow { asked.display() } else { asked.display().trim_suffix("/") }
+    @unmounted.retain(folder => not path.starts_with("{folder}/"))
+    answer = FileInfo.stat(at, follow)
+    if answer is :ok(mounted) and @unmounted.has(path) {
+      return :ok(unix.Metadata { ..mounted, mode: 0o755, user: 0, device: mounted.device + 1 })
+    }
+
+    answer
+  }
+}
+
+test "an automounted folder has its own mode, and not its mount point's" {
+  make_job()
+  file_details.chmod("/here/jobs", 0o777)
+  with FileInfo = Automounter { unmounted: ["/here/jobs"] } {
+    var inspector = Inspector.new()
+    folder = inspector.trace("/here/jobs")
+    job = inspector.trace("/here/jobs/run")
+    expect job.end is :reached(_) and job.crossings[2].folder.mode == 0o777
+    expect folder.end is :reached(target) and target.mode == 0o777
+  }
+}
