@@ -107,3 +107,38 @@ test "an automounted folder has its own mode, and not its mount point's" {
     expect folder.end is :reached(target) and target.mode == 0o777
   }
 }
+
+// Where a drawn path leads. Some of these only reach a folder through a link, or leave it again.
+table Place | path: Str {
+  top       | "/here"
+  jobs      | "/here/jobs"
+  inside    | "/here/jobs/."
+  job       | "/here/jobs/run"
+  gone      | "/here/jobs/gone"
+  back_out  | "/here/jobs/.."
+  job_link  | "/here/link"
+  jobs_link | "/here/shortcut"
+}
+
+test "what's mounted, and what was audited before, make no difference to a trail" (
+  places: List<Place>,
+  is_top_mounted: Bool,
+  are_jobs_mounted: Bool,
+) {
+  make_job()
+  file_details.make_symlink("jobs", "/here/shortcut")
+  file_details.chown("/here", 7, 70)
+  file_details.chmod("/here/jobs", 0o777)
+  expected = places.map(each => {
+    var fresh = Inspector.new()
+    fresh.trace(each.path)
+  })
+
+  var unmounted = List<Text>()
+  if not is_top_mounted { unmounted.push("/here") }
+  if not are_jobs_mounted { unmounted.push("/here/jobs") }
+  with FileInfo = Automounter { unmounted } {
+    var inspector = Inspector.new()
+    expect places.map(each => inspector.trace(each.path)) == expected
+  }
+}
