@@ -36,7 +36,10 @@ None.
 - A change is still proposed for what a stranger owns, though the path stays weak until it has a
   trusted owner. A change of owner is only advised, and never given as a command.
 - A link in /proc is an uninspected step, since where it leads can depend on who follows it. So is a
-  41st link, and a place whose full path is longer than the 4,095 bytes that Linux accepts.
+  41st link, and a place whose full path is longer than the 4,095 bytes that Linux accepts. A
+  folder's path is counted with a final slash.
+- An automounted folder is mounted by the audit, and judged by its own mode and owner, even at the
+  end of a path. One that can't be mounted is an uninspected step.
 - A list's lines are taken exactly, apart from empty ones. A list with a NUL byte is refused, and so
   is an audit of no paths.
 - A name with unprintable bytes is shown as `$'…'`, with octal escapes, which bash reads back.

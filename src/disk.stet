@@ -20,8 +20,19 @@ fn identity_of(metadata: unix.Metadata) -> Identity {
   Identity { device: metadata.device, inode: metadata.inode }
 }
 
-fn read_node(path: Str) -> Node? {
+// An automounted folder shows the mode and owner of its bare mount point until it's entered, which
+// a final slash does.
+fn read_metadata(path: Str) -> unix.Metadata? {
   metadata = try file_details.metadata(place(path), follow: false)
+  if metadata.kind is not :folder { return metadata }
+
+  // This answer isn't used, since it follows any link that has just taken the folder's place.
+  _ = try file_details.metadata(place("{path}/"), follow: true)
+  file_details.metadata(place(path), follow: false)
+}
+
+fn read_node(path: Str) -> Node? {
+  metadata = try read_metadata(path)
   kind: Kind = match metadata.kind {
     :folder => :folder
     :link => :link(system.decode_file_name(file_details.link_target(place(path))))
@@ -97,8 +108,7 @@ pub fn Inspector.trace(edit self, path: Str) -> Trail {
     absolute = "{working_folder}/{path}"
   }
 
-  // This comes first, since it mounts any automounted folders on the way. Until then, they'd show
-  // the mode of the mount point.
-  expected = destination(absolute)
-  confirm(resolver.resolve(absolute, edit @survey, look), expected)
+  // This comes first, since it mounts an automounted target, and Linux's own answer doesn't.
+  trail = resolver.resolve(absolute, edit @survey, look)
+  confirm(trail, destination(absolute))
 }

@@ -1,4 +1,5 @@
 import system { FakeDisk }
+import ./trails { Obstacle }
 
 with Fs, Disk, FileInfo, FileControl = FakeDisk.new()
 
@@ -141,4 +142,31 @@ test "what's mounted, and what was audited before, make no difference to a trail
     var inspector = Inspector.new()
     expect places.map(each => inspector.trace(each.path)) == expected
   }
+}
+
+test "a folder that can't be mounted leaves a gap" {
+  (reason, obstacle) = each(
+    (system.FsError.denied, Obstacle.unreadable(:denied)),
+    (system.FsError.missing, Obstacle.missing),
+  )
+
+  root = file_details.metadata("/", follow: false) else panic("there's always a root")
+  FileInfo.stat.answer_next(:ok(root))
+  FileInfo.stat.answer_next(:failed(reason))
+  var inspector = Inspector.new()
+  expect gap_of(inspector.trace("/")) == Gap { path: "/", obstacle }
+}
+
+test "a folder that's swapped for a link as it's entered doesn't pass for the link's target" {
+  make_job()
+  file_details.make_symlink("jobs", "/here/theirs")
+  file_details.chown("/here/theirs", 8, none)
+  var inspector = Inspector.new()
+  _ = inspector.trace("/here")
+
+  // At the first look, it was still the stranger's folder.
+  jobs = file_details.metadata("/here/jobs", follow: false) else panic("it was just made")
+  FileInfo.stat.answer_next(:ok(unix.Metadata { ..jobs, user: 8 }))
+  expect inspector.trace("/here/theirs/run").crossings[1].lookup is :found(entry)
+    and entry.owner == 8
 }
