@@ -1,15 +1,17 @@
 #!/usr/bin/env python3
 """Audits very many paths, and the longest routes that a stranger could build."""
+import itertools
 import os
+import string
 import subprocess
 import time
 
 
-def audit(paths):
+def audit(paths, seconds=120):
     started = time.monotonic()
     run = subprocess.run(
         [os.environ["PROGRAM"], "--list", "-"],
-        input="\n".join(paths), capture_output=True, text=True, timeout=120,
+        input="\n".join(paths), capture_output=True, text=True, timeout=seconds,
     )
     print(f"{len(paths)} paths took {time.monotonic() - started:.1f} s")
     assert run.returncode == 1, run.stderr
@@ -28,6 +30,16 @@ for group in range(100):
 report = audit(paths)
 assert "Verdict: 0 safe, 100000 weak, 0 unknown." in report
 assert report.count("Protects 1000 paths") == 100
+
+# Forty links, each of which goes in and out of as many loose folders of its own as it can name.
+names = ["".join(pair) for pair in itertools.product(string.ascii_lowercase, repeat=2)]
+for number in range(40):
+    for name in names:
+        os.makedirs(f"wide/{number}/{name}")
+    onward = f"../{number - 1}/link" if number else "."
+    os.symlink("".join(f"{name}/../" for name in names) + onward, f"wide/{number}/link")
+report = audit([f"wide/39/link/{name}" for name in names[:10]], seconds=20)
+assert report.count(f"chmod go-w {top}/wide/") == 40 * (len(names) + 1)
 
 # Forty links, each of which goes all the way down through the same loose folders.
 depth = (4000 - len(top)) // 2
