@@ -39,9 +39,9 @@ fn target_flaw(target: Node, trust: Trust) -> Flaw? {
   :writable(try target.strangers_who_write(trust))
 }
 
-fn add_weaknesses(edit found: List<Weakness>, node: Frozen<Node>, of_mode: Flaw?, trust: Trust) {
-  if not trust.has_user(node.owner) { found.push_unique(Weakness { node, flaw: :untrusted_owner }) }
-  if of_mode is some(flaw) { found.push_unique(Weakness { node, flaw }) }
+fn add_weaknesses(edit found: Set<Weakness>, node: Frozen<Node>, of_mode: Flaw?, trust: Trust) {
+  if not trust.has_user(node.owner) { found.put(Weakness { node, flaw: :untrusted_owner }) }
+  if of_mode is some(flaw) { found.put(Weakness { node, flaw }) }
 }
 
 spec fn lists(found: [Weakness], node: Frozen<Node>) -> Bool {
@@ -117,7 +117,7 @@ pub fn find(trail: Trail, trust: Trust) -> List<Weakness> {
 
   claim are_weaknesses_of(result, trail, trust)
 
-  var found = List<Weakness>()
+  var found = Set<Weakness>()
   for at, crossing in trail.crossings {
     invariant every weakness: Weakness {
       found.has(weakness) == is_on_the_way(weakness, trail.crossings[..at], trust)
@@ -126,7 +126,7 @@ pub fn find(trail: Trail, trust: Trust) -> List<Weakness> {
     // The prover can find this by itself, but only by a long search.
     invariant every done in trail.crossings[..at] {
       if not trust.has_user(done.folder.owner) or mode_flaw(done, trust) is not none {
-        lists(found, done.folder)
+        lists(found.keys(), done.folder)
       }
     }
 
@@ -137,7 +137,7 @@ pub fn find(trail: Trail, trust: Trust) -> List<Weakness> {
     add_weaknesses(edit found, target, target_flaw(target, trust), trust)
   }
 
-  found
+  found.into_list()
 }
 
 pub data Finding { verdict: Verdict, weaknesses: List<Weakness> }
