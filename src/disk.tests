@@ -56,6 +56,18 @@ test "a link that's swapped during the audit leaves a gap" {
   expect gap_of(inspector.trace("link")) == Gap { path: "/here/jobs/run", obstacle: :unconfirmed }
 }
 
+test "a relative path isn't reached if the working folder's name leads to another folder" {
+  make_job()
+  io.make_folders("/cover/jobs")
+  io.save("/cover/jobs/run", "")
+  file_details.make_symlink("/here/jobs/run", "/cover/link")
+
+  // Linux still gives a folder's old name after something else has been mounted there.
+  Disk.real_path.answer_next(:ok("/cover"))
+  var inspector = Inspector.new()
+  expect gap_of(inspector.trace(each("jobs/run", "link")))?.obstacle == :unconfirmed
+}
+
 test "files on two disks are told apart, even with the same inode number" {
   make_job()
   metadata = file_details.metadata("/here/jobs/run", follow: false) else panic("it was just made")

@@ -66,6 +66,9 @@ code=0
 test "$code" = 3
 expect_text out 'not inspected: .'
 
+# Linux accepts this relative path, though it's too long to put after the working folder's.
+expect_exit 0 audit "$(printf 'cron/../%.0s' $(seq 510))cron/backup"
+
 # A pipe isn't opened, which would hang.
 mkfifo cron/pipe
 expect_exit 0 audit cron/pipe
