@@ -93,7 +93,16 @@ pub fn Inspector.trace(edit self, path: Str) -> Trail {
 
   // No path counts as reached unless Linux, given the whole of it, reached the same file.
   claim if result.end is :reached(target) {
-    any destination(_) returned found { found == target.identity }
+    any destination(asked) returned found { asked == path and found == target.identity }
+  }
+
+  // Nor does a relative one, unless the working folder's name still leads to the working folder.
+  claim if result.end is :reached(_) and not path.starts_with("/") {
+    any io.real_path(_) returned folder {
+      any destination(named) returned there {
+        named == folder and any destination(dot) returned here { dot == "." and here == there }
+      }
+    }
   }
 
   claim @survey.includes(old @survey)
