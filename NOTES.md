@@ -28,7 +28,8 @@ None.
 - Each folder is judged by itself. A loose one is weak even below a folder that strangers can't
   enter, since they may hold it open or reach it by another mount.
 - A link's owner only matters in a sticky folder that strangers can write. Its mode never does.
-- A relative path is judged from the root down, by way of the working folder's real path.
+- A relative path is judged from the root down, by way of the working folder's real path. It's never
+  safe if that now leads to another folder, as it does when something has been mounted there.
 - A path that's spelled the same way twice counts once. A file with several names gets one change.
   It's chosen for the first name that needs one. If the file's mode or group changed before another
   name was looked at, it only counts for that name if it still shuts the strangers out.

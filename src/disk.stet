@@ -107,7 +107,7 @@ pub fn Inspector.trace(edit self, path: Str) -> Trail {
 
   claim @survey.includes(old @survey)
 
-  var absolute: Text = path
+  var absolute: Text = path, is_start_confirmed = true
   if not path.starts_with("/") {
     working_folder = io.real_path(".") catch e {
       gap = Gap { path: ".", obstacle: :unreadable(e.reason) }
@@ -115,9 +115,12 @@ pub fn Inspector.trace(edit self, path: Str) -> Trail {
     }
 
     absolute = "{working_folder}/{path}"
+
+    // A folder keeps its name after something else has been mounted over it.
+    is_start_confirmed = destination(working_folder) == destination(".")
   }
 
   // This comes first, since it mounts an automounted target, and Linux's own answer doesn't.
   trail = resolver.resolve(absolute, edit @survey, look)
-  confirm(trail, destination(absolute))
+  confirm(trail, if is_start_confirmed { destination(path) } else { none })
 }
