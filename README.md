@@ -98,21 +98,26 @@ can't be proved right, so read them. The scripts in test/ try the program on the
   without `$'…'` may read another name, but runs nothing more.
 - It ends by saying that it rests on modes and owners alone.
 - Apart from `--help`, the program only exits with 0 after writing a report in which every path is
-  safe.
+  safe. Once a report is written, it exits with 1 if a path is weak, and with 3 if none is but some
+  are unknown. If it accepts the command line and writes no report, it exits with 2.
+- It has each path that was read from the command line and the lists, in order, and trusts just root
+  and the numbers that were read.
 
 **Only tested:** that modes, owners, kinds of file, device numbers, links' targets and the working
-folder are read correctly; that the paths and the trusted numbers which you gave are the ones used,
-each path with its own steps; the reason given for each weakness or uninspected step; that the
-modes, owners and counts are printed as they were worked out, and the rest of the wording; the order
-of changes that tie on both counts; and the other exit codes. test/model.py compares audits of
-random trees on the real disk with an independent model, and tries each proposed command. Its trees
-have links of both kinds and devices, and its paths may be relative or end in a slash. test/names.py
-has bash and sh read commands for names with every possible byte.
+folder are read correctly; that the paths and the trusted numbers are read as you gave them, and
+each path is judged by its own steps; the reason given for each weakness or uninspected step; that
+the modes, owners and counts are printed as they were worked out, and the rest of the wording; the
+order of changes that tie on both counts; and the exit code for a bad command line. test/model.py
+compares audits of random trees on the real disk with an independent model, and tries each proposed
+command. Its trees have links of both kinds and devices, and its paths may be relative or end in a
+slash. test/names.py has bash and sh read commands for names with every possible byte.
+test/growth.py checks that a step costs no more on a long route. Automounts, and a mount over the
+working folder, are only tested on a simulated disk.
 
-**Checked on every run:** a path isn't safe unless Linux, given the whole path, reaches the same
-file. A path in a command is absolute, so it can't pass for an option. The limits in package.stet
-keep the program from writing files or starting other programs, and the compiler checks that it
-never tries.
+**Checked on every run:** a path isn't safe unless Linux, given the whole path as you spelled it,
+reaches the same file. A relative one isn't safe unless the working folder's name still leads to it.
+A path in a command is absolute, so it can't pass for an option. The limits in package.stet keep the
+program from writing files or starting other programs, and the compiler checks that it never tries.
 
 Nothing covers what changes on the disk after it was looked at. A command names a path as it was
 during the audit, so close the folders first, and audit again before you change what's in them.

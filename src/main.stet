@@ -72,6 +72,24 @@ fn main() -> u8 {
     }
   }
 
+  // Once a report is written, 1 means that a path is weak, and 3 that none is but not all are safe.
+  claim not (io.write_stdout returned _) or any report.render(reported, _, _) returned _ {
+    has_weak = any each in reported { each.finding.verdict == :weak }
+    are_all_safe = every each in reported { each.finding.verdict == :safe }
+    result == if has_weak { 1 } else if are_all_safe { 0 } else { 3 }
+  }
+
+  // An accepted command line gets a report, or else the code for an error.
+  claim cli.read failed _ or io.write_stdout returned _ or result == 2
+
+  // The report has every path that was read, in order, and trusts just the numbers that were read.
+  claim before report.render(reported, trusted, _) {
+    last paths_to_audit(given) returned wanted
+      and trusted == Trust { users: given.users, groups: given.groups }
+      and reported.size == wanted.size
+      and every at, each in reported { each.path == wanted[at] }
+  }
+
   options = cli.read<Options>("who-could-swap") catch e { return cli.report(e) }
   trust = Trust { users: options.users, groups: options.groups }
   paths = paths_to_audit(options) catch e { return io.report(error_code, "who-could-swap: {e}") }
