@@ -1,7 +1,16 @@
 # Notes
 
 ## Open questions
-None.
+1. Should a command be held back while a stranger could swap a step on the way to its file? Today
+   it's given. If they put a link there before it's run, chmod follows that, even to a device, which
+   defeats rule 8. A file with two names can even rank above its loose folder. Holding it back would
+   be safer, but some trees would take several audits to mend. Only README.md warns of this.
+2. Should a shared place at the end of a path get a change? Today it does, unless it's a character
+   device. So if a stranger makes the audited /tmp/job a link to /tmp, or to a service's socket, the
+   report proposes closing that. It could give advice instead, as it does for a device.
+3. Should a stranger's link in a protected folder be a weakness? Today it isn't, since they can't
+   change it. So a link that they planted in a loose folder is safe once the folder is closed, if
+   its target is. Reporting it would also flag harmless links, such as those from an archive.
 
 ## Rules that must always hold
 1. A path is never called safe if modes and owners let someone I don't trust swap or change it.

@@ -46,6 +46,9 @@ on the way, or the target. In a sticky folder such as /tmp, writing only counts 
 owns the entry, or it's missing. A path with no weakness is **safe** if every step was inspected,
 and otherwise **unknown**. Naming a folder doesn't audit the files in it, so name those too.
 
+Put `--` before a pattern such as `*`, or write `./*`. Otherwise a file that a stranger has named
+`-h` or `-u1000` is taken for an option.
+
 The null device's mode is no weakness, since nobody can change what's read from it. So a masked
 systemd unit, which is a link to /dev/null, is as safe as the way there. That's the character device
 with numbers 1, 3, whatever its name, and it still needs a trusted owner. Any other character device
@@ -120,4 +123,6 @@ A path in a command is absolute, so it can't pass for an option. The limits in p
 program from writing files or starting other programs, and the compiler checks that it never tries.
 
 Nothing covers what changes on the disk after it was looked at. A command names a path as it was
-during the audit, so close the folders first, and audit again before you change what's in them.
+during the audit, so close the folders first, and audit again before you change what's in them. Look
+at the links in the report too: one that a stranger has already planted chooses which file a command
+is for, and closing its folder doesn't remove it.
