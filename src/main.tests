@@ -1,5 +1,6 @@
 // These tests run the real main on a simulated machine.
 import file_details
+import io
 import server/scenarios { CommandResult, run_command, start_command }
 
 const caveat = """
@@ -276,5 +277,85 @@ test "closing a loose folder makes a masked unit safe, but not a link to another
       {caveat}
       """
     expect run_command("/etc/masked /etc/zeros") == CommandResult { exit_code: 1, stdout }
+  })
+}
+
+// Adds three shared folders, with the modes that Debian gives them.
+fn with_shared_folders(scene: fn()) {
+  with_jobs(() => {
+    io.make_folders("/var/mail")
+    io.make_folders("/var/local")
+    file_details.chown("/var/mail", 0, 8)
+    file_details.chown("/var/local", 0, 50)
+    file_details.chmod("/var/mail", 0o2775)
+    file_details.chmod("/var/local", 0o2775)
+    file_details.chmod("/tmp", 0o1777)
+    scene()
+  })
+}
+
+test "a sticky folder at the end of a path gets advice, and no change" with scenarios {
+  with_shared_folders(() => {
+    stdout = """
+      Trusted users: 0. Trusted groups: none.
+
+      WEAK /tmp
+        weakness: sticky folder /tmp (mode 1777, owner 0, group 0)
+          Anyone can add entries to it. Use a protected folder instead.
+
+      Verdict: 0 safe, 1 weak, 0 unknown.
+      {caveat}
+      """
+    expect run_command("/tmp") == CommandResult { exit_code: 1, stdout }
+
+    file_details.make_symlink("/tmp", "/etc/scratch")
+    expect run_command("/etc/scratch").stdout == stdout.replace(
+      "WEAK /tmp",
+      "WEAK /etc/scratch\n  through link /etc/scratch -> /tmp (owner 0)",
+    )
+  })
+}
+
+test "a sticky folder's advice says who can add to it, unless the path leaves it" with scenarios {
+  with_shared_folders(() => {
+    stdout = """
+      Trusted users: 0. Trusted groups: 0.
+
+      SAFE /tmp/..
+      WEAK /tmp/.
+        weakness: sticky folder /tmp (mode 1777, owner 0, group 0)
+          Anyone outside group 0 can add entries to it. Use a protected folder instead.
+
+      Verdict: 1 safe, 1 weak, 0 unknown.
+      {caveat}
+      """
+    expect run_command("-g 0 -l -", input: "/tmp/..\n/tmp/.\n")
+      == CommandResult { exit_code: 1, stdout }
+  })
+}
+
+test "no change makes a path safe that ends at an open sticky folder" with scenarios {
+  with_shared_folders(() => {
+    stdout = """
+      Trusted users: 0. Trusted groups: none.
+
+      WEAK /var/mail/../../tmp
+        weakness: folder /var/mail (mode 2775, owner 0, group 8)
+          Anyone in group 8 can add, remove or replace its entries.
+        weakness: sticky folder /tmp (mode 1777, owner 0, group 0)
+          Anyone can add entries to it. Use a protected folder instead.
+      WEAK /var/mail
+        weakness: folder /var/mail (mode 2775, owner 0, group 8)
+          Anyone in group 8 can add, remove or replace its entries.
+
+      Proposed changes, best first. None has been made.
+        1. Protects 2 paths, and makes 1 safe by itself (mode 2775 to 2755):
+           chmod g-w /var/mail
+      With every change made, 1 of 2 paths would be safe.
+
+      Verdict: 0 safe, 2 weak, 0 unknown.
+      {caveat}
+      """
+    expect run_command("/var/mail/../../tmp /var/mail") == CommandResult { exit_code: 1, stdout }
   })
 }

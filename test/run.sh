@@ -73,6 +73,16 @@ expect_exit 0 audit "$(printf 'cron/../%.0s' $(seq 510))cron/backup"
 mkfifo cron/pipe
 expect_exit 0 audit cron/pipe
 
+# A shared pipe or socket gets advice alone, since a chmod would lock out its clients.
+python3 -c 'import socket; socket.socket(socket.AF_UNIX).bind("cron/socket")'
+for kind in pipe socket; do
+  chmod 666 cron/$kind
+  expect_exit 1 audit cron/$kind
+  if grep chmod out; then exit 1; fi
+  expect_text out "weakness: $kind /"
+  expect_text out '    Anyone can write to it. Use a protected file instead.'
+done
+
 # Where a link in /proc leads depends on who follows it.
 expect_exit 3 audit /proc/self/cwd/cron/backup
 
