@@ -10,10 +10,15 @@ import ./shell { takes_bits }
 import ./trails { Crossing, Trail }
 import ./weaknesses { Weakness, culprit, is_listed, is_usable }
 
+// An ordinary file, or a folder that isn't sticky.
+spec fn is_ordinary(node: Node) -> Bool {
+  node.kind is :file or (node.kind is :folder and (node.mode & 0o1000) == 0)
+}
+
 // Takes write permission on `node` away from `writers`.
 pub type Change { pub readonly node: Frozen<Node>, pub readonly writers: Writers }
-  // No command names a character device, or a link, which chmod could follow to one.
-  claim @node.kind is :file | :folder
+  // Anything else may be shared on purpose, or is a link, which chmod would follow.
+  claim is_ordinary(@node)
   claim (@node.mode & @writers.write_bits) == @writers.write_bits
 
 pub fn Change.new_mode(self) -> Mode {

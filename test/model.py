@@ -36,6 +36,14 @@ SPECIAL_FILES = [NULL] * 3 + [
     (stat.S_IFIFO, 0),
     (stat.S_IFSOCK, 0),
 ]
+NOUNS = {
+    stat.S_IFREG: "file",
+    stat.S_IFDIR: "folder",
+    stat.S_IFCHR: "device",
+    stat.S_IFBLK: "block device",
+    stat.S_IFIFO: "pipe",
+    stat.S_IFSOCK: "socket",
+}
 
 
 def may(person, info, wanted):
@@ -129,7 +137,7 @@ def fill(rng, top, folder, depth):
             make_special_file(path, special, rng.choice([0o644, 0o620, 0o646, 0o666, 0o666]))
         elif kind == "file":
             path.touch()
-            path.chmod(rng.choice([0o755] * 6 + [0o664, 0o646, 0o666]))
+            path.chmod(rng.choice([0o755] * 6 + [0o664, 0o646, 0o666, 0o1666]))
         else:
             path.mkdir()
             fill(rng, top, path, depth + 1)
@@ -172,6 +180,16 @@ def identity(path):
     return info.st_dev, info.st_ino
 
 
+def is_ordinary(path):
+    mode = os.lstat(path).st_mode
+    return stat.S_ISREG(mode) or stat.S_ISDIR(mode) and not mode & stat.S_ISVTX
+
+
+def noun(path):
+    mode = os.lstat(path).st_mode
+    return "sticky " * (stat.S_ISDIR(mode) and not is_ordinary(path)) + NOUNS[stat.S_IFMT(mode)]
+
+
 def count_safe(judged):
     return sum(verdict == "SAFE" for verdict, _ in judged.values())
 
@@ -183,8 +201,10 @@ def check_verdicts(run, expected):
         places = set(re.findall(r"weakness: .* (/\S*) \(mode", details))
         wanted, uses = expected[path]
         assert (verdict, places) == (wanted, {at for at, _ in uses}), (path, details, uses)
-        devices = set(re.findall(r"weakness: device (/\S*)", details))
-        assert devices == {at for at in places if Path(at).is_char_device()}, (path, details)
+        for called, place, why in re.findall(r"weakness: ([a-z ]+) (/\S*) .*\n(.*)", details):
+            assert called == noun(place), (path, details)
+            if why.startswith("    Anyone"):
+                assert ("Use a protected" in why) == (not is_ordinary(place)), (path, details)
         assert ("not inspected" in details) == (not os.path.exists(path)), (path, details)
     verdicts = {verdict for verdict, _ in expected.values()}
     assert run.returncode == (1 if "WEAK" in verdicts else 3 if "UNKNOWN" in verdicts else 0)
@@ -211,14 +231,14 @@ def check_changes(report, before):
     changed = [identity(place) for *_, place in changes]
     assert len(set(changed)) == len(changed)
 
-    # Any other kind of target gets a change, if a stranger who owns nothing could write to it.
+    # An ordinary target gets a change, if a stranger who owns nothing could write to it.
     for path in before:
-        if os.path.exists(path) and not Path(path).is_char_device():
+        if os.path.exists(path) and is_ordinary(os.path.realpath(path)):
             if any(may_alter(who, path) for who in PEOPLE if who[0] == PASSERBY):
                 assert identity(path) in changed, path
 
     for protected, made_safe, old, new, command, place in changes:
-        assert not Path(place).is_char_device(), command
+        assert is_ordinary(place), command
         assert place.startswith(f"{TOP}/"), "a change outside the test's folder"
         assert stat.S_IMODE(os.stat(place).st_mode) == int(old, 8)
         subprocess.run(command.split(), check=True)
@@ -246,6 +266,8 @@ def features(paths):
             yield f"relative and {verdict}"
         if path.endswith("/") and os.path.exists(path.rstrip("/")):
             yield "slash after a folder" if os.path.isdir(path) else "slash after a file"
+        if verdict == "WEAK" and os.path.exists(path) and not is_ordinary(os.path.realpath(path)):
+            yield "weak, and only advised on"
         if Path(path).is_char_device():
             yield "device"
         elif verdict == "WEAK" and os.path.exists(path):
@@ -275,4 +297,4 @@ for seed in range(60):
 
 # The trees have to be varied enough to show something.
 print(seen)
-assert len(seen) == 11 and min(seen.values()) >= 40
+assert len(seen) == 12 and min(seen.values()) >= 40
