@@ -5,10 +5,7 @@
    it's given. If they put a link there before it's run, chmod follows that, even to a device, which
    defeats rule 8. A file with two names can even rank above its loose folder. Holding it back would
    be safer, but some trees would take several audits to mend. Only README.md warns of this.
-2. Should a shared place at the end of a path get a change? Today it does, unless it's a character
-   device. So if a stranger makes the audited /tmp/job a link to /tmp, or to a service's socket, the
-   report proposes closing that. It could give advice instead, as it does for a device.
-3. Should a stranger's link in a protected folder be a weakness? Today it isn't, since they can't
+2. Should a stranger's link in a protected folder be a weakness? Today it isn't, since they can't
    change it. So a link that they planted in a loose folder is safe once the folder is closed, if
    its target is. Reporting it would also flag harmless links, such as those from an archive.
 
@@ -20,18 +17,16 @@
 5. The change that protects the most paths comes first.
 6. Every verdict says that it rests on modes and owners alone.
 7. No file name can forge a line of the report, or add a command to a proposed one.
-8. No proposed command changes the mode of a character device.
+8. Only ordinary files, and folders that aren't sticky, ever get a change.
 9. A path that ends at the null device is safe only if nobody untrusted could swap any step on the
    way.
 
 ## Other rules
 - A change protects each path on which it closes a weakness, even if that path has others. How many
   it makes safe by itself breaks ties.
-- Closing a sticky folder that's only crossed, such as /tmp, is never proposed, since that would
-  break the machine. The weakness is reported, with advice.
 - A loose folder is weak even if the path only leaves it again, as in `open/../job`.
-- The report calls a character device a device. Block devices, pipes and sockets are called files,
-  and are judged and given changes as files are.
+- The report calls a character device a device, and the other special files a block device, a pipe
+  or a socket. A file with the sticky bit is an ordinary file.
 - A trusted group means that whoever writes as a member of it is trusted. Members aren't looked up.
 - Writing in a folder takes both write and search permission, so a folder of mode 0722 isn't weak.
 - Each folder is judged by itself. A loose one is weak even below a folder that strangers can't

@@ -51,9 +51,11 @@ Put `--` before a pattern such as `*`, or write `./*`. Otherwise a file that a s
 
 The null device's mode is no weakness, since nobody can change what's read from it. So a masked
 systemd unit, which is a link to /dev/null, is as safe as the way there. That's the character device
-with numbers 1, 3, whatever its name, and it still needs a trusted owner. Any other character device
-that someone untrusted can write is weak. No change is proposed for one, and no change is counted as
-making such a path safe: use a protected file instead.
+with numbers 1, 3, whatever its name, and it still needs a trusted owner.
+
+A path is weak if it ends at any other device, or a pipe, socket or sticky folder, that someone
+untrusted can write. Other programs rely on their modes, so no change is proposed for them, and no
+change is counted as making such a path safe: use a protected file or folder instead.
 
 It exits with 0 if every path is safe, 1 if any is weak, 3 if none is weak but some are unknown, and
 2 for a bad command line, an unreadable list or lost output.
@@ -80,8 +82,8 @@ can't be proved right, so read them. The scripts in test/ try the program on the
   those things, and one could at each place that has a weakness.
 
 **Proved, of the changes:**
-- Each file or folder that's weak for being writable gets one change, and nothing else gets any. So
-  none is for a character device, a link, or a sticky folder that's only crossed.
+- Each ordinary file, or folder that isn't sticky, gets one change if it's weak for being writable.
+  Nothing else gets any, so none is for a sticky folder, device, pipe, socket or link.
 - A command takes write permission from the group or others of its own file, and does nothing else.
   It leaves no untrusted person but the owner able to write there, and a trusted group keeps its
   bits.

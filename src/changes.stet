@@ -67,7 +67,7 @@ spec fn is_by_identity(changes: Map<Identity, Change>) -> Bool {
 }
 
 spec fn calls_for_change(weakness: Weakness) -> Bool {
-  weakness.flaw is :writable(_) and weakness.node.kind is :file | :folder
+  weakness.flaw is :writable(_) and is_ordinary(weakness.node)
 }
 
 spec fn is_called_for(change: Change, paths: [Audited]) -> Bool {
@@ -76,8 +76,6 @@ spec fn is_called_for(change: Change, paths: [Audited]) -> Bool {
   }
 }
 
-// A sticky folder's own flaws propose nothing. It's shared on purpose, as /tmp is. Nor does a
-// character device, whose mode other programs rely on.
 fn propose(paths: [Audited]) -> Map<Identity, Change> {
   claim is_by_identity(result)
   claim every _, change in result { is_called_for(change, paths) }
@@ -90,7 +88,7 @@ fn propose(paths: [Audited]) -> Map<Identity, Change> {
   var changes = Map<Identity, Change>()
   for audited in paths {
     for weakness in audited.finding.weaknesses {
-      if weakness.node.kind is not :file | :folder { continue }
+      if not weakness.node.can_get_change() { continue }
       if weakness.flaw is :writable(writers) and not changes.has(weakness.node.identity) {
         changes[weakness.node.identity] = Change { node: weakness.node, writers }
       }
@@ -168,7 +166,7 @@ fn rank(take proposals: List<Proposal>) -> List<Proposal> {
 pub fn plan(paths: [Audited], trust: Trust) -> Plan {
   proved require every audited in paths { audited.trust == trust }
 
-  // Each file or folder that's weak for being writable gets one change, and nothing else gets any.
+  // Each ordinary place that's weak for being writable gets one change, and nothing else gets any.
   claim every each in result.proposals { is_called_for(each.change, paths) }
   claim result.proposals.all_distinct(each => each.change.node.identity)
   claim every audited in paths {
@@ -189,13 +187,10 @@ pub fn plan(paths: [Audited], trust: Trust) -> Plan {
     }
   }
 
-  // It never shuts out a trusted group, nor closes a sticky folder that's only crossed.
+  // It never shuts out a trusted group.
   claim every each in result.proposals {
     node = each.change.node
-    (if trust.groups.has(node.group) { (each.change.new_mode() & 0o070) == (node.mode & 0o070) })
-      and if (node.mode & 0o1000) != 0 {
-        any audited in paths { audited.trail.end == :reached(node) }
-      }
+    if trust.groups.has(node.group) { (each.change.new_mode() & 0o070) == (node.mode & 0o070) }
   }
 
   // The change that protects the most paths comes first, and then the one that makes most safe.
@@ -249,9 +244,6 @@ pub fn plan(paths: [Audited], trust: Trust) -> Plan {
   prove every each in planned.proposals { is_called_for(each.change, paths) }
   prove every each in planned.proposals {
     each.change.node.strangers_who_write(trust) == each.change.writers
-      and if each.change.node.is_sticky() {
-        any audited in paths { audited.trail.end == :reached(each.change.node) }
-      }
   } by {
     needs_its_change(each.change, paths, trust)
   }

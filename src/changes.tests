@@ -72,8 +72,19 @@ test "a device gets no change, and no change makes a path safe that it leaves we
   expect planned.safe_afterward == 1
 }
 
-test "a sticky folder is only closed if it was itself named" {
+test "a sticky folder is never closed, even if it was itself named" {
   tree = [folder("/"), folder("/tmp", 0o1777), link("/tmp/job", "/job", owner: 8), file("/job")]
   expect summary(plan_for(tree, ["/tmp/job", "/tmp/gone"])) == []
-  expect summary(plan_for(tree, ["/tmp/job", "/tmp/gone", "/tmp"])) == ["chmod go-w /tmp 3 2"]
+  expect summary(plan_for(tree, ["/tmp/job", "/tmp/gone", "/tmp"])) == []
+}
+
+test "a file with the sticky bit still gets a change" {
+  expect summary(plan_for([folder("/"), file("/a", 0o1666)], ["/a"])) == ["chmod go-w /a 1 1"]
+}
+
+test "a socket, pipe or block device gets no change, and keeps its path weak" {
+  special = Node { ..file("/a/b", 0o666).value, kind: each(:socket, :pipe, :block_device) }
+  planned = plan_for([folder("/"), folder("/a", 0o777), Frozen.of(special)], ["/a/b"])
+  expect summary(planned) == ["chmod go-w /a 1 0"]
+  expect planned.safe_afterward == 0
 }

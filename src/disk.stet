@@ -37,7 +37,10 @@ fn read_node(path: Str) -> Node? {
     :folder => :folder
     :link => :link(system.decode_file_name(file_details.link_target(place(path))))
     :char_device => :device(metadata.major, metadata.minor)
-    :file | :pipe | :socket | :block_device => :file
+    :block_device => :block_device
+    :pipe => :pipe
+    :socket => :socket
+    :file => :file
     :unknown => fail io.error(place(path), :unsupported)
   }
 

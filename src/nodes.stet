@@ -5,8 +5,11 @@ pub type Id = Int where 0 <= it < 0xffff_ffff, "has to be a number from 0 to 429
 pub type Mode = u16 where it <= 0o7777
 
 pub type Kind =
-  | file                            // Block devices, pipes and sockets count as files.
+  | file
   | device(major: Int, minor: Int)  // a character device
+  | block_device
+  | pipe
+  | socket
   | folder
   | link(target: Text)
 
@@ -18,6 +21,15 @@ pub data Node { path: Text, kind: Kind, mode: Mode, owner: Id, group: Id, identi
   where path.starts_with("/")  // So chmod can't take it for an option.
 
 pub fn Node.is_sticky(self) -> Bool { (@mode & 0o1000) != 0 }
+
+// Other programs rely on the mode of a sticky folder such as /tmp, and of a device, pipe or socket.
+pub fn Node.can_get_change(self) -> Bool {
+  match @kind {
+    :file => true
+    :folder => not @is_sticky()
+    :device(_, _) | :block_device | :pipe | :socket | :link(_) => false
+  }
+}
 
 // It's known by its numbers, whatever its name.
 pub fn Node.is_null_device(self) -> Bool { @kind is :device(1, 3) }

@@ -78,6 +78,9 @@ fn describe(node: Node) -> Text {
   noun = match node.kind {
     :file => "file"
     :device(_, _) => "device"
+    :block_device => "block device"
+    :pipe => "pipe"
+    :socket => "socket"
     :folder => if node.is_sticky() { "sticky folder" } else { "folder" }
     :link(target) => return "link {quote(node.path)} -> {quote(target)} (owner {node.owner})"
   }
@@ -93,9 +96,14 @@ fn who(writers: Writers, group: Id) -> Text {
   }
 }
 
+// What its writers can do. Where no change is proposed, there's advice instead.
 fn writer_power(node: Node) -> Str {
-  if node.kind is not :folder { return "rewrite it" }
-  if node.is_sticky() { "add entries to it" } else { "add, remove or replace its entries" }
+  match node.kind {
+    :file => "rewrite it."
+    :folder if node.is_sticky() => "add entries to it. Use a protected folder instead."
+    :folder => "add, remove or replace its entries."
+    else => "write to it. Use a protected file instead."
+  }
 }
 
 fn explain(weakness: Weakness) -> Text {
@@ -104,9 +112,7 @@ fn explain(weakness: Weakness) -> Text {
   node = weakness.node
   match weakness.flaw {
     :untrusted_owner => "Untrusted user {node.owner} owns it, and can change it whatever its mode. It needs a trusted owner."
-    :writable(writers) if node.kind is :device(_, _) =>
-      "{who(writers, node.group)} can write to it. Use a protected file instead."
-    :writable(writers) => "{who(writers, node.group)} can {writer_power(node)}."
+    :writable(writers) => "{who(writers, node.group)} can {writer_power(node)}"
     :sticky_entry(entry) => "Untrusted user {entry.owner} owns {quote(entry.path)}, and so can replace it. It needs a trusted owner."
     :sticky_vacancy(path) =>
       "Untrusted users can create {quote(path)}, which is missing. Use a protected folder instead."

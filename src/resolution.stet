@@ -76,8 +76,8 @@ pub spec fn route_past(
       start = if target.starts_with("/") { "/" } else { here }
       route_from(disk, start, names_in(target) + rest, links_left - 1)
     }
-    :file | :device(_, _) if rest.size == 0 => Route { steps: [], target: entry }
-    else => Route { steps: [], target: none }
+    :link(_) => Route { steps: [], target: none }
+    else => Route { steps: [], target: if rest.size == 0 { entry } else { none } }
   }
 }
 

@@ -54,8 +54,9 @@ fn Walk.enter(edit self, entry: Frozen<Node>) -> End? {
   }
 
   match entry.kind {
-    :file | :device(_, _) if @names_left.is_empty() => return :reached(entry)
-    :file | :device(_, _) => return stop(entry.path, :not_folder)
+    :file | :device(_, _) | :block_device | :pipe | :socket => {
+      return if @names_left.is_empty() { :reached(entry) } else { stop(entry.path, :not_folder) }
+    }
     :folder => @below_root.push(entry)
     :link(_) if @links_followed >= max_links => return stop(entry.path, :too_many_links)
     :link(target) => {

@@ -11,9 +11,6 @@ proof fn order_is_ignored(paths: [Audited], one: [Change], other: [Change], trus
 proof fn needs_its_change(change: Change, paths: [Audited], trust: Trust) {
   require is_called_for(change, paths), every audited in paths { audited.trust == trust }
   claim change.node.strangers_who_write(trust) == change.writers
-  claim if change.node.is_sticky() {
-    any audited in paths { audited.trail.end == :reached(change.node) }
-  }
 }
 
 // Whether taking writing from these classes leaves none through which strangers can write.
