@@ -359,3 +359,47 @@ test "no change makes a path safe that ends at an open sticky folder" with scena
     expect run_command("/var/mail/../../tmp /var/mail") == CommandResult { exit_code: 1, stdout }
   })
 }
+
+test "a planted link stays weak once its folder is closed" with scenarios {
+  with_jobs(() => {
+    io.make_folders("/srv/open")
+    file_details.chmod("/srv/open", 0o777)
+    scenarios.write_file("/bin/true", "")
+    file_details.make_symlink("/bin/true", "/srv/open/backup")
+    file_details.chown("/srv/open/backup", 1001, none)
+    before = """
+      Trusted users: 0. Trusted groups: none.
+
+      WEAK /srv/open/backup
+        through link /srv/open/backup -> /bin/true (owner 1001)
+        weakness: folder /srv/open (mode 0777, owner 0, group 0)
+          Anyone can add, remove or replace its entries.
+        weakness: link /srv/open/backup -> /bin/true (owner 1001)
+          Untrusted user 1001 owns it, and may have chosen where it leads. Check its target, and give it a trusted owner.
+
+      Proposed changes, best first. None has been made.
+        1. Protects 1 path, and makes 0 safe by itself (mode 0777 to 0755):
+           chmod go-w /srv/open
+      With every change made, 0 of 1 path would be safe.
+
+      Verdict: 0 safe, 1 weak, 0 unknown.
+      {caveat}
+      """
+    expect run_command("/srv/open/backup") == CommandResult { exit_code: 1, stdout: before }
+
+    file_details.chmod("/srv/open", 0o755)
+    after = """
+      Trusted users: 0. Trusted groups: none.
+
+      WEAK /srv/open/backup
+        through link /srv/open/backup -> /bin/true (owner 1001)
+        weakness: link /srv/open/backup -> /bin/true (owner 1001)
+          Untrusted user 1001 owns it, and may have chosen where it leads. Check its target, and give it a trusted owner.
+
+      Verdict: 0 safe, 1 weak, 0 unknown.
+      {caveat}
+      """
+    expect run_command("/srv/open/backup") == CommandResult { exit_code: 1, stdout: after }
+    expect run_command("-u 1001 /srv/open/backup").exit_code == 0
+  })
+}
