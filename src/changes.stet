@@ -4,7 +4,9 @@ part outcomes, proofs/changes
 import system
 import ./audit { Audited }
 import ./nodes { Identity, Mode, Node, Trust, Writers }
-import ./permissions { Person, can_alter, can_swap, can_tamper_at, can_write, is_stranger }
+import ./permissions {
+  Person, can_alter, can_steer, can_swap, can_tamper_at, can_write, is_stranger,
+}
 import ./quoting { quote }
 import ./shell { takes_bits }
 import ./trails { Crossing, Trail }

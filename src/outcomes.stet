@@ -24,7 +24,9 @@ spec fn without_writing(node: Node, by_group: Bool, by_others: Bool) -> Node {
 spec fn can_still_tamper(person: Person, trail: Trail, changes: [Change]) -> Bool {
   (any crossing in trail.crossings {
     can_swap(person, Crossing { ..crossing, folder: Frozen.of(changed(crossing.folder, changes)) })
-  }) or (trail.end is :reached(target) and can_alter(person, changed(target, changes)))
+  })
+    or (any crossing in trail.crossings { can_steer(person, crossing) })
+    or (trail.end is :reached(target) and can_alter(person, changed(target, changes)))
 }
 
 // Whether the change is for this place, and leaves no stranger but its owner able to write there.

@@ -33,6 +33,12 @@ pub spec fn can_swap(person: Person, crossing: Crossing) -> Bool {
   }
 }
 
+// Whether the lookup found a link of theirs. They may have chosen where it leads, even if they can
+// no longer change it.
+pub spec fn can_steer(person: Person, crossing: Crossing) -> Bool {
+  crossing.lookup is :found(entry) and entry.kind is :link(_) and entry.owner == person.user
+}
+
 // Whether they can change what's found at the end of a path. The null device, which is character
 // device 1, 3, discards what's written to it, so only its owner has any hold over it.
 pub spec fn can_alter(person: Person, target: Node) -> Bool {
@@ -42,10 +48,13 @@ pub spec fn can_alter(person: Person, target: Node) -> Bool {
 // Whether this place is one at which they can tamper with the trail.
 pub spec fn can_tamper_at(person: Person, place: Frozen<Node>, trail: Trail) -> Bool {
   (any crossing in trail.crossings { crossing.folder == place and can_swap(person, crossing) })
+    or (any crossing in trail.crossings {
+      crossing.lookup == :found(place) and can_steer(person, crossing)
+    })
     or (trail.end == :reached(place) and can_alter(person, place))
 }
 
 pub spec fn can_tamper(person: Person, trail: Trail) -> Bool {
-  (any crossing in trail.crossings { can_swap(person, crossing) })
+  (any crossing in trail.crossings { can_swap(person, crossing) or can_steer(person, crossing) })
     or (trail.end is :reached(target) and can_alter(person, target))
 }

@@ -3,7 +3,7 @@ part proofs/weaknesses
 
 import ./nodes { Id, Node, Trust, Writers }
 import ./permissions {
-  Person, can_alter, can_swap, can_tamper, can_tamper_at, can_write, is_stranger,
+  Person, can_alter, can_steer, can_swap, can_tamper, can_tamper_at, can_write, is_stranger,
 }
 import ./trails { Crossing, Trail }
 
@@ -95,6 +95,15 @@ pub fn find(trail: Trail, trust: Trust) -> List<Weakness> {
     every crossing in trail.crossings {
       if is_stranger(person, trust) and can_swap(person, crossing) {
         lists(result, crossing.folder)
+      }
+    }
+  }
+
+  // So is every link of theirs.
+  claim every person: Person {
+    every crossing in trail.crossings {
+      if is_stranger(person, trust) and can_steer(person, crossing) {
+        crossing.lookup is :found(link) and lists(result, link)
       }
     }
   }

@@ -39,6 +39,7 @@ SPECIAL_FILES = [NULL] * 3 + [
 NOUNS = {
     stat.S_IFREG: "file",
     stat.S_IFDIR: "folder",
+    stat.S_IFLNK: "link",
     stat.S_IFCHR: "device",
     stat.S_IFBLK: "block device",
     stat.S_IFIFO: "pipe",
@@ -104,8 +105,9 @@ def route(working_folder, path):
 
 def model(path):
     """Returns the verdict, and for each weak place, who could use it."""
-    made, _, ends = route(os.getcwd(), path)
+    made, links, ends = route(os.getcwd(), path)
     uses = {(at, who) for at, name in set(made) for who in PEOPLE if may_swap(who, at, name)}
+    uses |= {(link, who) for link in links for who in PEOPLE if who[0] == os.lstat(link).st_uid}
     uses |= {(end, who) for end in ends for who in PEOPLE if may_alter(who, end)}
     return "WEAK" if uses else "SAFE" if ends else "UNKNOWN", uses
 
@@ -198,13 +200,16 @@ def check_verdicts(run, expected):
     sections = sections_of(run.stdout)
     assert [path for _, path, _ in sections] == list(expected)
     for verdict, path, details in sections:
-        places = set(re.findall(r"weakness: .* (/\S*) \(mode", details))
+        places = set(re.findall(r"weakness: [a-z ]+ (/\S*)", details))
         wanted, uses = expected[path]
         assert (verdict, places) == (wanted, {at for at, _ in uses}), (path, details, uses)
         for called, place, why in re.findall(r"weakness: ([a-z ]+) (/\S*) .*\n(.*)", details):
             assert called == noun(place), (path, details)
             if why.startswith("    Anyone"):
                 assert ("Use a protected" in why) == (not is_ordinary(place)), (path, details)
+        # Each of a stranger's links is listed once, in the order met.
+        planted = [link for link in dict.fromkeys(route(os.getcwd(), path)[1]) if link in places]
+        assert re.findall(r"weakness: link (\S*)", details) == planted, (path, details)
         assert ("not inspected" in details) == (not os.path.exists(path)), (path, details)
     verdicts = {verdict for verdict, _ in expected.values()}
     assert run.returncode == (1 if "WEAK" in verdicts else 3 if "UNKNOWN" in verdicts else 0)
