@@ -5,9 +5,6 @@
    it's given. If they put a link there before it's run, chmod follows that, even to a device, which
    defeats rule 8. A file with two names can even rank above its loose folder. Holding it back would
    be safer, but some trees would take several audits to mend. Only README.md warns of this.
-2. Should a stranger's link in a protected folder be a weakness? Today it isn't, since they can't
-   change it. So a link that they planted in a loose folder is safe once the folder is closed, if
-   its target is. Reporting it would also flag harmless links, such as those from an archive.
 
 ## Rules that must always hold
 1. A path is never called safe if modes and owners let someone I don't trust swap or change it.
@@ -20,6 +17,7 @@
 8. Only ordinary files, and folders that aren't sticky, ever get a change.
 9. A path that ends at the null device is safe only if nobody untrusted could swap any step on the
    way.
+10. A path through a link that someone untrusted owns is never called safe.
 
 ## Other rules
 - A change protects each path on which it closes a weakness, even if that path has others. How many
@@ -31,7 +29,9 @@
 - Writing in a folder takes both write and search permission, so a folder of mode 0722 isn't weak.
 - Each folder is judged by itself. A loose one is weak even below a folder that strangers can't
   enter, since they may hold it open or reach it by another mount.
-- A link's owner only matters in a sticky folder that strangers can write. Its mode never does.
+- A stranger's link is listed once for each of its names that a path meets, even if it's the 41st.
+  It comes after the weaknesses that its folder has shown by then. A sticky folder may show more
+  later, for other entries. A link's mode never matters.
 - A relative path is judged from the root down, by way of the working folder's real path. It's never
   safe if that now leads to another folder, as it does when something has been mounted there.
 - A path that's spelled the same way twice counts once. A file with several names gets one change.

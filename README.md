@@ -42,9 +42,14 @@ prints
 | `-v`, `--verbose` | Lists every folder that's crossed |
 
 The first three can be repeated. A path is **weak** if someone untrusted owns or can write a folder
-on the way, or the target. In a sticky folder such as /tmp, writing only counts if an untrusted user
-owns the entry, or it's missing. A path with no weakness is **safe** if every step was inspected,
-and otherwise **unknown**. Naming a folder doesn't audit the files in it, so name those too.
+on the way, or the target, or owns a link on the way. In a sticky folder such as /tmp, writing only
+counts if an untrusted user owns the entry, or it's missing. A path with no weakness is **safe** if
+every step was inspected, and otherwise **unknown**. Naming a folder doesn't audit the files in it,
+so name those too.
+
+An untrusted user may have chosen where their link leads, so no change makes a path through it safe.
+Check its target, and give it a trusted owner with `chown -h`. A link with a trusted owner that a
+stranger has renamed can't be detected, so look at the links in any folder that was loose.
 
 Put `--` before a pattern such as `*`, or write `./*`. Otherwise a file that a stranger has named
 `-h` or `-u1000` is taken for an option.
@@ -75,11 +80,12 @@ can't be proved right, so read them. The scripts in test/ try the program on the
   reached, and no weakness was found, it is judged safe.
 
 **Proved, of a verdict:**
-- If an untrusted person could swap an entry on the way, or alter the target, the path is judged
-  weak, and every such place is among its weaknesses. Whoever owns or can write a target can alter
-  it, except that for the null device only its owner counts.
-- Unless every user is trusted, a path is only judged weak if an untrusted person could do one of
-  those things, and one could at each place that has a weakness.
+- If an untrusted person could tamper with a path, it's judged weak, and every such place is among
+  its weaknesses. They could if they can swap an entry on the way, own a link on the way, or can
+  alter the target. Whoever owns or can write a target can alter it, except that for the null device
+  only its owner counts.
+- Unless every user is trusted, a path is only judged weak if an untrusted person could tamper with
+  it, and one could at each place that has a weakness.
 
 **Proved, of the changes:**
 - Each ordinary file, or folder that isn't sticky, gets one change if it's weak for being writable.
@@ -125,6 +131,4 @@ A path in a command is absolute, so it can't pass for an option. The limits in p
 program from writing files or starting other programs, and the compiler checks that it never tries.
 
 Nothing covers what changes on the disk after it was looked at. A command names a path as it was
-during the audit, so close the folders first, and audit again before you change what's in them. Look
-at the links in the report too: one that a stranger has already planted chooses which file a command
-is for, and closing its folder doesn't remove it.
+during the audit, so close the folders first, and audit again before you change what's in them.

@@ -53,6 +53,12 @@ pub proof fn what_ends_safe_is_safe(audited: Audited, changes: [Change], person:
     if can_swap(person, crossing) { place_is_closed(audited, changes, person, crossing.folder) }
   }
 
+  prove every crossing in audited.trail.crossings { not can_steer(person, crossing) } by {
+    if can_steer(person, crossing) and crossing.lookup is :found(link) {
+      place_is_closed(audited, changes, person, link)
+    }
+  }
+
   if audited.trail.end is :reached(target) {
     if can_alter(person, target) { place_is_closed(audited, changes, person, target) }
   }

@@ -111,6 +111,7 @@ fn explain(weakness: Weakness) -> Text {
 
   node = weakness.node
   match weakness.flaw {
+    :untrusted_owner if node.kind is :link(_) => "Untrusted user {node.owner} owns it, and may have chosen where it leads. Check its target, and give it a trusted owner."
     :untrusted_owner => "Untrusted user {node.owner} owns it, and can change it whatever its mode. It needs a trusted owner."
     :writable(writers) => "{who(writers, node.group)} can {writer_power(node)}"
     :sticky_entry(entry) => "Untrusted user {entry.owner} owns {quote(entry.path)}, and so can replace it. It needs a trusted owner."

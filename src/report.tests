@@ -19,6 +19,8 @@ test "a report gives the right owner, group and reason for each place" {
       through link /tmp/job -> /job (owner 8)
       weakness: sticky folder /tmp (mode 1777, owner 7, group 71)
         Untrusted user 8 owns /tmp/job, and so can replace it. It needs a trusted owner.
+      weakness: link /tmp/job -> /job (owner 8)
+        Untrusted user 8 owns it, and may have chosen where it leads. Check its target, and give it a trusted owner.
       weakness: file /job (mode 0664, owner 9, group 72)
         Untrusted user 9 owns it, and can change it whatever its mode. It needs a trusted owner.
       weakness: file /job (mode 0664, owner 9, group 72)

@@ -39,6 +39,13 @@ fn target_flaw(target: Node, trust: Trust) -> Flaw? {
   :writable(try target.strangers_who_write(trust))
 }
 
+// A stranger may have chosen where their link leads, whoever can write its folder now.
+fn link_weakness(crossing: Crossing, trust: Trust) -> Weakness? {
+  :found(entry) = crossing.lookup else return none
+  if entry.kind is not :link(_) or trust.has_user(entry.owner) { return none }
+  Weakness { node: entry, flaw: :untrusted_owner }
+}
+
 fn add_weaknesses(edit found: Set<Weakness>, node: Frozen<Node>, of_mode: Flaw?, trust: Trust) {
   if not trust.has_user(node.owner) { found.put(Weakness { node, flaw: :untrusted_owner }) }
   if of_mode is some(flaw) { found.put(Weakness { node, flaw }) }
@@ -75,6 +82,7 @@ spec fn is_weakness_of(
 spec fn is_on_the_way(weakness: Weakness, crossings: [Crossing], trust: Trust) -> Bool {
   any crossing in crossings {
     is_weakness_of(weakness, crossing.folder, mode_flaw(crossing, trust), trust)
+      or link_weakness(crossing, trust) == weakness
   }
 }
 
@@ -140,13 +148,31 @@ pub fn find(trail: Trail, trust: Trust) -> List<Weakness> {
     }
 
     add_weaknesses(edit found, crossing.folder, mode_flaw(crossing, trust), trust)
+    if link_weakness(crossing, trust) is some(weakness) { found.put(weakness) }
   }
 
   if trail.end is :reached(target) {
     add_weaknesses(edit found, target, target_flaw(target, trust), trust)
   }
 
-  found.into_list()
+  listed = found.into_list()
+  prove are_weaknesses_of(listed, trail, trust)
+  prove every crossing in trail.crossings {
+    if link_weakness(crossing, trust) is some(weakness) { listed.has(weakness) }
+  }
+
+  prove every anyone: Person {
+    every weakness in listed {
+      person = culprit(weakness, anyone.user)
+      if is_stranger(anyone, trust) {
+        is_stranger(person, trust) and can_tamper_at(person, weakness.node, trail)
+      }
+    }
+  } by {
+    if is_stranger(anyone, trust) { is_usable(listed, trail, trust, weakness, anyone) }
+  }
+
+  listed
 }
 
 pub data Finding { verdict: Verdict, weaknesses: List<Weakness> }

@@ -1,4 +1,4 @@
-import ./samples { device, file, folder, link }
+import ./samples { device, file, folder, link, resolve_in }
 import ./trails { Gap, Lookup }
 
 const trust = Trust { users: [7], groups: [70] }
@@ -37,18 +37,38 @@ test "a sticky folder protects only the entries that trusted users own" {
   planted = link("/d/job", "/job", owner: 8)
   expect crossing_flaws(sticky, :found(link("/d/job", "/job", owner: 7))) == []
   expect crossing_flaws(sticky, :dots) == []
-  expect crossing_flaws(sticky, :found(planted)) == [:sticky_entry(planted)]
+  expect crossing_flaws(sticky, :found(planted)) == [:sticky_entry(planted), :untrusted_owner]
   expect crossing_flaws(sticky, :missing("/d/job")) == [:sticky_vacancy("/d/job")]
 }
 
 test "a stranger's entry in their own sticky folder isn't a second weakness" {
-  expect crossing_flaws(folder("/d", 0o1777, owner: 8), :found(link("/d/job", "/job", owner: 8)))
+  expect crossing_flaws(folder("/d", 0o1777, owner: 8), :found(file("/d/job", owner: 8)))
     == [:untrusted_owner]
 }
 
-test "a stranger's link is harmless in a folder that they can't write" {
-  planted = link("/d/job", "/job", owner: 8)
-  expect crossing_flaws(folder("/d", each(0o755, 0o1755)), :found(planted)) == []
+test "a stranger's link is weak even in a folder that they can't write" {
+  closed = folder("/d", each(0o755, 0o1755))
+  expect crossing_flaws(closed, :found(link("/d/job", "/job", owner: 8))) == [:untrusted_owner]
+  expect crossing_flaws(closed, :found(link("/d/job", "/job", owner: 7))) == []
+}
+
+test "a stranger's link is listed once, after its folder, even in a loop" {
+  tree = [
+    folder("/"),
+    folder("/d", each(0o755, 0o1777), owner: 8),
+    link("/d/one", "/e/two", owner: 8),
+    folder("/e", 0o777),
+    link("/e/two", "/d/one", owner: 9),
+  ]
+
+  expect find(resolve_in(tree, "/d/one"), trust).map(each => copy each.node.path)
+    == ["/d", "/d/one", "/e", "/e/two"]
+}
+
+test "a stranger's link is weak even if it's one too many to follow" {
+  var tree: List<Frozen<Node>> = [folder("/"), file("/0"), link("/1", "0", owner: 8)]
+  for n in 2..=41 { tree.push(link("/{n}", "{n - 1}")) }
+  expect find(resolve_in(tree, "/41"), trust).map(each => copy each.node.path) == ["/1"]
 }
 
 test "the target is judged too, and the sticky bit doesn't help it" {
