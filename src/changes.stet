@@ -5,7 +5,7 @@ import system
 import ./audit { Audited }
 import ./nodes { Identity, Mode, Node, Trust, Writers }
 import ./permissions {
-  Person, can_alter, can_steer, can_swap, can_tamper_at, can_write, is_stranger,
+  Person, can_alter, can_steer, can_swap, can_tamper_at, can_write, has_sound_way, is_stranger,
 }
 import ./quoting { quote }
 import ./shell { takes_bits }
@@ -177,6 +177,11 @@ pub fn plan(paths: [Audited], trust: Trust) -> Plan {
         any each in result.proposals { each.change.node.identity == weakness.node.identity }
       }
     }
+  }
+
+  // No stranger can choose which file a command acts on.
+  claim every each in result.proposals {
+    any audited in paths { has_sound_way(audited.trail, each.change.node, trust) }
   }
 
   // Each change leaves no stranger but the owner able to write there.

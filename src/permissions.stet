@@ -58,3 +58,21 @@ pub spec fn can_tamper(person: Person, trail: Trail) -> Bool {
   (any crossing in trail.crossings { can_swap(person, crossing) or can_steer(person, crossing) })
     or (trail.end is :reached(target) and can_alter(person, target))
 }
+
+// Whether no stranger has a say in where these lookups lead.
+pub spec fn are_sound(crossings: [Crossing], trust: Trust) -> Bool {
+  every person: Person {
+    every crossing in crossings {
+      if is_stranger(person, trust) {
+        not can_swap(person, crossing) and not can_steer(person, crossing)
+      }
+    }
+  }
+}
+
+// Whether the trail comes to this place before any stranger has had a say.
+pub spec fn has_sound_way(trail: Trail, place: Frozen<Node>, trust: Trust) -> Bool {
+  (any at, crossing in trail.crossings {
+    crossing.folder == place and are_sound(trail.crossings[..at], trust)
+  }) or (trail.end == :reached(place) and are_sound(trail.crossings, trust))
+}

@@ -244,6 +244,8 @@ def check_changes(report, before):
 
     for protected, made_safe, old, new, command, place in changes:
         assert is_ordinary(place), command
+        steps, _ = lookups(place, [])
+        assert not any(may_swap(who, at, name) for at, name in steps for who in PEOPLE), command
         assert place.startswith(f"{TOP}/"), "a change outside the test's folder"
         assert stat.S_IMODE(os.stat(place).st_mode) == int(old, 8)
         subprocess.run(command.split(), check=True)
