@@ -1,10 +1,7 @@
 # Notes
 
 ## Open questions
-1. Should a command be held back while a stranger could swap a step on the way to its file? Today
-   it's given. If they put a link there before it's run, chmod follows that, even to a device, which
-   defeats rule 8. A file with two names can even rank above its loose folder. Holding it back would
-   be safer, but some trees would take several audits to mend. Only README.md warns of this.
+None.
 
 ## Rules that must always hold
 1. A path is never called safe if modes and owners let someone I don't trust swap or change it.
@@ -18,6 +15,8 @@
 9. A path that ends at the null device is safe only if nobody untrusted could swap any step on the
    way.
 10. A path through a link that someone untrusted owns is never called safe.
+11. No command is given for a file or folder while modes and owners let someone untrusted swap a
+    step of the name in it.
 
 ## Other rules
 - A change protects each path on which it closes a weakness, even if that path has others. How many
@@ -35,8 +34,10 @@
 - A relative path is judged from the root down, by way of the working folder's real path. It's never
   safe if that now leads to another folder, as it does when something has been mounted there.
 - A path that's spelled the same way twice counts once. A file with several names gets one change.
-  It's chosen for the first name that needs one. If the file's mode or group changed before another
-  name was looked at, it only counts for that name if it still shuts the strangers out.
+  It's chosen for the first name that needs one and is reached with no other weakness on the way. If
+  there's none, it's held back, under the first name that needs one. If the file's mode or group was
+  different when another name was looked at, it only counts there if it shuts the strangers out.
+- A path that stops at a file, as `job/` does, doesn't reach it, and so doesn't release its command.
 - Changes that tie on both counts stay in the order in which the paths met them.
 - A change is still proposed for what a stranger owns, though the path stays weak until it has a
   trusted owner. A change of owner is only advised, and never given as a command.

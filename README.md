@@ -62,6 +62,16 @@ A path is weak if it ends at any other device, or a pipe, socket or sticky folde
 untrusted can write. Other programs rely on their modes, so no change is proposed for them, and no
 change is counted as making such a path safe: use a protected file or folder instead.
 
+A stranger who can swap a step on the way to a file could point its `chmod` at any other. So a
+change only gets its command if some audited path reaches its file or folder without first meeting a
+weakness in another folder or a link. The command uses the name from the first such path. Any other
+change is still ranked and counted, but has this line in place of its command:
+
+    Held back until the way to it is mended and audited again: /srv/open/job
+
+Run the commands that are given, follow the advice, and audit again. A deep, loose tree takes
+several audits, since each one only gets as far as the first weakness on each path.
+
 It exits with 0 if every path is safe, 1 if any is weak, 3 if none is weak but some are unknown, and
 2 for a bad command line, an unreadable list or lost output.
 
@@ -90,6 +100,8 @@ can't be proved right, so read them. The scripts in test/ try the program on the
 **Proved, of the changes:**
 - Each ordinary file, or folder that isn't sticky, gets one change if it's weak for being writable.
   Nothing else gets any, so none is for a sticky folder, device, pipe, socket or link.
+- A change that isn't held back is for a place that some audited path reaches before any untrusted
+  person could swap an entry, and before any link of theirs.
 - A command takes write permission from the group or others of its own file, and does nothing else.
   It leaves no untrusted person but the owner able to write there, and a trusted group keeps its
   bits.
@@ -103,8 +115,8 @@ can't be proved right, so read them. The scripts in test/ try the program on the
 
 **Proved, of the report:**
 - Whatever the names, it has one SAFE, WEAK or UNKNOWN line for each audited path, with that path's
-  verdict, and its commands are just the proposed ones, in order. No line holds an ASCII control
-  character.
+  verdict, and its commands are just those of the changes that aren't held back, in order. No line
+  holds an ASCII control character.
 - The name in such a line or command is one shell word, which bash reads back exactly. A shell
   without `$'…'` may read another name, but runs nothing more.
 - It ends by saying that it rests on modes and owners alone.
@@ -131,4 +143,4 @@ A path in a command is absolute, so it can't pass for an option. The limits in p
 program from writing files or starting other programs, and the compiler checks that it never tries.
 
 Nothing covers what changes on the disk after it was looked at. A command names a path as it was
-during the audit, so close the folders first, and audit again before you change what's in them.
+during the audit.

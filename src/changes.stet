@@ -10,7 +10,7 @@ import ./permissions {
 import ./quoting { quote }
 import ./shell { takes_bits }
 import ./trails { Crossing, Trail }
-import ./weaknesses { Weakness, culprit, is_listed, is_usable }
+import ./weaknesses { Weakness, culprit, is_listed, is_usable, last_sound_place }
 
 // An ordinary file, or a folder that isn't sticky.
 spec fn is_ordinary(node: Node) -> Bool {
@@ -18,7 +18,11 @@ spec fn is_ordinary(node: Node) -> Bool {
 }
 
 // Takes write permission on `node` away from `writers`.
-pub type Change { pub readonly node: Frozen<Node>, pub readonly writers: Writers }
+pub type Change {
+  pub readonly node: Frozen<Node>,
+  pub readonly writers: Writers,
+  pub readonly is_held_back: Bool,  // Every path meets another weakness on the way to it.
+}
   // Anything else may be shared on purpose, or is a link, which chmod would follow.
   claim is_ordinary(@node)
   claim (@node.mode & @writers.write_bits) == @writers.write_bits
@@ -33,6 +37,7 @@ pub fn Change.new_mode(self) -> Mode {
 
 // It isn't given as a number, which could add permissions if the mode has changed since the audit.
 pub fn Change.command(self) -> Text {
+  proved require not @is_held_back
   claim result.starts_with("chmod g-w ")
     or result.starts_with("chmod o-w ")
     or result.starts_with("chmod go-w ")
@@ -78,8 +83,15 @@ spec fn is_called_for(change: Change, paths: [Audited]) -> Bool {
   }
 }
 
-fn propose(paths: [Audited]) -> Map<Identity, Change> {
+spec fn is_safe_to_run(change: Change, paths: [Audited], trust: Trust) -> Bool {
+  any audited in paths { has_sound_way(audited.trail, change.node, trust) }
+}
+
+// A file's change is for the first of its names that has a sound way to it, or else the first of
+// all.
+fn propose(paths: [Audited], trust: Trust) -> Map<Identity, Change> {
   claim is_by_identity(result)
+  claim every _, change in result { change.is_held_back or is_safe_to_run(change, paths, trust) }
   claim every _, change in result { is_called_for(change, paths) }
   claim every audited in paths {
     every weakness in audited.finding.weaknesses {
@@ -89,11 +101,19 @@ fn propose(paths: [Audited]) -> Map<Identity, Change> {
 
   var changes = Map<Identity, Change>()
   for audited in paths {
+    sound_place = last_sound_place(audited.trail, trust)
     for weakness in audited.finding.weaknesses {
-      if not weakness.node.can_get_change() { continue }
-      if weakness.flaw is :writable(writers) and not changes.has(weakness.node.identity) {
-        changes[weakness.node.identity] = Change { node: weakness.node, writers }
+      node = weakness.node
+      :writable(writers) = weakness.flaw else continue
+      if not node.can_get_change() { continue }
+
+      is_held_back = sound_place != node
+      if changes.get(node.identity) is some(earlier)
+          and (is_held_back or not earlier.is_held_back) {
+        continue
       }
+
+      changes[node.identity] = Change { node, writers, is_held_back }
     }
   }
 
@@ -181,7 +201,7 @@ pub fn plan(paths: [Audited], trust: Trust) -> Plan {
 
   // No stranger can choose which file a command acts on.
   claim every each in result.proposals {
-    any audited in paths { has_sound_way(audited.trail, each.change.node, trust) }
+    each.change.is_held_back or is_safe_to_run(each.change, paths, trust)
   }
 
   // Each change leaves no stranger but the owner able to write there.
@@ -216,7 +236,7 @@ pub fn plan(paths: [Audited], trust: Trust) -> Plan {
 
   claim result.safe_afterward == paths.count(audited => ends_safe(audited, result.changes(), trust))
 
-  changes = propose(paths)
+  changes = propose(paths, trust)
   var protected = Map<Identity, Size>(), made_safe = Map<Identity, Size>(), safe_afterward: Size = 0
   for at, path in paths {
     invariant every identity, change in changes {

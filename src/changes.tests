@@ -7,9 +7,11 @@ fn plan_for(tree: [Frozen<Node>], paths: [Str]) -> Plan {
 }
 
 fn summary(planned: Plan) -> List<Text> {
-  planned.proposals.map(
-    each => "{each.change.command()} {each.paths_protected} {each.paths_made_safe}"
-  )
+  planned.proposals.map(each => {
+    change = each.change
+    action = if change.is_held_back { "hold {change.node.path}" } else { change.command() }
+    "{action} {each.paths_protected} {each.paths_made_safe}"
+  })
 }
 
 test "changes are ranked by the paths they protect, and then by those they make safe" {
@@ -22,7 +24,7 @@ test "changes are ranked by the paths they protect, and then by those they make 
   ]
 
   planned = plan_for(tree, ["/a/x", "/b", "/a/y", "/a/gone"])
-  expect summary(planned) == ["chmod g-w /a 3 1", "chmod o-w /b 1 1", "chmod go-w /a/x 1 0"]
+  expect summary(planned) == ["chmod g-w /a 3 1", "chmod o-w /b 1 1", "hold /a/x 1 0"]
   expect planned.proposals.map(each => each.change.new_mode()) == [0o755, 0o775, 0o644]
   expect planned.safe_afterward == 3
 }
@@ -87,4 +89,60 @@ test "a socket, pipe or block device gets no change, and keeps its path weak" {
   planned = plan_for([folder("/"), folder("/a", 0o777), Frozen.of(special)], ["/a/b"])
   expect summary(planned) == ["chmod go-w /a 1 0"]
   expect planned.safe_afterward == 0
+}
+
+test "every kind of weakness on the way holds a change back" {
+  tree = [
+    folder("/"),
+    file("/job", 0o666),
+    folder("/open", 0o777),
+    folder("/theirs", owner: 8),
+    folder("/tmp", 0o1777),
+    folder("/tmp/theirs", owner: 8),
+    link("/planted", "job", owner: 8),
+  ]
+
+  path = each("/open/../job", "/theirs/../job", "/tmp/theirs/../../job", "/planted")
+  expect summary(plan_for(tree, [path])).has("hold /job 1 0")
+}
+
+test "a place's own weaknesses, and later ones, don't hold its change back" {
+  tree = [folder("/"), folder("/a", 0o777, owner: 8), link("/a/up", ".", owner: 8)]
+  expect summary(plan_for(tree, [each("/a", "/a/../a", "/a/up", "/a/gone")]))
+    == ["chmod go-w /a 1 0"]
+  expect summary(plan_for([folder("/", 0o777)], ["/"])) == ["chmod go-w / 1 1"]
+}
+
+test "a change in a sticky folder is only held back if a stranger owns the entry" {
+  tree = [
+    folder("/"),
+    folder("/tmp", 0o1777),
+    file("/tmp/ours", 0o666),
+    file("/tmp/theirs", 0o666, owner: 8),
+  ]
+
+  expect summary(plan_for(tree, ["/tmp/theirs", "/tmp/ours"]))
+    == ["chmod go-w /tmp/ours 1 1", "hold /tmp/theirs 1 0"]
+}
+
+test "a command uses the first name that has a sound way to it, and keeps its rank" {
+  original = file("/open/a", 0o666)
+  names = ["/open/b", "/c", "/d"].map(path => Frozen.of(Node { ..original.value, path }))
+  tree = [folder("/"), folder("/open", 0o777), original, file("/e", 0o666)] + names
+  expect summary(plan_for(tree, ["/open/a", "/open/b"]))
+    == ["chmod go-w /open 2 0", "hold /open/a 2 0"]
+  expect summary(plan_for(tree, ["/open/a", "/d", "/c", "/open/b"]))
+    == ["chmod go-w /d 4 2", "chmod go-w /open 2 0"]
+  expect summary(plan_for(tree, ["/open/a", "/e", "/open/../e", "/c"]))
+    == ["chmod go-w /c 2 1", "chmod go-w /e 2 1", "chmod go-w /open 2 0"]
+}
+
+test "a command is for what was seen by its own name" {
+  // The file's group changed between the two looks, or its number went to a device.
+  original = file("/open/a", 0o666)
+  tree = [folder("/"), folder("/open", 0o777), original]
+  regrouped = Frozen.of(Node { ..original.value, path: "/b", group: 70 })
+  reused = Frozen.of(Node { ..original.value, path: "/b", kind: :device(1, 5) })
+  expect summary(plan_for(tree + [regrouped], ["/open/a", "/b"])).has("chmod o-w /b 1 1")
+  expect summary(plan_for(tree + [reused], ["/open/a", "/b"])).has("hold /open/a 1 0")
 }

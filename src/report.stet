@@ -48,8 +48,9 @@ spec fn is_command_of(line: [u8], proposal: Proposal) -> Bool {
 }
 
 spec fn has_commands_of(report: Lines, proposals: [Proposal]) -> Bool {
-  commands(report).size == proposals.size
-    and every at, proposal in proposals { is_command_of(commands(report)[at], proposal) }
+  given = proposals.filter(proposal => not proposal.change.is_held_back)
+  commands(report).size == given.size
+    and every at, proposal in given { is_command_of(commands(report)[at], proposal) }
 }
 
 spec fn has_headings_of(report: Lines, paths: [Audited]) -> Bool {
@@ -192,13 +193,24 @@ fn describe_benefit(proposal: Proposal) -> Text {
 }
 
 fn add_proposal(edit report: Lines, number: Size, proposal: Proposal) {
-  claim commands(report).last() is some(line)
-    and is_command_of(line, proposal)
-    and commands(report) == commands(old report) + [line]
+  claim if proposal.change.is_held_back {
+    commands(report) == commands(old report)
+  } else {
+    commands(report).last() is some(line)
+      and is_command_of(line, proposal)
+      and commands(report) == commands(old report) + [line]
+  }
+
   claim headings(report) == headings(old report)
 
+  change = proposal.change
   add_prose(edit report, "  {number}. {describe_benefit(proposal)}:")
-  report.add("     {proposal.change.command()}")
+  if change.is_held_back {
+    name = quote(change.node.path)
+    add_prose(edit report, "    Held back until the way to it is mended and audited again: {name}")
+  } else {
+    report.add("     {change.command()}")
+  }
 }
 
 fn add_plan(edit report: Lines, plan: Plan, path_count: Size) {
@@ -239,7 +251,7 @@ pub fn render(paths: [Audited], trust: Trust, is_verbose: Bool) -> Lines {
   // Whatever the names, there's one heading for each path, with its own verdict, and no other.
   claim has_headings_of(result, paths)
 
-  // And the commands are just the plan's, in its order.
+  // And the commands are just those of the plan that aren't held back, in its order.
   claim any changes.plan(planned_for, _) returned plan {
     planned_for == paths and has_commands_of(result, plan.proposals)
   }

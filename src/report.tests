@@ -33,7 +33,7 @@ test "a report gives the right owner, group and reason for each place" {
       1. Protects 1 path, and makes 1 safe by itself (mode 0666 to 0664):
          chmod o-w /log
       2. Protects 1 path, and makes 0 safe by itself (mode 0664 to 0644):
-         chmod g-w /job
+        Held back until the way to it is mended and audited again: /job
     With every change made, 1 of 2 paths would be safe.
 
     Verdict: 0 safe, 2 weak, 0 unknown.

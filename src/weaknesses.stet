@@ -3,7 +3,8 @@ part proofs/weaknesses
 
 import ./nodes { Id, Node, Trust, Writers }
 import ./permissions {
-  Person, can_alter, can_steer, can_swap, can_tamper, can_tamper_at, can_write, is_stranger,
+  Person, are_sound, can_alter, can_steer, can_swap, can_tamper, can_tamper_at, can_write,
+  has_sound_way, is_stranger,
 }
 import ./trails { Crossing, Trail }
 
@@ -173,6 +174,31 @@ pub fn find(trail: Trail, trust: Trust) -> List<Weakness> {
   }
 
   listed
+}
+
+fn has_weakness(crossing: Crossing, trust: Trust) -> Bool {
+  claim every person: Person {
+    if is_stranger(person, trust) and (can_swap(person, crossing) or can_steer(person, crossing)) {
+      result
+    }
+  }
+
+  not trust.has_user(crossing.folder.owner)
+    or mode_flaw(crossing, trust) is not none
+    or link_weakness(crossing, trust) is not none
+}
+
+// The last place that a trail comes to before it has passed any weakness.
+pub fn last_sound_place(trail: Trail, trust: Trust) -> Frozen<Node>? {
+  claim if result is some(place) { has_sound_way(trail, place, trust) }
+
+  for at, crossing in trail.crossings {
+    invariant are_sound(trail.crossings[..at], trust)
+
+    if has_weakness(crossing, trust) { return crossing.folder }
+  }
+
+  if trail.end is :reached(target) { target } else { none }
 }
 
 pub data Finding { verdict: Verdict, weaknesses: List<Weakness> }

@@ -6,11 +6,16 @@ import string
 import subprocess
 import time
 
+HELD_BACK = "Held back until the way to it is mended and audited again:"
+ABOVE = [os.stat("./" + "../" * up) for up in range(os.getcwd().count("/") + 1)]
+TRUST = [f"-u{folder.st_uid}" for folder in ABOVE]
+TRUST += [f"-g{folder.st_gid}" for folder in ABOVE if folder.st_gid != os.getgid()]
+
 
 def audit(paths, seconds=120):
     started = time.monotonic()
     run = subprocess.run(
-        [os.environ["PROGRAM"], "--list", "-"],
+        [os.environ["PROGRAM"], *TRUST, "--list", "-"],
         input="\n".join(paths), capture_output=True, text=True, timeout=seconds,
     )
     print(f"{len(paths)} paths took {time.monotonic() - started:.1f} s")
@@ -39,7 +44,8 @@ for number in range(40):
     onward = f"../{number - 1}/link" if number else "."
     os.symlink("".join(f"{name}/../" for name in names) + onward, f"wide/{number}/link")
 report = audit([f"wide/39/link/{name}" for name in names[:10]], seconds=20)
-assert report.count(f"chmod go-w {top}/wide/") == 40 * (len(names) + 1)
+assert report.count("chmod") == 1 and f"chmod go-w {top}/wide\n" in report
+assert report.count(f"{HELD_BACK} {top}/wide/") == 40 * (len(names) + 1)
 
 # Forty links, each of which goes all the way down through the same loose folders.
 depth = (4000 - len(top)) // 2
@@ -60,7 +66,8 @@ os.chdir(top)
 try:
     report = audit([f"{bottom}/39"])
     assert report.count("through link") == 40 and "not inspected" not in report
-    assert report.count(f"chmod go-w {top}/d") == depth
+    assert report.count("chmod") == 1 and f"chmod go-w {top}/d\n" in report
+    assert report.count(f"{HELD_BACK} {top}/d/") == depth - 1
     assert f"not inspected: {bottom}/{long_name}\n" in audit([f"{bottom}/beyond"])
 finally:
     subprocess.run(["rm", "-rf", "d"], check=True)  # It's too deep for some tools to remove.

@@ -24,6 +24,7 @@ PEOPLE = [
     for user in (STRANGER, PASSERBY)
     for groups in ((), (STRANGERS,), (MY_GROUP,))
 ]
+HELD_BACK = "Held back until the way to it is mended and audited again:"
 NAMES = ["a", "b", "c"]
 NULL = (stat.S_IFCHR, os.makedev(1, 3))
 # The null device, the zero device, two whose numbers are like null's, a block device with its very
@@ -226,9 +227,35 @@ def check_routes(report):
         assert {*crossed, *ends} == {at for at, _ in made} | {*ends}, (path, details)
 
 
+def sound_names(paths):
+    """For each file, the first name by which a path reaches it with no other weakness before it."""
+    names = {}
+    for path in paths:
+        made, _, ends = route(os.getcwd(), path)
+        weak = set()
+        for place, name in made + [(end, ".") for end in ends]:
+            if weak <= {place}:
+                names.setdefault(identity(place), place)
+            entry = os.path.join(place, name)
+            if any(may_swap(who, place, name) for who in PEOPLE):
+                weak.add(place)
+            if os.path.islink(entry) and os.lstat(entry).st_uid not in TRUSTED_USERS:
+                weak.add(entry)
+    return names
+
+
+def make_change(command, place, new_mode):
+    if command:
+        subprocess.run([*command.split(), place], check=True)
+    else:
+        os.chmod(place, int(new_mode, 8))
+
+
 def check_changes(report, before):
-    pattern = r"Protects (\d+) .* makes (\d+) .*mode (\d+) to (\d+)\):\n +(chmod \S+ (.*))"
-    changes = re.findall(pattern, report)
+    """Returns whether each change was given or held back."""
+    pattern = r"Protects (\d+) .* makes (\d+) .*mode (\d+) to (\d+)\):\n"
+    changes = re.findall(pattern + rf"(?:     (chmod \S+)|    {HELD_BACK}) (.*)", report)
+    assert len(changes) == report.count("Protects")
     ranks = [(int(protected), int(made_safe)) for protected, made_safe, *_ in changes]
     assert ranks == sorted(ranks, reverse=True)
 
@@ -242,26 +269,29 @@ def check_changes(report, before):
             if any(may_alter(who, path) for who in PEOPLE if who[0] == PASSERBY):
                 assert identity(path) in changed, path
 
+    sound = sound_names(before)
     for protected, made_safe, old, new, command, place in changes:
-        assert is_ordinary(place), command
-        steps, _ = lookups(place, [])
-        assert not any(may_swap(who, at, name) for at, name in steps for who in PEOPLE), command
+        assert is_ordinary(place), place
+        assert sound.get(identity(place)) == (place if command else None), place
+        if command:
+            steps, _ = lookups(place, [])
+            assert not any(may_swap(who, at, name) for at, name in steps for who in PEOPLE), place
         assert place.startswith(f"{TOP}/"), "a change outside the test's folder"
         assert stat.S_IMODE(os.stat(place).st_mode) == int(old, 8)
-        subprocess.run(command.split(), check=True)
+        make_change(command, place, new)
         assert stat.S_IMODE(os.stat(place).st_mode) == int(new, 8) and int(new, 8) & ~int(old, 8) == 0
         after = {path: model(path) for path in before}
-        assert sum(after[path][1] < before[path][1] for path in before) == int(protected), command
-        assert count_safe(after) - count_safe(before) == int(made_safe), command
+        assert sum(after[path][1] < before[path][1] for path in before) == int(protected), place
+        assert count_safe(after) - count_safe(before) == int(made_safe), place
         os.chmod(place, int(old, 8))
 
-    for *_, command, _ in changes:
-        subprocess.run(command.split(), check=True)
+    for *_, new, command, place in changes:
+        make_change(command, place, new)
     if changes:
         after = {path: model(path) for path in before}
         assert f"every change made, {count_safe(after)} of" in report
-    assert "chmod" not in audit(before).stdout
-    return len(changes)
+    assert "Proposed changes" not in audit(before).stdout
+    return ["command" if command else "held back" for *_, command, _ in changes]
 
 
 def features(paths):
@@ -284,7 +314,7 @@ def features(paths):
 
 os.umask(0o022)
 seen = Counter()
-for seed in range(60):
+for seed in range(120):
     print("seed", seed, flush=True)
     rng = random.Random(seed)
     top = TOP / str(seed) / "1/2/3/4/5/6"  # Deep enough that `..` stays in the test's folder.
@@ -299,9 +329,9 @@ for seed in range(60):
     run = audit(expected)
     check_verdicts(run, expected)
     check_routes(audit(expected, "--verbose").stdout)
-    seen["changes"] += check_changes(run.stdout, expected)
+    seen.update(check_changes(run.stdout, expected))
     seen.update(features(expected))
 
 # The trees have to be varied enough to show something.
 print(seen)
-assert len(seen) == 12 and min(seen.values()) >= 40
+assert len(seen) == 13 and min(seen.values()) >= 40

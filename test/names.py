@@ -37,9 +37,10 @@ def audit(top, names):
         os.mkdir(loose + b"/shared", 0o1777)
         os.symlink(b"shared/" + name, loose + b"/link")
         os.close(os.open(loose + b"/shared/owned", os.O_CREAT, 0o644))
+        os.mkdir(loose + b"/held", 0o777)
         if os.getuid() == 0:
             os.chown(loose + b"/shared/owned", 60002, -1)
-        paths += [loose, loose + b"/link", loose + b"/shared/owned"]
+        paths += [loose, loose + b"/link", loose + b"/shared/owned", loose + b"/held"]
     run = subprocess.run([os.environ["PROGRAM"], *TRUST, "-v", *paths], capture_output=True)
     assert run.returncode == 1, run.stderr
     report = run.stdout.decode()
@@ -57,6 +58,7 @@ odd = audit(b"odd", NAMES)
 
 # The names make no difference to which lines there are.
 assert list(map(kind_of, odd)) == list(map(kind_of, plain))
+assert list(map(kind_of, odd)).count("    Held") == len(NAMES)
 
 # Each command is one call, on the right folder. In a plain sh, it's at least no more than that.
 commands = [line for line in odd if kind_of(line) == "     chmod"]

@@ -48,12 +48,15 @@ expect_exit 0 audit cron/backup
 odd=$(printf 'odd\n\377\\'"'"'; touch injected; ')
 mkdir -m 2777 "$odd" "it's \$(touch injected)"
 ln -s "../$odd/../it's \$(touch injected)" cron/odd
-expect_exit 1 audit cron/odd "$odd"
-expect_text out 'Protects 2 paths'
-grep '^ *chmod ' out > commands
-sh commands 2> err || true  # A plain sh may not know $'...', but it mustn't be fooled by it.
-bash -e commands
-test ! -e injected
+# The second folder's command is held back until the first has been closed.
+for expected in 'Protects 2 paths' 'Protects 1 path,'; do
+  expect_exit 1 audit cron/odd "$odd"
+  expect_text out "1. $expected"
+  grep '^ *chmod ' out > commands
+  sh commands 2> err || true  # A plain sh may not know $'...', but it mustn't be fooled by it.
+  bash -e commands
+  test ! -e injected
+done
 test "$(stat -c %a "$odd")" = 2755
 expect_exit 0 audit cron/odd "$odd"
 
