@@ -101,7 +101,8 @@ can't be proved right, so read them. The scripts in test/ try the program on the
 - Each ordinary file, or folder that isn't sticky, gets one change if it's weak for being writable.
   Nothing else gets any, so none is for a sticky folder, device, pipe, socket or link.
 - A change that isn't held back is for a place that some audited path reaches before any untrusted
-  person could swap an entry, and before any link of theirs.
+  person could swap an entry, and before any link of theirs. Every step of the name in its command
+  is on that part of the way, so no untrusted person could swap one.
 - A command takes write permission from the group or others of its own file, and does nothing else.
   It leaves no untrusted person but the owner able to write there, and a trusted group keeps its
   bits.
@@ -128,14 +129,15 @@ can't be proved right, so read them. The scripts in test/ try the program on the
 
 **Only tested:** that modes, owners, kinds of file, device numbers, links' targets and the working
 folder are read correctly; that the paths and the trusted numbers are read as you gave them, and
-each path is judged by its own steps; the reason given for each weakness or uninspected step; that
-the modes, owners and counts are printed as they were worked out, and the rest of the wording; the
-order of changes that tie on both counts; and the exit code for a bad command line. test/model.py
-compares audits of random trees on the real disk with an independent model, and tries each proposed
-command. Its trees have links of both kinds and devices, and its paths may be relative or end in a
-slash. test/names.py has bash and sh read commands for names with every possible byte.
-test/growth.py checks that a step costs no more on a long route. Automounts, and a mount over the
-working folder, are only tested on a simulated disk.
+each path is judged by its own steps; the order of a path's weaknesses, and the reason given for
+each weakness or uninspected step; that a change is held back only if it has to be, and which of a
+file's names it uses; that the modes, owners and counts are printed as they were worked out, and the
+rest of the wording; the order of changes that tie on both counts; and the exit code for a bad
+command line. test/model.py compares audits of random trees on the real disk with an independent
+model, and tries each proposed command. Its trees have links of both kinds, devices, pipes and
+sockets, and its paths may be relative or end in a slash. test/names.py has bash and sh read
+commands for names with every possible byte. test/growth.py checks that a step costs no more on a
+long route. Automounts, and a mount over the working folder, are only tested on a simulated disk.
 
 **Checked on every run:** a path isn't safe unless Linux, given the whole path as you spelled it,
 reaches the same file. A relative one isn't safe unless the working folder's name still leads to it.

@@ -5,9 +5,12 @@ import system
 import ./audit { Audited }
 import ./nodes { Identity, Mode, Node, Trust, Writers }
 import ./permissions {
-  Person, can_alter, can_steer, can_swap, can_tamper_at, can_write, has_sound_way, is_stranger,
+  Person, are_sound, can_alter, can_steer, can_swap, can_tamper_at, can_write, has_sound_way,
+  is_stranger,
 }
 import ./quoting { quote }
+import ./resolution { parent }
+import ./resolver { has_known_way_in, is_unbroken }
 import ./shell { takes_bits }
 import ./trails { Crossing, Trail }
 import ./weaknesses { Weakness, culprit, is_listed, is_usable, last_sound_place }

@@ -108,6 +108,7 @@ pub fn Inspector.trace(edit self, path: Str) -> Trail {
     }
   }
 
+  claim resolver.is_unbroken(result)
   claim @survey.includes(old @survey)
 
   var absolute: Text = path, is_start_confirmed = true

@@ -122,3 +122,37 @@ pub proof fn what_is_protected_is_secured(
     closing_secures(change, weakness, audited.trust)
   }
 }
+
+// Whether each step of this name, up to the root, is among these lookups.
+spec fn has_every_step(crossings: [Crossing], name: [u8]) -> Bool {
+  decreases name.size
+
+  name.size <= 1
+    or (has_every_step(crossings, parent(name)) and any crossing in crossings {
+      crossing.folder.path == parent(name)
+        and crossing.lookup is :found(entry)
+        and entry.path == name
+    })
+}
+
+// A command names its file by its real path, which the audited one needn't resemble. But each step
+// of that name was looked up on the way there, so no stranger can swap any.
+pub proof fn sound_way_has_sound_name(trail: Trail, place: Frozen<Node>, trust: Trust) {
+  require is_unbroken(trail), has_sound_way(trail, place, trust)
+  claim any count in 0..=trail.crossings.size {
+    are_sound(trail.crossings[..count], trust)
+      and has_every_step(trail.crossings[..count], place.path)
+  }
+
+  prove every at, crossing in trail.crossings {
+    has_every_step(trail.crossings[..at], crossing.folder.path)
+  } by {
+    way_in_has_every_step(trail, at, crossing.folder)
+  }
+
+  if trail.end == :reached(place) {
+    if trail.crossings.size > 0 { way_in_has_every_step(trail, trail.crossings.size, place) }
+    prove trail.crossings[..trail.crossings.size] == trail.crossings
+    prove has_every_step(trail.crossings, place.path)
+  }
+}

@@ -27,6 +27,8 @@ pub spec fn child(folder: [u8], name: [u8]) -> [u8] {
 
 // The root is its own parent.
 pub spec fn parent(folder: [u8]) -> [u8] {
+  claim result.size <= max(folder.size - 1, 1)
+
   if folder.size <= 1 { return "/" }
   rest = folder[..folder.size - 1]
   if folder[folder.size - 1] == '/' { rest } else { parent(rest) }

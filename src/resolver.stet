@@ -77,6 +77,7 @@ fn Walk.step(edit self, edit survey: Survey, look: fn(Str) -> Sight) -> End? {
     added.folder == (old self).folder() and (was_inspected(added) or result is some(:stopped(_)))
   }
 
+  claim every added in @crossings[(old @crossings).size..] { finds_in_own_folder(added) }
   claim every entered in @below_root {
     (old @below_root).has(entered)
       or (@crossings.last() is some(last) and last.lookup == :found(entered))
@@ -134,15 +135,27 @@ fn Walk.step(edit self, edit survey: Survey, look: fn(Str) -> Sight) -> End? {
 spec fn was_inspected(crossing: Crossing) -> Bool { crossing.lookup is :found(_) | :dots }
 
 // Whether `node` is the root, or was found in a folder whose crossing is on record.
-spec fn has_known_way_in(node: Frozen<Node>, root: Frozen<Node>, crossings: [Crossing]) -> Bool {
+pub spec fn has_known_way_in(
+  node: Frozen<Node>,
+  root: Frozen<Node>,
+  crossings: [Crossing],
+) -> Bool {
   node == root or any crossing in crossings { crossing.lookup == :found(node) }
 }
 
-spec fn is_unbroken(trail: Trail) -> Bool {
-  first = trail.crossings.first() else return true
-  (every crossing in trail.crossings {
-    has_known_way_in(crossing.folder, first.folder, trail.crossings)
-  })
+spec fn finds_in_own_folder(crossing: Crossing) -> Bool {
+  if crossing.lookup is :found(entry) { parent(entry.path) == crossing.folder.path }
+}
+
+// Whether the trail starts at the root, and comes to no place before finding it in its own folder.
+pub spec fn is_unbroken(trail: Trail) -> Bool {
+  first = trail.crossings.first()
+    else return if trail.end is :reached(target) { target.path == "/" }
+  first.folder.path == "/"
+    and (every crossing in trail.crossings { finds_in_own_folder(crossing) })
+    and (every at, crossing in trail.crossings {
+      has_known_way_in(crossing.folder, first.folder, trail.crossings[..at])
+    })
     and if trail.end is :reached(target) { has_known_way_in(target, first.folder, trail.crossings) }
 }
 
@@ -164,7 +177,7 @@ pub fn resolve(path: Str, edit survey: Survey, look: fn(Str) -> Sight) -> Trail 
     every crossing in result.crossings { was_inspected(crossing) }
   }
 
-  // No folder on the way down from the first is left off the record.
+  // No folder on the way down from the root is left off the record.
   claim is_unbroken(result)
 
   root = match survey.at("/", look) {
@@ -183,6 +196,7 @@ pub fn resolve(path: Str, edit survey: Survey, look: fn(Str) -> Sight) -> Trail 
     }
 
     invariant every crossing in walk.crossings { was_inspected(crossing) }
+    invariant every crossing in walk.crossings { finds_in_own_folder(crossing) }
     invariant if walk.crossings.first() is some(first) {
       first.folder == walk.root
     } else {
@@ -193,15 +207,15 @@ pub fn resolve(path: Str, edit survey: Survey, look: fn(Str) -> Sight) -> Trail 
       has_known_way_in(folder, walk.root, walk.crossings)
     }
 
-    invariant every crossing in walk.crossings {
-      has_known_way_in(crossing.folder, walk.root, walk.crossings)
+    invariant every at, crossing in walk.crossings {
+      has_known_way_in(crossing.folder, walk.root, walk.crossings[..at])
     }
 
     outcome = walk.step(edit survey, look)
 
     // This keeps the search for `is_unbroken` short.
-    prove every crossing in walk.crossings {
-      has_known_way_in(crossing.folder, walk.root, walk.crossings)
+    prove every at, crossing in walk.crossings {
+      has_known_way_in(crossing.folder, walk.root, walk.crossings[..at])
     }
 
     if outcome is some(end) { return Trail { crossings: walk.crossings, end } }

@@ -115,3 +115,15 @@ proof fn open_weakness_is_usable(
     prove can_still_tamper(person, audited.trail, changes)
   }
 }
+
+proof fn way_in_has_every_step(trail: Trail, count: Int, place: Frozen<Node>) {
+  require is_unbroken(trail), trail.crossings.size > 0, 0 <= count <= trail.crossings.size
+  require has_known_way_in(place, trail.crossings[0].folder, trail.crossings[..count])
+  claim has_every_step(trail.crossings[..count], place.path)
+  decreases place.path.size
+
+  if place.path.size > 1
+      and trail.crossings[..count].find_where(each => each.lookup == :found(place)) is some(at) {
+    way_in_has_every_step(trail, count, trail.crossings[at].folder)
+  }
+}
