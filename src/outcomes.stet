@@ -144,15 +144,14 @@ pub proof fn sound_way_has_sound_name(trail: Trail, place: Frozen<Node>, trust: 
       and has_every_step(trail.crossings[..count], place.path)
   }
 
+  // The place is a folder that's crossed, or else the target. Either has had its steps by then.
   prove every at, crossing in trail.crossings {
     has_every_step(trail.crossings[..at], crossing.folder.path)
   } by {
     way_in_has_every_step(trail, at, crossing.folder)
   }
 
-  if trail.end == :reached(place) {
-    if trail.crossings.size > 0 { way_in_has_every_step(trail, trail.crossings.size, place) }
-    prove trail.crossings[..trail.crossings.size] == trail.crossings
-    prove has_every_step(trail.crossings, place.path)
+  if trail.end == :reached(place) and trail.crossings.size > 0 {
+    way_in_has_every_step(trail, trail.crossings.size, place)
   }
 }

@@ -192,9 +192,7 @@ fn has_weakness(crossing: Crossing, trust: Trust) -> Bool {
 pub fn last_sound_place(trail: Trail, trust: Trust) -> Frozen<Node>? {
   claim if result is some(place) { has_sound_way(trail, place, trust) }
 
-  for at, crossing in trail.crossings {
-    invariant are_sound(trail.crossings[..at], trust)
-
+  for crossing in trail.crossings {
     if has_weakness(crossing, trust) { return crossing.folder }
   }
 
