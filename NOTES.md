@@ -39,8 +39,9 @@ None.
   different when another name was looked at, it only counts there if it shuts the strangers out.
 - A path that stops at a file, as `job/` does, doesn't reach it, and so doesn't release its command.
 - Changes that tie on both counts stay in the order in which the paths met them.
-- A change is still proposed for what a stranger owns, though the path stays weak until it has a
-  trusted owner. A change of owner is only advised, and never given as a command.
+- A change is still proposed for a file or folder that a stranger owns, though the path stays weak,
+  and the changes behind it held back, until it has a trusted owner. A change of owner is only
+  advised, and never given as a command.
 - A link in /proc is an uninspected step, since where it leads can depend on who follows it. So is a
   41st link, and a place whose full path is longer than the 4,095 bytes that Linux accepts. A
   folder's path is counted with a final slash.

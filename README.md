@@ -69,8 +69,9 @@ change is still ranked and counted, but has this line in place of its command:
 
     Held back until the way to it is mended and audited again: /srv/open/job
 
-Run the commands that are given, follow the advice, and audit again. A deep, loose tree takes
-several audits, since each one only gets as far as the first weakness on each path.
+Run the commands that are given, and audit again. A deep, loose tree takes several audits, since
+each one only gets as far as the first weakness on each path. Where that's an untrusted owner, no
+command mends it. Change owners from the top down, since a stranger can redirect a `chown` too.
 
 It exits with 0 if every path is safe, 1 if any is weak, 3 if none is weak but some are unknown, and
 2 for a bad command line, an unreadable list or lost output.
