@@ -1,7 +1,15 @@
 # Notes
 
 ## Open questions
-None.
+1. Should a crontab on standard input that leads to no path pass? For now it's refused like any other
+   audit of no paths, since `crontab -l | who-could-swap -C -` looks the same when `crontab` fails.
+2. Should the search of PATH go on past a program that the job's user may not run, such as root's of
+   mode 0700? sh would, and could come to a loose folder. For now any execute bit ends the search, as
+   the ticket says.
+3. Should more programs that run their arguments give up a line, such as `chronic`, `runuser`,
+   `setsid` and `time`? For now only the ticket's nine do, so `setsid /tmp/job` passes.
+4. Should settings that name code, such as BASH_ENV, LD_PRELOAD and PYTHONPATH, be audited? For now
+   only SHELL is.
 
 ## Rules that must always hold
 1. A path is never called safe if modes and owners let someone I don't trust swap or change it.
@@ -17,6 +25,10 @@ None.
 10. A path through a link that someone untrusted owns is never called safe.
 11. No command is given for a file or folder while modes and owners let someone untrusted swap a
     step of the name in it.
+12. No job is passed over in silence: exit 0 means that every line was followed to its end, and all
+    that it led to is safe.
+13. A job never passes if someone untrusted could plant its program earlier on its PATH.
+14. No crontab can forge a line of the report.
 
 ## Other rules
 - A change protects each path on which it closes a weakness, even if that path has others. How many
@@ -48,5 +60,31 @@ None.
 - An automounted folder is mounted by the audit, and judged by its own mode and owner, even at the
   end of a path. One that can't be mounted is an uninspected step.
 - A list's lines are taken exactly, apart from empty ones. A list with a NUL byte is refused, and so
-  is an audit of no paths.
+  is an audit of no paths. A line that's given up, or a crontab that isn't read, counts as a path.
 - A name with unprintable bytes is shown as `$'…'`, with octal escapes, which bash reads back.
+- Standard input can serve only one of `-l`, `-c` and `-C`. Giving it to two is a bad command line.
+- A crontab that's spelled the same way twice counts once. Given to both `-c` and `-C`, it's read
+  both ways.
+- A folder of crontabs is listed even if it's weak, and each entry's jobs come before the next entry.
+  Every entry counts, even one that cron or `run-parts` would ignore. A folder inside it counts as a
+  crontab that wasn't read, and so does a folder that can't be listed.
+- A crontab's blanks are spaces and tabs, and only a line feed ends a line. A line with a NUL byte is
+  given up, and so is a job with no command line.
+- A setting's name is one that sh accepts, and its value isn't expanded. A setting with any other
+  name, or whose opening quote isn't closed at its end, is given up. If it may have set PATH, no name
+  is found until PATH is set again.
+- `\%` stands for `%`, even in quotes. In `\\%` the `%` isn't escaped.
+- A job is read as sh would read it, whatever SHELL is. Its grammar isn't checked, so an unmatched
+  parenthesis is just a separator. A redirection with no word after it gives up the line, and so do
+  `$'…'`, `$"…"` and `$[…]`, which bash expands.
+- sh's reserved words, and its builtins that run a command or change how one is found, such as `if`,
+  `exec` and `export`, give up the line even if PATH has a program by that name.
+- `run-parts`, `env` and the like are known in any folder, as interpreters are. `env` and the like
+  give up nothing if they have no arguments. A version number may follow a dash, as in `node-18`.
+- Weak tries on PATH are audited even if the name is never found. A try with too many links, or one
+  that Linux doesn't confirm, counts as one that couldn't be examined.
+- A relative or empty folder on PATH makes a relative path, once the search comes to it. A folder
+  that a shell reads specially, with a leading `~`, `%builtin` or `%func`, gives up the line there.
+- The argument of `run-parts` is audited even if it can't be listed.
+- Nothing is joined to a `cd` folder that has a wildcard, or that has `..` and goes through a link.
+  sh takes `link/..` to the link's own folder, and Linux to the one above its target.
