@@ -22,11 +22,21 @@ pub fn Audited.of(path: Str, take trail: Trail, trust: Trust) -> Audited {
   Audited { path, trail, finding, trust: proof_only(trust) }
 }
 
-// The worst verdict of any path.
-pub fn overall_verdict(paths: [Audited]) -> Verdict {
-  claim (result == :safe) == every each in paths { each.finding.verdict == :safe }
+pub fn Audited.is_folder(self) -> Bool { @trail.end is :reached(target) and target.kind is :folder }
+
+// Whether it leads to an ordinary file.
+pub fn Audited.is_file(self) -> Bool { @trail.end is :reached(target) and target.kind is :file }
+
+// The worst verdict of any path. Each omission from a crontab counts as an unknown one.
+pub fn overall_verdict(paths: [Audited], omissions: Size) -> Verdict {
+  claim (result == :safe)
+    == (omissions == 0 and every each in paths { each.finding.verdict == :safe })
   claim (result == :weak) == any each in paths { each.finding.verdict == :weak }
 
   if paths.any(each => each.finding.verdict == :weak) { return :weak }
-  if paths.any(each => each.finding.verdict == :unknown) { :unknown } else { :safe }
+  if omissions > 0 or paths.any(each => each.finding.verdict == :unknown) {
+    :unknown
+  } else {
+    :safe
+  }
 }

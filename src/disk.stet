@@ -1,4 +1,4 @@
-// Inspects paths on the real file system. It reads metadata and links, and never a file's contents.
+// Inspects paths on the real file system. The only files whose contents it reads are crontabs.
 import file_details
 import io
 import system
@@ -63,6 +63,20 @@ fn look(path: Str) -> Sight {
 fn destination(path: Str) -> Identity? {
   metadata = file_details.metadata(place(path), follow: true) catch _ { return none }
   metadata.map(found => identity_of(found))
+}
+
+// The names in a folder, in byte order. As text, those that aren't UTF-8 would sort differently.
+pub fn list(folder: Str) -> List<Text>? {
+  names = io.list_names(place(folder)) catch _ { return none }
+  names.sorted_by(name => system.raw_name_bytes(name))
+}
+
+pub fn read(file: Str) -> List<u8>? {
+  io.read(place(file)) catch _ { return none }
+}
+
+pub fn read_input() -> List<u8>? {
+  io.read_stdin() catch _ { return none }
 }
 
 // A trail only counts as complete if it ends where Linux does.

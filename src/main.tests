@@ -496,3 +496,105 @@ test "a folder that only a trusted group can write holds nothing back" with scen
     expect run_command("-g 8 /var/mail/../local") == CommandResult { exit_code: 1, stdout }
   })
 }
+
+// The headings of a report, and the lines that say where each path came from.
+fn outline(result: CommandResult) -> List<Text> {
+  starts = ["SAFE", "WEAK", "UNKNOWN", "  from "]
+  result.stdout.lines()
+    .filter(line => starts.any(start => line.starts_with(start)))
+    .map(line => copy line)
+}
+
+test "a crontab that's weak or missing is audited, and isn't read" with scenarios {
+  with_devices(() => {
+    stdout = """
+      Trusted users: 0. Trusted groups: none.
+
+      WEAK /dev/zero
+        weakness: device /dev/zero (mode 0666, owner 0, group 0)
+          Anyone can write to it. Use a protected file instead.
+      UNKNOWN /etc/no-such-crontab
+        not inspected: /etc/no-such-crontab
+          It doesn't exist.
+      UNKNOWN jobs in /dev/zero
+        not read: it must be a safe, readable, ordinary file.
+      UNKNOWN jobs in /etc/no-such-crontab
+        not read: it must be a safe, readable, ordinary file.
+
+      Verdict: 0 safe, 1 weak, 3 unknown.
+      {caveat}
+      """
+    expect run_command("-c /dev/zero -c /etc/no-such-crontab")
+      == CommandResult { exit_code: 1, stdout }
+  })
+}
+
+test "only a safe, readable, ordinary file is read as a crontab" with scenarios {
+  with_jobs(() => {
+    expect run_command("-c /etc/backup").exit_code == 0
+    expect outline(run_command("-c /dev/null")) == ["SAFE /dev/null", "UNKNOWN jobs in /dev/null"]
+
+    file_details.chmod("/srv/jobs/backup", 0o666)
+    result = run_command("-C /etc/backup")
+    expect outline(result) == ["WEAK /etc/backup", "UNKNOWN jobs in /etc/backup"]
+    expect result.stdout.contains("With every change made, 1 of 2 paths would be safe.")
+
+    file_details.chmod("/srv/jobs/backup", 0o000)
+    expect outline(run_command("-C /etc/backup"))
+      == ["SAFE /etc/backup", "UNKNOWN jobs in /etc/backup"]
+    expect run_command("-C /etc/backup").exit_code == 3
+  })
+}
+
+test "a folder of crontabs means itself, and then each entry" with scenarios {
+  with_jobs(() => {
+    scenarios.write_file("/srv/jobs/.hidden", "\n \t# Nothing yet\n0 3 * *")
+    scenarios.write_file("/srv/jobs/Old/job", "")
+    folder = each("/srv/jobs", "/srv/jobs/")
+    expect outline(run_command("-c {folder}")) == [
+      "SAFE {folder}",
+      "SAFE /srv/jobs/.hidden",
+      "SAFE /srv/jobs/Old",
+      "SAFE /srv/jobs/backup",
+      "SAFE /srv/jobs/rotate",
+      "UNKNOWN line 3 of /srv/jobs/.hidden",
+      "UNKNOWN jobs in /srv/jobs/Old",
+    ]
+
+    file_details.chmod("/srv/jobs", 0o311)
+    expect outline(run_command("-c {folder}")) == ["SAFE {folder}", "UNKNOWN jobs in {folder}"]
+  })
+}
+
+test "crontabs follow arguments and lists, -c before -C, and each counts once" with scenarios {
+  with_jobs(() => {
+    arguments = "-C /gone -c /lost -c /etc/motd -c /lost -C /lost -l - /etc/motd"
+    expect outline(run_command(arguments, input: "/srv")) == [
+      "SAFE /etc/motd",
+      "SAFE /srv",
+      "UNKNOWN /lost",
+      "UNKNOWN /gone",
+      "UNKNOWN jobs in /lost",
+      "UNKNOWN jobs in /gone",
+    ]
+  })
+}
+
+test "standard input is read as a crontab, but in only one way" with scenarios {
+  with_jobs(() => {
+    expect outline(run_command("-c - -c -", input: "0 3 * *\n")) == ["UNKNOWN line 1 of -"]
+
+    result = run_command(each("-c - -C -", "-l - -c -", "-C - -l -") + " /etc", input: "/srv\n")
+    expect (result.exit_code, result.stdout) == (2, "")
+    expect result.stderr.contains("only one of -l, -c and -C can read standard input")
+  })
+}
+
+test "a crontab that leads to no path doesn't pass for a safe one" with scenarios {
+  with_jobs(() => {
+    expect run_command("-C -", input: each("", "# Nothing yet\n")) == CommandResult {
+      exit_code: 2,
+      stderr: "who-could-swap: no paths were given (see --help)\n",
+    }
+  })
+}

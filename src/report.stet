@@ -2,6 +2,7 @@
 import system
 import ./audit { Audited }
 import ./changes { Plan, Proposal }
+import ./jobs { Jobs, Omission }
 import ./lines { Lines, is_printable }
 import ./nodes { Id, Mode, Node, Trust, Writers }
 import ./quoting { quote }
@@ -37,6 +38,15 @@ spec fn is_heading_of(line: [u8], audited: Audited) -> Bool {
   line.starts_with(start) and spells(line[start.size..], system.raw_name_bytes(audited.path))
 }
 
+spec fn is_heading_for(line: [u8], omission: Omission) -> Bool {
+  (start, crontab): ([u8], Str) = match omission {
+    :given_up(from) => ("UNKNOWN line {from.number} of ", from.crontab)
+    :unread(path) => ("UNKNOWN jobs in ", path)
+  }
+
+  line.starts_with(start) and spells(line[start.size..], system.raw_name_bytes(crontab))
+}
+
 spec fn is_command_of(line: [u8], proposal: Proposal) -> Bool {
   change = proposal.change
   is_command(line)
@@ -53,9 +63,12 @@ spec fn has_commands_of(report: Lines, proposals: [Proposal]) -> Bool {
     and every at, proposal in given { is_command_of(commands(report)[at], proposal) }
 }
 
-spec fn has_headings_of(report: Lines, paths: [Audited]) -> Bool {
-  headings(report).size == paths.size
-    and every at, audited in paths { is_heading_of(headings(report)[at], audited) }
+spec fn has_headings_of(report: Lines, paths: [Audited], omissions: [Omission]) -> Bool {
+  headings(report).size == paths.size + omissions.size
+    and (every at, audited in paths { is_heading_of(headings(report)[at], audited) })
+    and every at, omission in omissions {
+      is_heading_for(headings(report)[paths.size + at], omission)
+    }
 }
 
 // Adds a line that's neither a heading nor a command.
@@ -177,6 +190,24 @@ fn add_path(edit report: Lines, audited: Audited, is_verbose: Bool) {
   }
 }
 
+fn add_omission(edit report: Lines, omission: Omission) {
+  claim headings(report).last() is some(line)
+    and is_heading_for(line, omission)
+    and headings(report) == headings(old report) + [line]
+  claim commands(report) == commands(old report)
+
+  match omission {
+    :given_up(from) => {
+      report.add("UNKNOWN line {from.number} of {quote(from.crontab)}")
+      add_prose(edit report, "  not followed: audit the rest of it by hand.")
+    }
+    :unread(crontab) => {
+      report.add("UNKNOWN jobs in {quote(crontab)}")
+      add_prose(edit report, "  not read: it must be a safe, readable, ordinary file.")
+    }
+  }
+}
+
 fn count_paths(count: Size) -> Text {
   claim is_printable(result)
 
@@ -236,20 +267,22 @@ fn id_list(ids: [Id]) -> Text {
   Set.of(ids).keys().sorted().map(id => "{id}").join(", ")
 }
 
-fn tally(paths: [Audited]) -> Text {
+fn tally(paths: [Audited], omissions: Size) -> Text {
   claim is_printable(result)
 
-  Verdict.all
-    .map(verdict => "{paths.count(each => each.finding.verdict == verdict)} {verdict.name}")
-    .join(", ")
+  safe = paths.count(each => each.finding.verdict == :safe)
+  weak = paths.count(each => each.finding.verdict == :weak)
+  unknown = paths.count(each => each.finding.verdict == :unknown) + omissions
+  "{safe} safe, {weak} weak, {unknown} unknown"
 }
 
-pub fn render(paths: [Audited], trust: Trust, is_verbose: Bool) -> Lines {
+pub fn render(paths: [Audited], jobs: Jobs, trust: Trust, is_verbose: Bool) -> Lines {
   proved require every audited in paths { audited.trust == trust }
   claim result.text.ends_with(basis)
 
-  // Whatever the names, there's one heading for each path, with its own verdict, and no other.
-  claim has_headings_of(result, paths)
+  // Whatever the names, there's one heading for each path, with its own verdict, then one for each
+  // omission, and no other.
+  claim has_headings_of(result, paths, jobs.omissions.keys())
 
   // And the commands are just those of the plan that aren't held back, in its order.
   claim any changes.plan(planned_for, _) returned plan {
@@ -263,10 +296,11 @@ pub fn render(paths: [Audited], trust: Trust, is_verbose: Bool) -> Lines {
   )
   add_prose(edit report, "")
   for audited in paths { add_path(edit report, audited, is_verbose) }
+  for omission in jobs.omissions.keys() { add_omission(edit report, omission) }
 
-  add_plan(edit report, changes.plan(paths, trust), paths.size)
+  add_plan(edit report, changes.plan(paths, trust), paths.size + jobs.omissions.size)
   add_prose(edit report, "")
-  add_prose(edit report, "Verdict: {tally(paths)}.")
+  add_prose(edit report, "Verdict: {tally(paths, jobs.omissions.size)}.")
   add_prose(edit report, rests_on)
   add_prose(edit report, leaves_out)
   report
