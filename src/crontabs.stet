@@ -1,15 +1,68 @@
 // Reads the lines of a crontab, as cron does.
+import system
+import ./commands { blanks, is_name }
 
 // A system crontab has a user between each job's times and its command line.
 pub type Format = system | user
 
 pub type Entry =
   | nothing  // a blank line or a comment
+  | setting(name: Text, value: Text)
+  | job(command_line: List<u8>)
   | unclear
 
-const blanks = ascii_set(" \t")
+fn setting_of(name: [u8], value: [u8]) -> Entry {
+  if not is_name(name) { return :unclear }
 
-pub fn entry_of(line: [u8], _format: Format) -> Entry {
-  text = line.trim_chars(blanks)
-  if text.is_empty() or text.starts_with("#") { :nothing } else { :unclear }
+  var inner = value
+  if value.first() is some(quote) and quote is '"' | '\'' {
+    (quoted, some([])) = value[1..].cut(quote) else return :unclear
+    inner = quoted
+  }
+
+  :setting(system.decode_file_name(name), system.decode_file_name(inner))
+}
+
+// What cron passes to the shell. The rest of the line is the job's input.
+fn before_percent(text: [u8]) -> List<u8> {
+  var command_line = List<u8>(), is_escaped = false
+  for byte in text {
+    if byte == '%' {
+      if not is_escaped { break }
+      _ = command_line.pop()
+    }
+
+    command_line.push(byte)
+    is_escaped = byte == '\\' and not is_escaped
+  }
+
+  command_line
+}
+
+fn job_of(text: [u8], format: Format) -> Entry {
+  times = if text.starts_with("@") { 1 } else { 5 }
+  var at: Size = 0
+  for _ in 0..times + Int(format == :system) {
+    length = text[at..].find_in(blanks) else return :unclear
+    at = text.skip(at + length, blanks)
+  }
+
+  command_line = before_percent(text[at..])
+  if command_line.is_empty() { :unclear } else { :job(command_line) }
+}
+
+pub fn entry_of(line: [u8], format: Format) -> Entry {
+  if line.has(0) { return :unclear }
+
+  // A job keeps its last blanks, since one may be escaped.
+  text = line[line.skip(0, blanks)..]
+  if text.is_empty() or text.starts_with("#") { return :nothing }
+
+  (before, after) = text.cut('=')
+  name = before.trim_chars(blanks)
+  if after is some(value) and name.find_in(blanks) is none {
+    return setting_of(name, value.trim_chars(blanks))
+  }
+
+  job_of(text, format)
 }

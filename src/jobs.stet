@@ -49,7 +49,7 @@ fn Follower.follow_crontab(edit self, crontab: Str, contents: [u8]?, format: For
   }
 
   for at, line in text.split('\n').list() {
-    if crontabs.entry_of(line, format) is :unclear {
+    if crontabs.entry_of(line, format) is not :nothing {
       @jobs.omissions.put(:given_up(Line { crontab, number: at + 1 }))
     }
   }
