@@ -1,8 +1,10 @@
 // Follows the jobs in crontabs to the paths that they run, and records what it couldn't follow.
 import ./audit { Audited }
-import ./crontabs { Format }
+import ./commands { Command, Word }
+import ./crontabs { Entry, Format }
 import ./disk { Inspector }
 import ./nodes { Trust }
+import ./programs
 
 // `crontab` is spelled as it was given, and the first line is 1.
 pub data Line { crontab: Text, number: Size }
@@ -18,8 +20,28 @@ pub data Source { path: Text, format: Format }
 
 type Follower { inspector: Inspector, trust: Trust, jobs: Jobs = Jobs {} }
 
+// Ends the work on one line. What it has led to so far is kept.
+type GiveUp {}
+
+// What a command's words are read against.
+data Context { from: Line }
+
 fn join(folder: Str, name: Str) -> Text {
   if folder.ends_with("/") { "{folder}{name}" } else { "{folder}/{name}" }
+}
+
+fn Context.locate(self, path: Str) -> Text {
+  if not path.starts_with("/") { fail GiveUp {} }
+  path
+}
+
+fn literal(word: Word) -> Text {
+  if word.is_pattern or word.text.is_empty() { fail GiveUp {} }
+  word.text
+}
+
+fn Follower.record(edit self, path: Str, from: Line) {
+  @jobs.paths.get_or_insert(path, Set()).add(from)
 }
 
 fn Follower.judge(edit self, path: Str) -> Audited {
@@ -42,6 +64,32 @@ fn contents_of(crontab: Audited) -> List<u8>? {
   }
 }
 
+fn Follower.follow_command(edit self, command: Command, context: Context) {
+  program = literal(command.words.first() else return)
+  role = programs.role_of(program)
+  if role == :harmless { return }
+  if role == :shell_syntax { fail GiveUp {} }
+
+  @record(context.locate(program), context.from)
+  if role == :wrapper and command.words.size > 1 { fail GiveUp {} }
+}
+
+fn Follower.follow_job(edit self, command_line: [u8], context: Context) {
+  script = commands.split(command_line)
+  for command in script.commands { @follow_command(command, context) }
+
+  if not script.is_whole { fail GiveUp {} }
+}
+
+fn Follower.follow_entry(edit self, entry: Entry, context: Context) {
+  match entry {
+    :setting("SHELL", shell) => @record(context.locate(shell), context.from)
+    :setting(_, _) | :nothing => {}
+    :job(command_line) => @follow_job(command_line, context)
+    :unclear => fail GiveUp {}
+  }
+}
+
 fn Follower.follow_crontab(edit self, crontab: Str, contents: [u8]?, format: Format) {
   text = contents else {
     @jobs.omissions.put(:unread(crontab))
@@ -49,8 +97,9 @@ fn Follower.follow_crontab(edit self, crontab: Str, contents: [u8]?, format: For
   }
 
   for at, line in text.split('\n').list() {
-    if crontabs.entry_of(line, format) is not :nothing {
-      @jobs.omissions.put(:given_up(Line { crontab, number: at + 1 }))
+    from = Line { crontab, number: at + 1 }
+    @follow_entry(crontabs.entry_of(line, format), Context { from }) catch _ {
+      @jobs.omissions.put(:given_up(from))
     }
   }
 }

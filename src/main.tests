@@ -497,6 +497,36 @@ test "a folder that only a trusted group can write holds nothing back" with scen
   })
 }
 
+// Adds the programs and crontabs that Debian has.
+fn with_debian(scene: fn()) {
+  with_shared_folders(() => {
+    for name in ["bash", "dash", "du", "env", "nice", "run-parts", "sort", "sync"] {
+      add_program("/usr/bin/{name}")
+    }
+
+    add_program("/usr/sbin/e2scrub_all")
+    add_program("/usr/lib/x86_64-linux-gnu/e2fsprogs/e2scrub_all_cron")
+    add_program("/etc/cron.weekly/man-db")
+    file_details.make_symlink("dash", "/usr/bin/sh")
+    file_details.make_symlink("usr/bin", "/bin")
+    file_details.make_symlink("usr/sbin", "/sbin")
+    scenarios.write_file(
+      "/etc/cron.d/e2scrub_all",
+      """
+        30 3 * * 0 root test -e /run/systemd/system || SERVICE_MODE=1 /usr/lib/x86_64-linux-gnu/e2fsprogs/e2scrub_all_cron
+        10 3 * * * root test -e /run/systemd/system || SERVICE_MODE=1 /sbin/e2scrub_all -A -r
+
+        """,
+    )
+    scene()
+  })
+}
+
+fn add_program(path: Path) {
+  scenarios.write_file(path.display(), "")
+  file_details.chmod(path, 0o755)
+}
+
 // The headings of a report, and the lines that say where each path came from.
 fn outline(result: CommandResult) -> List<Text> {
   starts = ["SAFE", "WEAK", "UNKNOWN", "  from "]
@@ -596,5 +626,81 @@ test "a crontab that leads to no path doesn't pass for a safe one" with scenario
       exit_code: 2,
       stderr: "who-could-swap: no paths were given (see --help)\n",
     }
+  })
+}
+
+// The paths that one job leads to, and then `…` if it's given up.
+fn led_to(command_line: Str, settings: Str = "") -> Text {
+  lines = outline(run_command("-C - /etc/motd", input: "{settings}\n@daily {command_line}\n"))
+  lines[1..]
+    .filter(line => not line.starts_with("  from "))
+    .map(line => if line.starts_with("UNKNOWN line ") { "…" } else { line.cut(' ').1 else "" })
+    .map(path => copy path)
+    .join(" ")
+}
+
+test "each job in a folder of crontabs is followed to its program" with scenarios {
+  with_debian(() => {
+    stdout = """
+      Trusted users: 0. Trusted groups: none.
+
+      SAFE /etc/cron.d
+      SAFE /etc/cron.d/e2scrub_all
+      SAFE /usr/lib/x86_64-linux-gnu/e2fsprogs/e2scrub_all_cron
+        from line 1 of /etc/cron.d/e2scrub_all
+      SAFE /sbin/e2scrub_all
+        from line 2 of /etc/cron.d/e2scrub_all
+        through link /sbin -> usr/sbin (owner 0)
+
+      Verdict: 4 safe, 0 weak, 0 unknown.
+      {caveat}
+      """
+    expect run_command("-c /etc/cron.d") == CommandResult { stdout }
+  })
+}
+
+test "a path names each line that led to it once, in whichever crontab" with scenarios {
+  with_debian(() => {
+    scenarios.write_file("/etc/tabs/a b", "@daily root /bin/du; /bin/du\n\nSHELL=/bin/du")
+    scenarios.write_file("/etc/tabs/c", "@daily root /bin/du; /etc/tabs")
+    expect outline(run_command("-c /etc/tabs -c /etc/tabs/c")) == [
+      "SAFE /etc/tabs",
+      "  from line 1 of /etc/tabs/c",
+      "SAFE '/etc/tabs/a b'",
+      "SAFE /bin/du",
+      "  from line 1 of '/etc/tabs/a b'",
+      "  from line 3 of '/etc/tabs/a b'",
+      "  from line 1 of /etc/tabs/c",
+      "SAFE /etc/tabs/c",
+    ]
+  })
+}
+
+test "a SHELL setting is audited, and has to be absolute" with scenarios {
+  with_debian(() => {
+    expect led_to("true", "SHELL = '/var/mail/$sh'") == "'/var/mail/$sh'"
+    expect led_to("/bin/du", each("SHELL=bash", "SHELL=")) == "/bin/du …"
+  })
+}
+
+test "sh's harmless commands are skipped, but not programs with their names" with scenarios {
+  with_debian(() => {
+    expect led_to("cd ~; test -e /a*; [ /b ]; 'echo' /c; true; A=1; exit 1") == ""
+    expect led_to("/bin/echo /a; /bin/[ b ]") == "/bin/echo '/bin/['"
+  })
+}
+
+test "a line that's given up keeps what came before, and nothing after" with scenarios {
+  with_debian(() => {
+    unclear = each("/a*", "/[ab]", "~/a", "./a", "''", "echo $A", "PATH=/a /b", "'", "exec /a")
+    expect led_to("/bin/du; {unclear}; /bin/sort") == "/bin/du …"
+  })
+}
+
+test "a wrapper is audited, and its arguments give up the line" with scenarios {
+  with_debian(() => {
+    name = each("env", "flock", "ionice", "nice", "nohup", "su", "sudo", "timeout", "xargs")
+    expect led_to("/bin/{name} /a; /bin/sort") == "/bin/{name} …"
+    expect led_to("/bin/{name} >/a | /bin/sort") == "/bin/{name} /bin/sort"
   })
 }

@@ -2,7 +2,7 @@
 import system
 import ./audit { Audited }
 import ./changes { Plan, Proposal }
-import ./jobs { Jobs, Omission }
+import ./jobs { Jobs, Line, Omission }
 import ./lines { Lines, is_printable }
 import ./nodes { Id, Mode, Node, Trust, Writers }
 import ./quoting { quote }
@@ -165,19 +165,28 @@ fn add_route(edit report: Lines, audited: Audited, is_verbose: Bool) {
   }
 }
 
+fn add_origins(edit report: Lines, origins: Set<Line>) {
+  claim headings(report) == headings(old report), commands(report) == commands(old report)
+
+  for from in origins {
+    add_prose(edit report, "  from line {from.number} of {quote(from.crontab)}")
+  }
+}
+
 fn heading(audited: Audited) -> Text {
   claim is_printable(result), is_heading_of(result, audited)
 
   "{audited.finding.verdict.name.upper_ascii()} {quote(audited.path)}"
 }
 
-fn add_path(edit report: Lines, audited: Audited, is_verbose: Bool) {
+fn add_path(edit report: Lines, audited: Audited, jobs: Jobs, is_verbose: Bool) {
   claim headings(report).last() is some(line)
     and is_heading_of(line, audited)
     and headings(report) == headings(old report) + [line]
   claim commands(report) == commands(old report)
 
   report.add(heading(audited))
+  if jobs.paths.get(audited.path) is some(origins) { add_origins(edit report, origins) }
   add_route(edit report, audited, is_verbose)
   for weakness in audited.finding.weaknesses {
     add_prose(edit report, "  weakness: {describe(weakness.node)}")
@@ -295,7 +304,7 @@ pub fn render(paths: [Audited], jobs: Jobs, trust: Trust, is_verbose: Bool) -> L
     "Trusted users: {id_list([0] + trust.users)}. Trusted groups: {id_list(trust.groups)}.",
   )
   add_prose(edit report, "")
-  for audited in paths { add_path(edit report, audited, is_verbose) }
+  for audited in paths { add_path(edit report, audited, jobs, is_verbose) }
   for omission in jobs.omissions.keys() { add_omission(edit report, omission) }
 
   add_plan(edit report, changes.plan(paths, trust), paths.size + jobs.omissions.size)
