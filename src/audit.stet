@@ -27,6 +27,11 @@ pub fn Audited.is_folder(self) -> Bool { @trail.end is :reached(target) and targ
 // Whether it leads to an ordinary file.
 pub fn Audited.is_file(self) -> Bool { @trail.end is :reached(target) and target.kind is :file }
 
+// Whether it leads to an ordinary file with an execute bit.
+pub fn Audited.is_program(self) -> Bool {
+  @trail.end is :reached(target) and target.kind is :file and (target.mode & 0o111) != 0
+}
+
 // The worst verdict of any path. Each omission from a crontab counts as an unknown one.
 pub fn overall_verdict(paths: [Audited], omissions: Size) -> Verdict {
   claim (result == :safe)

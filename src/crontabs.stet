@@ -51,6 +51,9 @@ fn job_of(text: [u8], format: Format) -> Entry {
   if command_line.is_empty() { :unclear } else { :job(command_line) }
 }
 
+// cron may make more of an unclear line than we do. It accepts quotes around a name, for one.
+pub fn may_set_path(line: [u8]) -> Bool { line.cut('=').0.contains("PATH") }
+
 pub fn entry_of(line: [u8], format: Format) -> Entry {
   if line.has(0) { return :unclear }
 

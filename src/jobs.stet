@@ -24,7 +24,12 @@ type Follower { inspector: Inspector, trust: Trust, jobs: Jobs = Jobs {} }
 type GiveUp {}
 
 // What a command's words are read against.
-data Context { from: Line }
+data Context {
+  from: Line,
+  search_path: Str?,  // the PATH setting, if it's known
+}
+
+const default_search_path = "/usr/bin:/bin"
 
 fn join(folder: Str, name: Str) -> Text {
   if folder.ends_with("/") { "{folder}{name}" } else { "{folder}/{name}" }
@@ -64,13 +69,49 @@ fn contents_of(crontab: Audited) -> List<u8>? {
   }
 }
 
+// Whether a search can pass this try by: no program is there, and no stranger could put one there.
+fn is_ruled_out(tried: Audited) -> Bool {
+  is_examined = match tried.trail.end {
+    :reached(_) => true
+    :stopped(gap) => gap.obstacle is :missing | :not_folder
+  }
+
+  is_examined and tried.finding.verdict != :weak and not tried.is_program()
+}
+
+// Where a shell looks for `name` in one folder of its PATH. An empty one is the working folder.
+fn Context.try_in(self, folder: Str, name: Str) -> Text {
+  // bash expands the first of these, and dash takes the others as options.
+  if folder.starts_with("~") or folder.contains("%builtin") or folder.contains("%func") {
+    fail GiveUp {}
+  }
+
+  @locate(if folder.is_empty() { name } else { join(folder, name) })
+}
+
+fn Follower.search(edit self, name: Str, context: Context) {
+  search_path = context.search_path else fail GiveUp {}
+  for folder in search_path.split(':').list() {
+    tried = @judge(context.try_in(folder, name))
+    if not is_ruled_out(tried) { @record(tried.path, context.from) }
+    if tried.is_program() { return }
+  }
+
+  fail GiveUp {}
+}
+
 fn Follower.follow_command(edit self, command: Command, context: Context) {
   program = literal(command.words.first() else return)
   role = programs.role_of(program)
   if role == :harmless { return }
   if role == :shell_syntax { fail GiveUp {} }
 
-  @record(context.locate(program), context.from)
+  if program.has('/') {
+    @record(context.locate(program), context.from)
+  } else {
+    @search(program, context)
+  }
+
   if role == :wrapper and command.words.size > 1 { fail GiveUp {} }
 }
 
@@ -96,9 +137,14 @@ fn Follower.follow_crontab(edit self, crontab: Str, contents: [u8]?, format: For
     return
   }
 
+  var search_path: Text? = default_search_path
   for at, line in text.split('\n').list() {
     from = Line { crontab, number: at + 1 }
-    @follow_entry(crontabs.entry_of(line, format), Context { from }) catch _ {
+    entry = crontabs.entry_of(line, format)
+    if entry is :setting("PATH", value) { search_path = value }
+    if entry is :unclear and crontabs.may_set_path(line) { search_path = none }
+
+    @follow_entry(entry, Context { from, search_path }) catch _ {
       @jobs.omissions.put(:given_up(from))
     }
   }

@@ -704,3 +704,170 @@ test "a wrapper is audited, and its arguments give up the line" with scenarios {
     expect led_to("/bin/{name} >/a | /bin/sort") == "/bin/{name} /bin/sort"
   })
 }
+
+test "programs are found on the default PATH" with scenarios {
+  with_debian(() => {
+    input = """
+      # Housekeeping
+      MAILTO=ops
+      30 3 * * 0\troot\ttest -e /tmp/ready || MODE=1 /usr/bin/sync >/tmp/log 2>&1
+
+      @daily root sync; du -s '/tmp/$a; b' | sort && sync % sh /tmp/job
+
+      """
+    stdout = """
+      Trusted users: 0. Trusted groups: none.
+
+      SAFE /usr/bin/sync
+        from line 3 of -
+        from line 5 of -
+      SAFE /usr/bin/du
+        from line 5 of -
+      SAFE /usr/bin/sort
+        from line 5 of -
+
+      Verdict: 3 safe, 0 weak, 0 unknown.
+      {caveat}
+      """
+    expect run_command("-c -", input: input) == CommandResult { stdout }
+  })
+}
+
+test "a loose folder earlier on PATH is reported, and a later one isn't" with scenarios {
+  with_debian(() => {
+    input = """
+      @reboot sync
+      PATH = "/usr/sbin:/var/local:/usr/bin:/var/mail"
+      0 * * * * sync
+
+      """
+    stdout = """
+      Trusted users: 0. Trusted groups: none.
+
+      SAFE /usr/bin/sync
+        from line 1 of -
+        from line 3 of -
+      WEAK /var/local/sync
+        from line 3 of -
+        weakness: folder /var/local (mode 2775, owner 0, group 50)
+          Anyone in group 50 can add, remove or replace its entries.
+        not inspected: /var/local/sync
+          It doesn't exist.
+
+      Proposed changes, best first. None has been made.
+        1. Protects 1 path, and makes 0 safe by itself (mode 2775 to 2755):
+           chmod g-w /var/local
+      With every change made, 1 of 2 paths would be safe.
+
+      Verdict: 1 safe, 1 weak, 0 unknown.
+      {caveat}
+      """
+    expect run_command("-C -", input: input) == CommandResult { exit_code: 1, stdout }
+  })
+}
+
+test "a job's paths are ranked and held back like any other" with scenarios {
+  with_debian(() => {
+    input = """
+      @hourly /var/mail/../local/job && sync
+      @daily /var/mail/job; ~/job
+
+      """
+    stdout = """
+      Trusted users: 0. Trusted groups: none.
+
+      SAFE /usr/bin/sync
+        from line 1 of -
+      WEAK /var/mail/../local/job
+        from line 1 of -
+        weakness: folder /var/mail (mode 2775, owner 0, group 8)
+          Anyone in group 8 can add, remove or replace its entries.
+        weakness: folder /var/local (mode 2775, owner 0, group 50)
+          Anyone in group 50 can add, remove or replace its entries.
+        not inspected: /var/local/job
+          It doesn't exist.
+      WEAK /var/mail/job
+        from line 2 of -
+        weakness: folder /var/mail (mode 2775, owner 0, group 8)
+          Anyone in group 8 can add, remove or replace its entries.
+        not inspected: /var/mail/job
+          It doesn't exist.
+      UNKNOWN line 2 of -
+        not followed: audit the rest of it by hand.
+
+      Proposed changes, best first. None has been made.
+        1. Protects 2 paths, and makes 0 safe by itself (mode 2775 to 2755):
+           chmod g-w /var/mail
+        2. Protects 1 path, and makes 0 safe by itself (mode 2775 to 2755):
+          Held back until the way to it is mended and audited again: /var/local
+      With every change made, 1 of 4 paths would be safe.
+
+      Verdict: 1 safe, 2 weak, 1 unknown.
+      {caveat}
+      """
+    expect run_command("-C - /usr/bin/sync", input: input) == CommandResult { exit_code: 1, stdout }
+  })
+}
+
+test "a search ends at the first ordinary file with any execute bit" with scenarios {
+  with_debian(() => {
+    io.make_folders("/a/du")
+    scenarios.write_file("/b/du", "")
+    settings = "PATH=/a:/b/:/gone:/etc/motd:/usr/bin"
+    expect led_to("du", settings) == "/usr/bin/du"
+
+    file_details.chmod("/b/du", each(0o744, 0o654, 0o645))
+    expect led_to("du", settings) == "/b/du"
+  })
+}
+
+test "a try is audited if a stranger could make it a program" with scenarios {
+  with_debian(() => {
+    scenarios.write_file("/a/du", "")
+    file_details.chown("/a/du", 7, none)
+    expect led_to("du", "PATH=/tmp:/var/mail/gone:/a:/bin")
+      == "/tmp/du /var/mail/gone/du /a/du /bin/du"
+    expect led_to("gone; du", "PATH=/tmp:/bin") == "/tmp/gone …"
+  })
+}
+
+test "a try is audited if it couldn't be examined" with scenarios {
+  with_debian(() => {
+    file_details.chmod("/srv", 0o600)
+    file_details.make_symlink("loop", "/etc/loop")
+    expect led_to("du", "PATH=/srv:/etc/loop:/bin") == "/srv/du /etc/loop/du /bin/du"
+  })
+}
+
+test "a search gives up at a folder that it can't be sure of" with scenarios {
+  with_debian(() => {
+    folder = each("", ".", "bin", "$PATH", "~/bin", "/tmp%func")
+    expect led_to("du", "PATH=/tmp:{folder}:/bin") == "/tmp/du …"
+    expect led_to("du", "PATH=/bin:{folder}") == "/bin/du"
+  })
+}
+
+test "after an unclear PATH, no name is found until it's set again" with scenarios {
+  with_debian(() => {
+    unclear = each("'PATH'=/tmp", "PATH=\"/tmp", "PATH=/tmp\0")
+    expect led_to("/bin/sort; du", unclear) == "/bin/sort … …"
+    expect led_to("du", "{unclear}\nPATH=/bin") == "/bin/du …"
+    expect led_to("du", "MAILTO=\"PATH") == "/usr/bin/du …"
+  })
+}
+
+test "a PATH setting ends with its crontab" with scenarios {
+  with_debian(() => {
+    scenarios.write_file("/etc/cron.d/a", "PATH=/tmp")
+    scenarios.write_file("/etc/cron.d/b", "@daily root du")
+    expect run_command("-c /etc/cron.d").exit_code == 0
+  })
+}
+
+test "sh's own syntax is given up, even if a program has its name" with scenarios {
+  with_debian(() => {
+    name = each("command", "if", "export", "!")
+    add_program("/usr/bin/{name}")
+    expect led_to("{name} /tmp/job") == "…"
+  })
+}
