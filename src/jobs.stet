@@ -100,6 +100,21 @@ fn Follower.search(edit self, name: Str, context: Context) {
   fail GiveUp {}
 }
 
+fn Follower.follow_script(edit self, arguments: [Word], context: Context) {
+  script = arguments.first() else fail GiveUp {}
+  if script.text.starts_with("-") { fail GiveUp {} }
+  @record(context.locate(literal(script)), context.from)
+}
+
+fn Follower.follow_parts(edit self, arguments: [Word], context: Context) {
+  [operand] = arguments.filter(word => not word.text.starts_with("-")) else fail GiveUp {}
+  folder = context.locate(literal(operand))
+  @record(folder, context.from)
+
+  entries = entries_of(@judge(folder)) else fail GiveUp {}
+  for entry in entries { @record(entry, context.from) }
+}
+
 fn Follower.follow_command(edit self, command: Command, context: Context) {
   program = literal(command.words.first() else return)
   role = programs.role_of(program)
@@ -112,7 +127,13 @@ fn Follower.follow_command(edit self, command: Command, context: Context) {
     @search(program, context)
   }
 
-  if role == :wrapper and command.words.size > 1 { fail GiveUp {} }
+  arguments = command.words[1..]
+  match role {
+    :interpreter => @follow_script(arguments, context)
+    :run_parts => @follow_parts(arguments, context)
+    :wrapper => if not arguments.is_empty() { fail GiveUp {} }
+    :plain | :harmless | :shell_syntax => {}
+  }
 }
 
 fn Follower.follow_job(edit self, command_line: [u8], context: Context) {

@@ -871,3 +871,93 @@ test "sh's own syntax is given up, even if a program has its name" with scenario
     expect led_to("{name} /tmp/job") == "…"
   })
 }
+
+test "run-parts leads to its folder, and each entry" with scenarios {
+  with_debian(() => {
+    input = """
+      47 6 * * 7 root test -x /usr/sbin/anacron || \{ cd / && run-parts --report /etc/cron.weekly; }
+
+      """
+    stdout = """
+      Trusted users: 0. Trusted groups: none.
+
+      SAFE /usr/bin/run-parts
+        from line 1 of -
+      SAFE /etc/cron.weekly
+        from line 1 of -
+      SAFE /etc/cron.weekly/man-db
+        from line 1 of -
+
+      Verdict: 3 safe, 0 weak, 0 unknown.
+      {caveat}
+      """
+    expect run_command("-c -", input: input) == CommandResult { stdout }
+  })
+}
+
+test "each line that's given up counts as an unknown path" with scenarios {
+  with_debian(() => {
+    input = """
+      @daily /usr/bin/du > /tmp/du-$(date +\\%F)
+      @daily cd /usr/bin; ./sync
+      @daily nice /var/mail/job
+      @daily /usr/bin/sh -c sync
+      @daily no-such-program
+      0 3 * *
+      @daily sync
+
+      """
+    stdout = """
+      Trusted users: 0. Trusted groups: none.
+
+      SAFE /usr/bin/du
+        from line 1 of -
+      SAFE /usr/bin/nice
+        from line 3 of -
+      SAFE /usr/bin/sh
+        from line 4 of -
+        through link /usr/bin/sh -> dash (owner 0)
+      SAFE /usr/bin/sync
+        from line 7 of -
+      UNKNOWN line 1 of -
+        not followed: audit the rest of it by hand.
+      UNKNOWN line 2 of -
+        not followed: audit the rest of it by hand.
+      UNKNOWN line 3 of -
+        not followed: audit the rest of it by hand.
+      UNKNOWN line 4 of -
+        not followed: audit the rest of it by hand.
+      UNKNOWN line 5 of -
+        not followed: audit the rest of it by hand.
+      UNKNOWN line 6 of -
+        not followed: audit the rest of it by hand.
+
+      Verdict: 4 safe, 0 weak, 6 unknown.
+      {caveat}
+      """
+    expect run_command("--user-crontab -", input: input) == CommandResult { exit_code: 3, stdout }
+  })
+}
+
+test "an interpreter's first argument is audited, and no other" with scenarios {
+  with_debian(() => {
+    expect led_to("bash </a /b -c /d; du /e") == "/usr/bin/bash /b /usr/bin/du"
+    expect led_to("/opt/python3.11 /a $B") == "/opt/python3.11 /a …"
+    expect led_to("sh {each("", "</a", "-e /a", "'-' /a", "a", "/a*", "''", "$A")}; du")
+      == "/usr/bin/sh …"
+  })
+}
+
+test "run-parts needs one folder that can be listed" with scenarios {
+  with_debian(() => {
+    expect led_to("/bin/run-parts /srv/jobs/ -v --regex=*; du")
+      == "/bin/run-parts /srv/jobs/ /srv/jobs/backup /srv/jobs/rotate /usr/bin/du"
+    expect led_to("run-parts /var/mail") == "/usr/bin/run-parts /var/mail"
+    expect led_to("run-parts {each("", "-v", "/srv /etc", "/sr?", "srv")}; du")
+      == "/usr/bin/run-parts …"
+
+    file_details.chmod("/srv/jobs", 0o311)
+    operand = each("/gone", "/etc/backup", "/srv/jobs")
+    expect led_to("run-parts {operand}; du") == "/usr/bin/run-parts {operand} …"
+  })
+}
