@@ -32,6 +32,10 @@ pub fn Audited.is_program(self) -> Bool {
   @trail.end is :reached(target) and target.kind is :file and (target.mode & 0o111) != 0
 }
 
+pub fn Audited.has_link(self) -> Bool {
+  @trail.crossings.any(crossing => crossing.lookup is :found(entry) and entry.kind is :link(_))
+}
+
 // The worst verdict of any path. Each omission from a crontab counts as an unknown one.
 pub fn overall_verdict(paths: [Audited], omissions: Size) -> Verdict {
   claim (result == :safe)

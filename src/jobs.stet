@@ -26,7 +26,8 @@ type GiveUp {}
 // What a command's words are read against.
 data Context {
   from: Line,
-  search_path: Str?,  // the PATH setting, if it's known
+  search_path: Str?,    // the PATH setting, if it's known
+  folder: Str? = none,  // the working folder, if it's known
 }
 
 const default_search_path = "/usr/bin:/bin"
@@ -36,8 +37,8 @@ fn join(folder: Str, name: Str) -> Text {
 }
 
 fn Context.locate(self, path: Str) -> Text {
-  if not path.starts_with("/") { fail GiveUp {} }
-  path
+  if path.starts_with("/") { return path }
+  join(@folder else fail GiveUp {}, path)
 }
 
 fn literal(word: Word) -> Text {
@@ -136,9 +137,30 @@ fn Follower.follow_command(edit self, command: Command, context: Context) {
   }
 }
 
+fn is_cd(command: Command) -> Bool { command.words.first()?.text == "cd" }
+
+// The folder that a job's first command goes to, if that's certain.
+fn Follower.folder_after(edit self, command: Command) -> Text? {
+  [_, folder] = command.words else return none
+  if not is_cd(command) or folder.is_pattern or not folder.text.starts_with("/") { return none }
+
+  // sh takes `link/..` back to the link's own folder, so a joined path would name another file.
+  if folder.text.split('/').has("..") and @judge(folder.text).has_link() { return none }
+  folder.text
+}
+
 fn Follower.follow_job(edit self, command_line: [u8], context: Context) {
   script = commands.split(command_line)
-  for command in script.commands { @follow_command(command, context) }
+  var folder: Text? = none
+  for at, command in script.commands {
+    if at == 0 {
+      folder = @folder_after(command)
+    } else if is_cd(command) or not command.is_chained {
+      folder = none
+    }
+
+    @follow_command(command, Context { ..context, folder })
+  }
 
   if not script.is_whole { fail GiveUp {} }
 }
