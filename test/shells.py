@@ -1,0 +1,129 @@
+#!/usr/bin/env python3
+"""Has real shells run random jobs, and compares what they ran with what the audit found."""
+import os
+import random
+import re
+import shutil
+import subprocess
+from collections import defaultdict
+from pathlib import Path
+
+TOP = Path.cwd()
+PATH = f"{TOP}/first:{TOP}/second"
+NAMES = ["a", "b", "a b", "it's", 'q"', "$a", "a;b", "#a", "{", "50%", "a\\b", "*", "~", "A=1", "é"]
+SHELLS = [shutil.which(name) for name in ("dash", "bash") if shutil.which(name)]
+ABOVE = [os.stat(folder) for folder in [TOP, *TOP.parents]]
+TRUST = [f"-u{folder.st_uid}" for folder in ABOVE] + [f"-g{folder.st_gid}" for folder in ABOVE]
+
+
+def add_programs(folder, names):
+    """Each one says that it ran, on a descriptor that no job redirects."""
+    (TOP / folder).mkdir(parents=True)
+    for name in names:
+        program = TOP / folder / name
+        program.write_text('#!/bin/sh\nprintf "%s\\0" "$PWD" "$0" >&9\nexit $CODE\n')
+        program.chmod(0o755)
+
+
+def ran(shell, job):
+    """The programs that run when all of them succeed, or when all of them fail."""
+    programs = set()
+    for code in "01":
+        words = subprocess.run(
+            ["/bin/sh", "-c", 'exec "$0" -c "$1" 9>&1 >/dev/null 2>&1', shell, job],
+            env={"PATH": PATH, "CODE": code, "HOME": f"{TOP}/home"}, cwd=TOP / "home",
+            stdin=subprocess.DEVNULL, stdout=subprocess.PIPE, text=True, timeout=20,
+        ).stdout.split("\0")
+        programs |= {os.path.realpath(os.path.join(*pair)) for pair in zip(words[::2], words[1::2])}
+    return programs
+
+
+def audit(jobs):
+    """For each job, the files that were found, or None if it was given up."""
+    crontab = f"PATH={PATH}\n" + "".join("@daily " + job.replace("%", "\\%") + "\n" for job in jobs)
+    run = subprocess.run(
+        [os.environ["PROGRAM"], *TRUST, "-C", "-"], input=crontab, capture_output=True, text=True,
+    )
+    found = defaultdict(set)
+    for word, origins in re.findall(r"^[A-Z]+ (.*)\n((?:  from .*\n)+)", run.stdout, re.M):
+        path = re.sub(r"'([^']*)'|\\(.)", lambda part: part[1] or part[2] or "", word)
+        for number in re.findall(r"line (\d+)", origins):
+            found[int(number)].add(os.path.realpath(path))
+    for number in re.findall(r"^UNKNOWN line (\d+)", run.stdout, re.M):
+        found[int(number)] = None
+    return [found[number + 2] for number in range(len(jobs))]
+
+
+def spell(rng, text):
+    """Quotes each character in a random way. No backslash comes before a %, which cron would take."""
+    word = ""
+    for char in text:
+        ways = ['"\\' + char + '"' if char in '"$\\' else f'"{char}"']
+        ways += [f"'{char}'"] * (char != "'") + ["\\" + char] * (char != "%")
+        word += rng.choice(ways + [char] * 9 * (char.isalnum() or char in "/.%"))
+    return word
+
+
+def random_command(rng, folders):
+    name = rng.choice(NAMES)
+    if rng.random() < 0.2:
+        words = [spell(rng, "sh"), spell(rng, rng.choice(folders) + name)]
+    else:
+        words = [spell(rng, rng.choice([""] + folders) + name)]
+    words = ["B=" + spell(rng, rng.choice(NAMES))] * rng.randint(0, 1) + words
+    words += rng.choices([spell(rng, rng.choice(NAMES)), "}", "a#b", "a$", "*"], k=rng.randint(0, 2))
+    if rng.random() < 0.4:
+        redirection = rng.choice([">/dev/null", "2>&1", "< /dev/null", "2>> '/dev/null'"])
+        words.insert(rng.randint(0, len(words)), redirection)
+    return rng.choice([" ", "\t", "  "]).join(words)
+
+
+def random_job(rng):
+    """A job that the audit should follow to its end."""
+    folders = [f"{TOP}/work/"]
+    if rng.random() < 0.3:
+        commands = [random_command(rng, folders + ["./", "../home/"]) for _ in range(2)]
+        return " && ".join([f"cd {spell(rng, folders[0])}", *commands])
+    job = random_command(rng, folders)
+    for _ in range(rng.randint(0, 3)):
+        job += rng.choice([";", " ; ", "&", "&&", " && ", "|", "||"])
+        job += rng.choice(["%s", "%s", "(%s)", "{ %s;}"]) % random_command(rng, folders)
+    return job + rng.choice(["", ";", " # $a; b '"])
+
+
+def random_scraps(rng):
+    """Any jumble of the shell's syntax. Its redirections can only name /dev/null."""
+    scraps = ["a ", "b ", "a", "./a ", f"{TOP}/work/b ", "sh ", " ", ";", "&&", "&& ", "||", "|"] * 4
+    scraps += ["&", "(", ")", "{ ", "; }", "'", '"', "\\", "#", "$", "`", "*", "~/", "! ", "exec "]
+    scraps += ["A=", "PATH=. ", "2", ">/dev/null ", "echo ", "true ", "cd ", "cd .. ", "../home/"]
+    start = rng.choice(["", "a ", f"cd {TOP}/work && ", f"cd {TOP}/link/.. && "])
+    return start + "".join(rng.choices(scraps, k=rng.randint(1, 8)))
+
+
+os.umask(0o022)
+add_programs("first", NAMES[::2])
+for folder in ("second", "work", "home", "work/inner"):
+    add_programs(folder, NAMES)
+(TOP / "first/b").touch()  # The search goes past it, since it has no execute bit.
+(TOP / "second/sh").symlink_to("/bin/sh")
+(TOP / "link").symlink_to("work/inner")
+shutil.copy(TOP / "work/a", TOP / "a")
+rng = random.Random(1)
+
+jobs = [random_job(rng) for _ in range(400)]
+for job, found in zip(jobs, audit(jobs)):
+    assert found is not None, job
+    for shell in SHELLS:
+        assert ran(shell, job) == found - {os.path.realpath("/bin/sh")}, (shell, job, found)
+
+# Whatever a job holds, it's given up or else everything that it runs is found.
+jobs = [random_scraps(rng) for _ in range(2500)]
+running = 0
+for job, found in zip(jobs, audit(jobs)):
+    if found is not None:
+        for shell in SHELLS:
+            programs = ran(shell, job)
+            assert programs <= found, (shell, job, programs, found)
+        running += bool(programs)
+print(running, "jumbles were followed, and ran something")
+assert running >= 300
