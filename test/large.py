@@ -12,13 +12,13 @@ TRUST = [f"-u{folder.st_uid}" for folder in ABOVE]
 TRUST += [f"-g{folder.st_gid}" for folder in ABOVE if folder.st_gid != os.getgid()]
 
 
-def audit(paths, seconds=120):
+def audit(lines, seconds=120, option="--list"):
     started = time.monotonic()
     run = subprocess.run(
-        [os.environ["PROGRAM"], *TRUST, "--list", "-"],
-        input="\n".join(paths), capture_output=True, text=True, timeout=seconds,
+        [os.environ["PROGRAM"], *TRUST, option, "-"],
+        input="\n".join(lines), capture_output=True, text=True, timeout=seconds,
     )
-    print(f"{len(paths)} paths took {time.monotonic() - started:.1f} s")
+    print(f"{len(lines)} lines took {time.monotonic() - started:.1f} s")
     assert run.returncode == 1, run.stderr
     return run.stdout
 
@@ -35,6 +35,14 @@ for group in range(100):
 report = audit(paths)
 assert "Verdict: 0 safe, 100000 weak, 0 unknown." in report
 assert report.count("Protects 1000 paths") == 100
+
+# As many jobs, which all lead to one program too, and then as many commands in one job.
+jobs = [f"@daily cd '{top}' && sh {path} >/dev/null; $given_up" for path in paths]
+report = audit(jobs, option="-C")
+assert "Verdict: 1 safe, 100000 weak, 100000 unknown." in report
+assert report.count("  from line ") == 200000
+job = " && ".join([f"@daily cd '{top}'", *paths, *(f"true {path}" for path in paths)])
+assert "Verdict: 0 safe, 100000 weak, 0 unknown." in audit([job], option="-C")
 
 # Forty links, each of which goes in and out of as many loose folders of its own as it can name.
 names = ["".join(pair) for pair in itertools.product(string.ascii_lowercase, repeat=2)]

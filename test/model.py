@@ -168,10 +168,10 @@ def add_hard_links(rng, top):
     return names
 
 
-def audit(paths, *options):
+def audit(paths, *options, crontab=""):
     trust = [f"-u{user}" for user in TRUSTED_USERS] + [f"-g{group}" for group in TRUSTED_GROUPS]
     command = [os.environ["PROGRAM"], *trust, *options, *paths]
-    return subprocess.run(command, capture_output=True, text=True)
+    return subprocess.run(command, input=crontab, capture_output=True, text=True)
 
 
 def sections_of(report):
@@ -225,6 +225,38 @@ def check_routes(report):
         # After a final slash, the last folder is listed as crossed too.
         crossed = re.findall(r"through .*folder (\S*)", details)
         assert {*crossed, *ends} == {at for at, _ in made} | {*ends}, (path, details)
+
+
+def search(folders, name):
+    """Returns the tries that have to be audited, and whether the last of them is the program."""
+    tries = []
+    for folder in folders:
+        path = folder + "/" * (not folder.endswith("/")) + name
+        if os.path.isfile(path) and os.stat(path).st_mode & 0o111:
+            return tries + [path], True
+        if model(path)[0] == "WEAK" or len(route(os.getcwd(), path)[1]) > 40:
+            tries.append(path)
+    return tries, False
+
+
+def check_searches(rng, top):
+    """Audits jobs whose PATH is in the tree. Returns how each search ended."""
+    crontab, origins, given_up, endings = "", {}, [], []
+    for number in range(2, 42, 2):
+        folders = [f"{top}/{random_path(rng)}" for _ in range(rng.randint(1, 5))]
+        name = rng.choice(NAMES)
+        crontab += f"PATH={':'.join(folders)}\n@daily {name}\n"
+        tries, is_found = search(folders, name)
+        for path in dict.fromkeys(tries):
+            origins.setdefault(path, []).append(str(number))
+        given_up += [("UNKNOWN", f"line {number} of -", [])] * (not is_found)
+        endings.append("found late" if is_found and tries[1:] else f"found: {is_found}")
+    report = audit([], "-C", "-", crontab=crontab).stdout
+    assert [
+        (verdict, path, re.findall(r"^  from line (\d+) of -$", details, re.M))
+        for verdict, path, details in sections_of(report)
+    ] == [(model(path)[0], path, lines) for path, lines in origins.items()] + given_up, crontab
+    return endings
 
 
 def sound_names(paths):
@@ -329,9 +361,10 @@ for seed in range(120):
     run = audit(expected)
     check_verdicts(run, expected)
     check_routes(audit(expected, "--verbose").stdout)
+    seen.update(check_searches(rng, top))
     seen.update(check_changes(run.stdout, expected))
     seen.update(features(expected))
 
 # The trees have to be varied enough to show something.
 print(seen)
-assert len(seen) == 13 and min(seen.values()) >= 40
+assert len(seen) == 16 and min(seen.values()) >= 40

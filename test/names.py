@@ -74,3 +74,36 @@ for shell in ("bash", "sh"):
     assert words[0::3] == expected[0::3] and words[1::3] == expected[1::3], shell
     assert shell == "sh" or words == expected
     assert not run.stderr and not os.path.exists("injected"), shell
+
+
+def audit_crontabs(top, names):
+    """Gives each name to a crontab, to one that isn't read, and to a job's program."""
+    for folder in (top, top + b"/read", top + b"/unread"):
+        os.mkdir(folder, 0o755)
+    for number, name in enumerate(names):
+        word = name.replace(b"\n", b"").replace(b"'", b"'\\''").replace(b"%", b"\\%")
+        with open(os.open(top + b"/read/" + name, os.O_CREAT | os.O_WRONLY, 0o644), "wb") as crontab:
+            crontab.write(b"@daily '/nowhere/%d%s' $given_up\n" % (number, word))
+        os.mkfifo(top + b"/unread/" + name, 0o644)
+    command = [os.environ["PROGRAM"], *TRUST, "-C", top + b"/read", "-C", top + b"/unread"]
+    run = subprocess.run(command, capture_output=True, timeout=20)
+    assert run.returncode == 3, run.stderr
+    report = run.stdout.decode()
+    assert not re.search("[\0-\t\v-\x1f\x7f-\x9f\u2028-\u202e]", report)
+    return report.splitlines()
+
+
+# Nor do a crontab's name and contents make any difference to which lines there are.
+names = NAMES + ["xé".encode()]  # It sorts among the names that aren't UTF-8.
+plain = audit_crontabs(b"plain-tabs", [b"%d" % number for number in range(len(names))])
+odd = audit_crontabs(b"odd-tabs", names)
+assert list(map(kind_of, odd)) == list(map(kind_of, plain))
+
+# Each line names its own crontab, and a folder's entries come in byte order.
+for start, folder in [
+    ("  from line 1 of ", b"read"), ("UNKNOWN line 1 of ", b"read"), ("UNKNOWN jobs in ", b"unread"),
+]:
+    words = [line[len(start):] for line in odd if line.startswith(start)]
+    script = " ".join([r"printf '%s\0'", *words]).encode()
+    run = subprocess.run(["bash"], input=script, capture_output=True, check=True)
+    assert run.stdout.split(b"\0")[:-1] == [b"odd-tabs/%s/%s" % (folder, n) for n in sorted(names)]
