@@ -1,5 +1,6 @@
 // The result of auditing some paths.
 import ./nodes { Trust }
+import ./permissions { Person, can_tamper, is_stranger }
 import ./trails { Trail }
 import ./weaknesses { Finding, Verdict, are_weaknesses_of }
 
@@ -17,6 +18,9 @@ pub type Audited {
 
 pub fn Audited.of(path: Str, take trail: Trail, trust: Trust) -> Audited {
   claim result.path == path, result.trail == trail, result.trust == trust
+  claim every person: Person {
+    if is_stranger(person, trust) and can_tamper(person, trail) { result.finding.verdict == :weak }
+  }
 
   finding = weaknesses.judge(trail, trust)
   Audited { path, trail, finding, trust: proof_only(trust) }

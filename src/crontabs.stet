@@ -1,6 +1,6 @@
 // Reads the lines of a crontab, as cron does.
 import system
-import ./commands { blanks, is_name }
+import ./commands { Script, blanks, is_name }
 
 // A system crontab has a user between each job's times and its command line.
 pub type Format = system | user
@@ -8,7 +8,7 @@ pub type Format = system | user
 pub type Entry =
   | nothing  // a blank line or a comment
   | setting(name: Text, value: Text)
-  | job(command_line: List<u8>)
+  | job(Script)
   | unclear
 
 fn setting_of(name: [u8], value: [u8]) -> Entry {
@@ -48,7 +48,7 @@ fn job_of(text: [u8], format: Format) -> Entry {
   }
 
   command_line = before_percent(text[at..])
-  if command_line.is_empty() { :unclear } else { :job(command_line) }
+  if command_line.is_empty() { :unclear } else { :job(commands.split(command_line)) }
 }
 
 // cron may make more of an unclear line than we do. It accepts quotes around a name, for one.

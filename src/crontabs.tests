@@ -1,4 +1,4 @@
-fn job(command_line: Str) -> Entry { :job(copy command_line.bytes) }
+fn job(command_line: Str) -> Entry { :job(commands.split(command_line)) }
 
 test "blank lines and comments are skipped" {
   expect entry_of(each("", " \t", "#", "\t # @daily root a", "#A=1"), each(Format.all)) == :nothing

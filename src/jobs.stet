@@ -1,10 +1,14 @@
 // Follows the jobs in crontabs to the paths that they run, and records what it couldn't follow.
+part coverage
+
 import ./audit { Audited }
-import ./commands { Command, Word }
+import ./commands { Command, Script, Word }
 import ./crontabs { Entry, Format }
 import ./disk { Inspector }
 import ./nodes { Trust }
+import ./permissions { Person, can_tamper, is_stranger }
 import ./programs
+import ./trails { Trail }
 
 // `crontab` is spelled as it was given, and the first line is 1.
 pub data Line { crontab: Text, number: Size }
@@ -19,6 +23,8 @@ pub data Jobs { paths: Map<Text, Set<Line>> = Map(), omissions: Set<Omission> = 
 pub data Source { path: Text, format: Format }
 
 type Follower { inspector: Inspector, trust: Trust, jobs: Jobs = Jobs {} }
+  // Nothing that has been found is ever dropped.
+  claim every method { @jobs.includes(old @jobs) and @trust == old @trust }
 
 // Ends the work on one line. What it has led to so far is kept.
 type GiveUp {}
@@ -37,6 +43,10 @@ fn join(folder: Str, name: Str) -> Text {
 }
 
 fn Context.locate(self, path: Str) -> Text {
+  claim if succeeds {
+    if path.starts_with("/") { result == path } else { result.ends_with(path) }
+  }
+
   if path.starts_with("/") { return path }
   join(@folder else fail GiveUp {}, path)
 }
@@ -47,10 +57,21 @@ fn literal(word: Word) -> Text {
 }
 
 fn Follower.record(edit self, path: Str, from: Line) {
+  claim @jobs.leads(from, path)
+
   @jobs.paths.get_or_insert(path, Set()).add(from)
 }
 
 fn Follower.judge(edit self, path: Str) -> Audited {
+  claim result.path == path, identical(@jobs, old @jobs)
+  claim Inspector.trace.calls.size == 1
+  claim last Inspector.trace(_, asked) returned trail and asked == path and result.trail == trail
+  claim every person: Person {
+    if is_stranger(person, @trust) and can_tamper(person, result.trail) {
+      result.finding.verdict == :weak
+    }
+  }
+
   Audited.of(path, @inspector.trace(path), @trust)
 }
 
@@ -63,6 +84,13 @@ fn entries_of(folder: Audited) -> List<Text>? {
 
 // A stranger could choose what any other file holds, or make the read last forever.
 fn contents_of(crontab: Audited) -> List<u8>? {
+  claim before disk.read(path) {
+    path == crontab.path
+      and crontab.finding.verdict == :safe
+      and crontab.trail.end is :reached(target)
+      and target.kind is :file
+  }
+
   if crontab.finding.verdict == :safe and crontab.is_file() {
     disk.read(crontab.path)
   } else {
@@ -82,6 +110,9 @@ fn is_ruled_out(tried: Audited) -> Bool {
 
 // Where a shell looks for `name` in one folder of its PATH. An empty one is the working folder.
 fn Context.try_in(self, folder: Str, name: Str) -> Text {
+  claim if succeeds and not name.has('/') { is_try(result, folder, name, self) }
+  claim if succeeds and not name.has('/') { result.ends_with(name) }
+
   // bash expands the first of these, and dash takes the others as options.
   if folder.starts_with("~") or folder.contains("%builtin") or folder.contains("%func") {
     fail GiveUp {}
@@ -91,6 +122,27 @@ fn Context.try_in(self, folder: Str, name: Str) -> Text {
 }
 
 fn Follower.search(edit self, name: Str, context: Context) {
+  proved require not name.has('/')
+  claim if succeeds { @jobs.leads_to_word(context.from, name) }
+
+  // The folders are tried in order, with none left out, and the search only succeeds at a program.
+  claim before Follower.judge(_, path) {
+    context.search_path is some(setting)
+      and setting.bytes.parts(':').get(Follower.judge.calls.size) is some(folder)
+      and is_try(path, folder, name, context)
+  }
+
+  claim if succeeds {
+    last Follower.judge(_, path) returned found
+      and ends_at_program(found.trail)
+      and @jobs.leads(context.from, path)
+  }
+
+  // No try is passed by if a stranger could plant the program there.
+  claim every Follower.judge(_, path) returned seen {
+    @jobs.leads(context.from, path) or is_beyond_planting(seen.trail, @trust)
+  }
+
   search_path = context.search_path else fail GiveUp {}
   for folder in search_path.split(':').list() {
     tried = @judge(context.try_in(folder, name))
@@ -102,12 +154,27 @@ fn Follower.search(edit self, name: Str, context: Context) {
 }
 
 fn Follower.follow_script(edit self, arguments: [Word], context: Context) {
+  claim if succeeds {
+    arguments.size > 0 and @jobs.leads_to_word(context.from, arguments[0].text)
+  }
+
   script = arguments.first() else fail GiveUp {}
   if script.text.starts_with("-") { fail GiveUp {} }
   @record(context.locate(literal(script)), context.from)
 }
 
 fn Follower.follow_parts(edit self, arguments: [Word], context: Context) {
+  claim if succeeds {
+    every word in arguments {
+      word.text.starts_with("-") or @jobs.leads_to_word(context.from, word.text)
+    }
+  }
+
+  claim if succeeds {
+    last entries_of returned some(listed)
+      and every entry in listed { @jobs.leads(context.from, entry) }
+  }
+
   [operand] = arguments.filter(word => not word.text.starts_with("-")) else fail GiveUp {}
   folder = context.locate(literal(operand))
   @record(folder, context.from)
@@ -117,6 +184,8 @@ fn Follower.follow_parts(edit self, arguments: [Word], context: Context) {
 }
 
 fn Follower.follow_command(edit self, command: Command, context: Context) {
+  claim if succeeds { @jobs.covers_command(context.from, command) }
+
   program = literal(command.words.first() else return)
   role = programs.role_of(program)
   if role == :harmless { return }
@@ -149,8 +218,9 @@ fn Follower.folder_after(edit self, command: Command) -> Text? {
   folder.text
 }
 
-fn Follower.follow_job(edit self, command_line: [u8], context: Context) {
-  script = commands.split(command_line)
+fn Follower.follow_job(edit self, script: Script, context: Context) {
+  claim if succeeds { @jobs.covers_script(context.from, script) }
+
   var folder: Text? = none
   for at, command in script.commands {
     if at == 0 {
@@ -166,15 +236,27 @@ fn Follower.follow_job(edit self, command_line: [u8], context: Context) {
 }
 
 fn Follower.follow_entry(edit self, entry: Entry, context: Context) {
+  claim if succeeds { @jobs.covers(context.from, entry) }
+
   match entry {
     :setting("SHELL", shell) => @record(context.locate(shell), context.from)
     :setting(_, _) | :nothing => {}
-    :job(command_line) => @follow_job(command_line, context)
+    :job(script) => @follow_job(script, context)
     :unclear => fail GiveUp {}
   }
 }
 
 fn Follower.follow_crontab(edit self, crontab: Str, contents: [u8]?, format: Format) {
+  // No line is passed over in silence.
+  claim if contents is some(text) {
+    every at, line in text.split('\n').list() {
+      from = Line { crontab, number: at + 1 }
+      @jobs.omissions.has(:given_up(from)) or @jobs.covers(from, crontabs.entry_of(line, format))
+    }
+  } else {
+    @jobs.omissions.has(:unread(crontab))
+  }
+
   text = contents else {
     @jobs.omissions.put(:unread(crontab))
     return

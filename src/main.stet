@@ -66,6 +66,10 @@ fn sources_of(options: Options) -> List<Source> {
 
 // A path that's given twice counts once.
 fn paths_to_audit(options: Options, found: Jobs) -> List<Text> {
+  claim if succeeds {
+    every path, _ in found.paths { result.has(path) }
+  }
+
   var paths = Set.of(options.paths.map(file => copy file.text()))
   for list in options.lists { paths.extend(read_list(list)) }
   for path, _ in found.paths { paths.add(path) }
@@ -111,6 +115,15 @@ fn main() -> u8 {
       and trusted == Trust { users: given.users, groups: given.groups }
       and reported.size == wanted.size
       and every at, each in reported { each.path == wanted[at] }
+  }
+
+  // It has all that the crontabs led to, and all that was left out of them.
+  claim before report.render(reported, followed, _, _) {
+    last jobs.follow returned gathered
+      and identical(followed, gathered)
+      and every path, _ in followed.paths {
+        any each in reported { each.path == path }
+      }
   }
 
   options = cli.read<Options>("who-could-swap") catch e { return cli.report(e) }

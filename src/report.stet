@@ -305,7 +305,13 @@ pub fn render(paths: [Audited], jobs: Jobs, trust: Trust, is_verbose: Bool) -> L
   )
   add_prose(edit report, "")
   for audited in paths { add_path(edit report, audited, jobs, is_verbose) }
-  for omission in jobs.omissions.keys() { add_omission(edit report, omission) }
+
+  omissions = jobs.omissions.keys()
+  for at, omission in omissions {
+    invariant has_headings_of(report, paths, omissions[..at]), commands(report) == []
+
+    add_omission(edit report, omission)
+  }
 
   add_plan(edit report, changes.plan(paths, trust), paths.size + jobs.omissions.size)
   add_prose(edit report, "")
