@@ -55,6 +55,11 @@ fn job_of(text: [u8], format: Format) -> Entry {
 pub fn may_set_path(line: [u8]) -> Bool { line.cut('=').0.contains("PATH") }
 
 pub fn entry_of(line: [u8], format: Format) -> Entry {
+  // Only a blank line or a comment is skipped.
+  claim if result is :nothing {
+    every at, byte in line { byte is ' ' | '\t' or line[..at + 1].has('#') }
+  }
+
   if line.has(0) { return :unclear }
 
   // A job keeps its last blanks, since one may be escaped.

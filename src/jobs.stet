@@ -247,15 +247,7 @@ fn Follower.follow_entry(edit self, entry: Entry, context: Context) {
 }
 
 fn Follower.follow_crontab(edit self, crontab: Str, contents: [u8]?, format: Format) {
-  // No line is passed over in silence.
-  claim if contents is some(text) {
-    every at, line in text.split('\n').list() {
-      from = Line { crontab, number: at + 1 }
-      @jobs.omissions.has(:given_up(from)) or @jobs.covers(from, crontabs.entry_of(line, format))
-    }
-  } else {
-    @jobs.omissions.has(:unread(crontab))
-  }
+  claim @jobs.accounts_for(crontab, contents, format)
 
   text = contents else {
     @jobs.omissions.put(:unread(crontab))
@@ -276,16 +268,42 @@ fn Follower.follow_crontab(edit self, crontab: Str, contents: [u8]?, format: For
 }
 
 fn Follower.follow_file(edit self, path: Str, format: Format) {
+  claim @jobs.paths.has(path)
+  claim last contents_of(file) returned contents
+    and file.path == path
+    and @jobs.accounts_for(path, contents, format)
+
   _ = @jobs.paths.get_or_insert(path, Set())
   @follow_crontab(path, contents_of(@judge(path)), format)
 }
 
+fn Follower.follow_folder(edit self, folder: Str, files: [Text], format: Format) {
+  claim @jobs.paths.has(folder)
+  claim every file in files {
+    any Follower.follow_file(_, path, read_as) returned _ { path == file and read_as == format }
+  }
+
+  _ = @jobs.paths.get_or_insert(folder, Set())
+  for file in files { @follow_file(file, format) }
+}
+
 fn Follower.follow_source(edit self, source: Source) {
+  claim source.path == "-" or @jobs.paths.has(source.path)
+  claim if source.path == "-" {
+    last disk.read_input returned contents and @jobs.accounts_for("-", contents, source.format)
+  } else {
+    Follower.follow_file(_, source.path, source.format) returned _
+      or any entries_of(given) returned listed {
+        given.path == source.path
+          and listed is some(files)
+          and Follower.follow_folder(_, source.path, files, source.format) returned _
+      }
+  }
+
   if source.path == "-" {
     @follow_crontab("-", disk.read_input(), source.format)
   } else if entries_of(@judge(source.path)) is some(entries) {
-    _ = @jobs.paths.get_or_insert(source.path, Set())
-    for entry in entries { @follow_file(entry, source.format) }
+    @follow_folder(source.path, entries, source.format)
   } else {
     @follow_file(source.path, source.format)
   }
@@ -293,6 +311,11 @@ fn Follower.follow_source(edit self, source: Source) {
 
 // The inspector keeps what was seen, so the paths are later judged by the facts that chose them.
 pub fn follow(sources: [Source], edit inspector: Inspector, trust: Trust) -> Jobs {
+  claim every source in sources { source.path == "-" or result.paths.has(source.path) }
+  claim every source in sources {
+    any Follower.follow_source(_, followed) returned _ { followed == source }
+  }
+
   var follower = Follower { inspector: replace(edit inspector, Inspector.new()), trust }
   for source in sources { follower.follow_source(source) }
 
