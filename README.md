@@ -39,9 +39,11 @@ prints
 | `-u UID`, `--trust-user` | Trusts a user. Root is always trusted, and nobody else is, not even you |
 | `-g GID`, `--trust-group` | Trusts a group's members. No group is trusted otherwise, not even 0 |
 | `-l FILE`, `--list` | Audits each line of FILE too, or of standard input for `-` |
+| `-c FILE`, `--crontab` | Audits a system crontab, and what its jobs run. See below |
+| `-C FILE`, `--user-crontab` | The same, for a crontab with no user field |
 | `-v`, `--verbose` | Lists every folder that's crossed |
 
-The first three can be repeated. A path is **weak** if someone untrusted owns or can write a folder
+All but `-v` can be repeated. A path is **weak** if someone untrusted owns or can write a folder
 on the way, or the target, or owns a link on the way. In a sticky folder such as /tmp, writing only
 counts if an untrusted user owns the entry, or it's missing. A path with no weakness is **safe** if
 every step was inspected, and otherwise **unknown**. Naming a folder doesn't audit the files in it,
@@ -75,6 +77,51 @@ command mends it. Change owners from the top down, since a stranger can redirect
 
 It exits with 0 if every path is safe, 1 if any is weak, 3 if none is weak but some are unknown, and
 2 for a bad command line, an unreadable list or lost output.
+
+## Crontabs
+
+    out/who-could-swap -c /etc/crontab -c /etc/cron.d
+    crontab -l | out/who-could-swap -C -
+
+FILE is audited, and is only read if it's a safe, ordinary file. A folder means itself and then each
+entry, and `-` is standard input. Of its lines, these are audited:
+
+- The value of a SHELL setting.
+- The program of each command in a job, apart from `cd`, `test`, `[`, `echo`, `true` and `exit`. A
+  name without a slash is tried in each folder of the PATH setting, or of /usr/bin:/bin, up to the
+  first ordinary file with an execute bit. Earlier tries are audited too, if they're weak or couldn't
+  be examined.
+- The first argument of `sh`, `bash`, `dash`, `perl`, `php`, `python`, `ruby` or `node`, with any
+  version number.
+- The folder that `run-parts` is given, and each of its entries.
+
+A relative path is joined to FOLDER if the job begins `cd FOLDER`, FOLDER is absolute, and only `&&`
+and no other `cd` came since. Under each path's heading are the lines that led to it:
+
+    SAFE /usr/bin/nice
+      from line 9 of /etc/crontab
+    UNKNOWN line 9 of /etc/crontab
+      not followed: audit the rest of it by hand.
+    UNKNOWN jobs in /etc/cron.d/backup
+      not read: it must be a safe, readable, ordinary file.
+
+A line that's given up, or a crontab that isn't read, counts as an unknown path. The audit never
+guesses. It keeps what it has found, and gives up the line at:
+
+- a word with a `$` or backquote that sh would expand, an unclosed quote, or a leading `PATH=` word;
+- a path to audit with a wildcard or `~` that sh would expand, any other relative path, or a name
+  that isn't found;
+- an interpreter whose first argument is missing or has a leading dash, or `run-parts` without one
+  folder that can be listed;
+- the arguments of `env`, `flock`, `ionice`, `nice`, `nohup`, `su`, `sudo`, `timeout` or `xargs`;
+- anything that fits none of these rules, such as `if`, `exec` or a job with too few fields.
+
+**These aren't audited, so a job can pass in spite of them:** other programs' arguments, even if
+they're run, as by `setsid /tmp/job`; `#!` lines, and whatever a script goes on to read or run; the
+files in redirections; and settings other than SHELL and PATH, such as BASH_ENV. Times aren't checked.
+A job's user changes nobody's trust, and the search of PATH doesn't ask whether they may run the
+program that it finds. Jobs are read as sh reads them, whatever SHELL is. If your cron has another
+default PATH, set PATH in the crontab.
 
 ## How sure it is
 
@@ -115,16 +162,30 @@ can't be proved right, so read them. The scripts in test/ try the program on the
   two users aren't trusted, it has no other path.
 - Changes are in order of the paths that they protect, and then of those that they make safe.
 
+**Proved, of crontabs** (src/coverage.stet defines the terms):
+- Each crontab is either read or recorded as not read, and a file is only read if it was judged a
+  safe, ordinary one. Only blank lines and comments are skipped.
+- Each other line is given up, or else is a setting or a job that was split into commands to its end.
+  Then it leads to a SHELL setting's value, and to each command's program, script or `run-parts`
+  folder and its listed entries. Splitting a line, telling which kind of program a word names, and
+  choosing the folder for a relative path are only tested.
+- A search tries the folders of its PATH in order, leaves none out, and only succeeds at an ordinary
+  file with an execute bit. It records that, and each try that an untrusted person could tamper with
+  or that couldn't be examined. That it's given the right PATH setting is only tested.
+- Every path that was recorded is in the report, and so is every line given up and crontab not read.
+
 **Proved, of the report:**
-- Whatever the names, it has one SAFE, WEAK or UNKNOWN line for each audited path, with that path's
-  verdict, and its commands are just those of the changes that aren't held back, in order. No line
-  holds an ASCII control character.
+- Whatever the names and the crontabs, it has one SAFE, WEAK or UNKNOWN line for each audited path,
+  with that path's verdict, then an UNKNOWN line for each line given up or crontab not read, and no
+  other. Its commands are just those of the changes that aren't held back, in order. No line holds an
+  ASCII control character.
 - The name in such a line or command is one shell word, which bash reads back exactly. A shell
   without `$'…'` may read another name, but runs nothing more.
 - It ends by saying that it rests on modes and owners alone.
 - Apart from `--help`, the program only exits with 0 after writing a report in which every path is
-  safe. Once a report is written, it exits with 1 if a path is weak, and with 3 if none is but some
-  are unknown. If it accepts the command line and writes no report, it exits with 2.
+  safe, no line was given up and every crontab was read. Once a report is written, it exits with 1 if
+  a path is weak, and with 3 if none is but anything is unknown. If it accepts the command line and
+  writes no report, it exits with 2.
 - It has each path that was read from the command line and the lists, in order, and trusts just root
   and the numbers that were read.
 
@@ -139,6 +200,12 @@ model, and tries each proposed command. Its trees have links of both kinds, devi
 sockets, and its paths may be relative or end in a slash. test/names.py has bash and sh read
 commands for names with every possible byte. test/growth.py checks that a step costs no more on a
 long route. Automounts, and a mount over the working folder, are only tested on a simulated disk.
+
+Also only tested: that a line is given up only if it has to be, and leads to no other paths; the
+order of what's found; the `from line` lines; that files and folders are read correctly; and that a
+path gets the same verdict in the report as it did in the search. test/shells.py has dash and bash
+run random jobs, and compares what they ran with what was found. test/model.py searches random PATHs
+in its trees, and test/names.py gives crontabs hostile names and contents. No test runs a real cron.
 
 **Checked on every run:** a path isn't safe unless Linux, given the whole path as you spelled it,
 reaches the same file. A relative one isn't safe unless the working folder's name still leads to it.
