@@ -74,9 +74,9 @@
   name, or whose opening quote isn't closed at its end, is given up. If it may have set PATH, no name
   is found until PATH is set again.
 - `\%` stands for `%`, even in quotes. In `\\%` the `%` isn't escaped.
-- A job is read as sh would read it, whatever SHELL is. Its grammar isn't checked, so an unmatched
-  parenthesis is just a separator. A redirection with no word after it gives up the line, and so do
-  `$'…'`, `$"…"` and `$[…]`, which bash expands.
+- A job is read as sh would read it, whatever SHELL is, so `&>` ends a command. Its grammar isn't
+  checked, so an unmatched parenthesis is just a separator. A redirection with no word after it gives
+  up the line, and so do `$'…'`, `$"…"` and `$[…]`, which bash expands.
 - sh's reserved words, and its builtins that run a command or change how one is found, such as `if`,
   `exec` and `export`, give up the line even if PATH has a program by that name.
 - `run-parts`, `env` and the like are known in any folder, as interpreters are. `env` and the like

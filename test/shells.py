@@ -3,6 +3,7 @@
 import os
 import random
 import re
+import shlex
 import shutil
 import subprocess
 from collections import defaultdict
@@ -56,8 +57,9 @@ def audit(jobs):
 
 def spell(rng, text):
     """Quotes each character in a random way. No backslash comes before a %, which cron would take."""
-    word = ""
-    for char in text:
+    # The test's own folder is left out, so that its name doesn't change which jobs are drawn.
+    word = shlex.quote(str(TOP)) if text.startswith(str(TOP)) else ""
+    for char in text.removeprefix(str(TOP)):
         ways = ['"\\' + char + '"' if char in '"$\\' else f'"{char}"']
         ways += [f"'{char}'"] * (char != "'") + ["\\" + char] * (char != "%")
         word += rng.choice(ways + [char] * 9 * (char.isalnum() or char in "/.%"))
@@ -110,11 +112,13 @@ for folder in ("second", "work", "home", "work/inner"):
 shutil.copy(TOP / "work/a", TOP / "a")
 rng = random.Random(1)
 
-jobs = [random_job(rng) for _ in range(400)]
+jobs = ["a&>/dev/null b"] + [random_job(rng) for _ in range(400)]
 for job, found in zip(jobs, audit(jobs)):
     assert found is not None, job
     for shell in SHELLS:
-        assert ran(shell, job) == found - {os.path.realpath("/bin/sh")}, (shell, job, found)
+        # To sh, whose reading the audit follows, `&>` is a separator and then a redirection.
+        meant = job.replace("&>", "& >") if shell.endswith("bash") else job
+        assert ran(shell, meant) == found - {os.path.realpath("/bin/sh")}, (shell, job, found)
 
 # Whatever a job holds, it's given up or else everything that it runs is found.
 jobs = [random_scraps(rng) for _ in range(2500)]
