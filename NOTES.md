@@ -1,15 +1,12 @@
 # Notes
 
 ## Open questions
-1. Should a crontab on standard input that leads to no path pass? For now it's refused like any other
-   audit of no paths, since `crontab -l | who-could-swap -C -` looks the same when `crontab` fails.
-2. Should the search of PATH go on past a program that the job's user may not run, such as root's of
-   mode 0700? sh would, and could come to a loose folder. For now any execute bit ends the search, as
-   the ticket says.
-3. Should more programs that run their arguments give up a line, such as `chronic`, `runuser`,
-   `setsid` and `time`? For now only the ticket's nine do, so `setsid /tmp/job` passes.
-4. Should settings that name code, such as BASH_ENV, LD_PRELOAD and PYTHONPATH, be audited? For now
-   only SHELL is.
+1. Should `-s` show that a line was indented? The ticket asks for its own spacing, but a fifth space is
+   what marks a proposed command, so ` chmod 777 /etc` would forge one (rule 14). For now the blanks
+   at the start of a line are left out, as cron ignores them too.
+2. Should a shown line have a mark in front, such as `> `? For now it has just the ticket's four
+   spaces, so only its place, right under `from line` or `not followed`, tells a malformed line such
+   as `It doesn't exist.` or `chmod 777 /etc` from the report's own advice.
 
 ## Rules that must always hold
 1. A path is never called safe if modes and owners let someone I don't trust swap or change it.
@@ -29,6 +26,10 @@
     that it led to is safe.
 13. A job never passes if someone untrusted could plant its program earlier on its PATH.
 14. No crontab can forge a line of the report.
+15. Each line that `-s` shows is the one that the report has just named, as it was when it was
+    audited.
+16. `-s` only adds lines: verdicts, changes, totals and exit codes stay the same.
+17. No crontab's line is shown without `-s`, since it may hold a password.
 
 ## Other rules
 - A change protects each path on which it closes a weakness, even if that path has others. How many
@@ -64,7 +65,10 @@
 - A name with unprintable bytes is shown as `$'…'`, with octal escapes, which bash reads back.
 - Standard input can serve only one of `-l`, `-c` and `-C`. Giving it to two is a bad command line.
 - A crontab that's spelled the same way twice counts once. Given to both `-c` and `-C`, it's read
-  both ways.
+  once, and those contents are followed both ways.
+- `-s` shows U+FFFD for each character that's unsafe to print, such as a carriage return, an escape
+  or a mark that changes the direction of text, and for bytes that aren't UTF-8. Blanks at the end of
+  a line are kept.
 - A folder of crontabs is listed even if it's weak, and each entry's jobs come before the next entry.
   Every entry counts, even one that cron or `run-parts` would ignore. A folder inside it counts as a
   crontab that wasn't read, and so does a folder that can't be listed.
