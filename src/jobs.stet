@@ -16,8 +16,12 @@ pub data Line { crontab: Text, number: Size }
 // What the administrator has to audit by hand.
 pub type Omission = given_up(Line) | unread(crontab: Text)
 
-// Both are in the order found. Each path has the lines that led to it.
-pub data Jobs { paths: Map<Text, Set<Line>> = Map(), omissions: Set<Omission> = Set() }
+// All are in the order found.
+pub data Jobs {
+  paths: Map<Text, Set<Line>> = Map(),  // each with the lines that led to it
+  omissions: Set<Omission> = Set(),
+  contents: Map<Text, List<u8>?> = Map(),  // of each crontab, or none if it wasn't read
+}
 
 // The path `-` is standard input.
 pub data Source { path: Text, format: Format }
@@ -246,6 +250,11 @@ fn Follower.follow_entry(edit self, entry: Entry, context: Context) {
   }
 }
 
+// A crontab that's met again may have been edited since, but a `Line` has to name just one text.
+fn Follower.read_once(edit self, crontab: Str, read: fn() -> List<u8>?) -> List<u8>? {
+  @jobs.contents.get_or_insert_by(crontab, read)
+}
+
 fn Follower.follow_crontab(edit self, crontab: Str, contents: [u8]?, format: Format) {
   claim @jobs.accounts_for(crontab, contents, format)
 
@@ -274,7 +283,9 @@ fn Follower.follow_file(edit self, path: Str, format: Format) {
     and @jobs.accounts_for(path, contents, format)
 
   _ = @jobs.paths.get_or_insert(path, Set())
-  @follow_crontab(path, contents_of(@judge(path)), format)
+  crontab = @judge(path)
+  contents = @read_once(path, () => contents_of(crontab))
+  @follow_crontab(path, contents, format)
 }
 
 fn Follower.follow_folder(edit self, folder: Str, files: [Text], format: Format) {
@@ -301,7 +312,8 @@ fn Follower.follow_source(edit self, source: Source) {
   }
 
   if source.path == "-" {
-    @follow_crontab("-", disk.read_input(), source.format)
+    contents = @read_once("-", disk.read_input)
+    @follow_crontab("-", contents, source.format)
   } else if entries_of(@judge(source.path)) is some(entries) {
     @follow_folder(source.path, entries, source.format)
   } else {

@@ -1,6 +1,7 @@
 // These tests run the real main on a simulated machine.
 import file_details
 import io
+import sim
 import server/scenarios { CommandResult, run_command, start_command }
 
 const caveat = """
@@ -1044,5 +1045,27 @@ test "nothing is joined to a folder that sh and Linux may find in different plac
     expect led_to("cd /bin/.. && ./job") == "…"
     expect led_to("cd /usr/bin/.. && ./job") == "/usr/bin/.././job"
     expect led_to("cd /bin && ../job") == "/bin/../job"
+  })
+}
+
+test "a crontab that's edited during the audit is reported in just one version" with scenarios {
+  with_jobs(() => {
+    arguments = "-c /tab -C /tab"
+    edited = "@daily /c /d\n0 4 * *\n"
+    scenarios.write_file("/tab", edited)
+    after = run_command(arguments)
+    scenarios.write_file("/tab", "0 3 * *\n@daily /a /b\n")
+    before = run_command(arguments)
+
+    operation = each(1..=60)
+    (result, change) = sim.pause_at_file_operation(
+      operation,
+      1m,
+      () => run_command(arguments),
+      _ => io.open_to_write("/tab").write_at(0, edited),
+    )
+
+    if operation == 60 { expect change is none }  // So no operation was left out.
+    expect result == before or result == after
   })
 }
