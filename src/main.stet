@@ -1,4 +1,4 @@
-// who-could-swap [-u UID]... [-g GID]... [-l FILE]... [-c FILE]... [-C FILE]... [-v] [PATH]...
+// who-could-swap [-u UID]... [-g GID]... [-l FILE]... [-c FILE]... [-C FILE]... [-s] [-v] [PATH]...
 import cli
 import error
 import io
@@ -19,6 +19,7 @@ data Options {
   user_crontabs: List<cli.FileOrDash>,  // the same, for a crontab with no user field
   users: List<Id>,                      // trust this user, as well as root
   groups: List<Id>,                     // trust the members of this group
+  show_lines: Bool,                     // show each crontab line that needs a look
   verbose: Bool,                        // list every folder that's crossed
 }
   // A second reader would find it empty, and pass over every job.
@@ -34,6 +35,7 @@ Options is cli.Cli {
   user_crontabs as "-C --user-crontab FILE",
   users as "-u --trust-user UID",
   groups as "-g --trust-group GID",
+  show_lines as "-s --show-lines",
   verbose as "-v --verbose"
 }
 
@@ -93,24 +95,25 @@ fn main() -> u8 {
   // Once the command line is accepted, 0 means that a report was written, with every path safe
   // and no line or crontab left out.
   claim if result == 0 and cli.read never failed {
-    io.write_stdout returned _ and any report.render(reported, followed, _, _) returned _ {
+    io.write_stdout returned _ and any report.render(reported, followed, _, _, _) returned _ {
       followed.omissions.is_empty() and every each in reported { each.finding.verdict == :safe }
     }
   }
 
   // Once a report is written, 1 means that a path is weak, and 3 that none is but not all are safe.
-  claim not (io.write_stdout returned _) or any report.render(reported, followed, _, _) returned _ {
-    has_weak = any each in reported { each.finding.verdict == :weak }
-    are_all_safe = followed.omissions.is_empty()
-      and every each in reported { each.finding.verdict == :safe }
-    result == if has_weak { 1 } else if are_all_safe { 0 } else { 3 }
-  }
+  claim not (io.write_stdout returned _)
+    or any report.render(reported, followed, _, _, _) returned _ {
+      has_weak = any each in reported { each.finding.verdict == :weak }
+      are_all_safe = followed.omissions.is_empty()
+        and every each in reported { each.finding.verdict == :safe }
+      result == if has_weak { 1 } else if are_all_safe { 0 } else { 3 }
+    }
 
   // An accepted command line gets a report, or else the code for an error.
   claim cli.read failed _ or io.write_stdout returned _ or result == 2
 
   // The report has every path that was read, in order, and trusts just the numbers that were read.
-  claim before report.render(reported, _, trusted, _) {
+  claim before report.render(reported, _, trusted, _, _) {
     last paths_to_audit(given, _) returned wanted
       and trusted == Trust { users: given.users, groups: given.groups }
       and reported.size == wanted.size
@@ -118,7 +121,7 @@ fn main() -> u8 {
   }
 
   // It has all that the crontabs led to, and all that was left out of them.
-  claim before report.render(reported, followed, _, _) {
+  claim before report.render(reported, followed, _, _, _) {
     last jobs.follow returned gathered
       and identical(followed, gathered)
       and every path, _ in followed.paths {
@@ -136,7 +139,8 @@ fn main() -> u8 {
 
   audited = paths.map(path => Audited.of(path, inspector.trace(path), trust))
 
-  io.write_stdout(report.render(audited, found, trust, options.verbose).text) catch e {
+  worded = report.render(audited, found, trust, options.verbose, options.show_lines)
+  io.write_stdout(worded.text) catch e {
     return io.report(error_code, "who-could-swap: the report is incomplete: {e}")
   }
 

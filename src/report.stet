@@ -2,6 +2,7 @@
 import system
 import ./audit { Audited }
 import ./changes { Plan, Proposal }
+import ./excerpts { Excerpts }
 import ./jobs { Jobs, Line, Omission }
 import ./lines { Lines, is_printable }
 import ./nodes { Id, Mode, Node, Trust, Writers }
@@ -165,11 +166,19 @@ fn add_route(edit report: Lines, audited: Audited, is_verbose: Bool) {
   }
 }
 
-fn add_origins(edit report: Lines, origins: Set<Line>) {
+// Adds the crontab's own line, if lines are being shown.
+fn add_excerpt(edit report: Lines, from: Line, excerpts: Excerpts?) {
+  claim headings(report) == headings(old report), commands(report) == commands(old report)
+
+  if excerpts is some(kept) { add_prose(edit report, "    {kept.show(from)}") }
+}
+
+fn add_origins(edit report: Lines, origins: Set<Line>, verdict: Verdict, excerpts: Excerpts?) {
   claim headings(report) == headings(old report), commands(report) == commands(old report)
 
   for from in origins {
     add_prose(edit report, "  from line {from.number} of {quote(from.crontab)}")
+    if verdict != :safe { add_excerpt(edit report, from, excerpts) }
   }
 }
 
@@ -179,14 +188,23 @@ fn heading(audited: Audited) -> Text {
   "{audited.finding.verdict.name.upper_ascii()} {quote(audited.path)}"
 }
 
-fn add_path(edit report: Lines, audited: Audited, jobs: Jobs, is_verbose: Bool) {
+fn add_path(
+  edit report: Lines,
+  audited: Audited,
+  jobs: Jobs,
+  is_verbose: Bool,
+  excerpts: Excerpts?,
+) {
   claim headings(report).last() is some(line)
     and is_heading_of(line, audited)
     and headings(report) == headings(old report) + [line]
   claim commands(report) == commands(old report)
 
   report.add(heading(audited))
-  if jobs.paths.get(audited.path) is some(origins) { add_origins(edit report, origins) }
+  if jobs.paths.get(audited.path) is some(origins) {
+    add_origins(edit report, origins, audited.finding.verdict, excerpts)
+  }
+
   add_route(edit report, audited, is_verbose)
   for weakness in audited.finding.weaknesses {
     add_prose(edit report, "  weakness: {describe(weakness.node)}")
@@ -199,7 +217,7 @@ fn add_path(edit report: Lines, audited: Audited, jobs: Jobs, is_verbose: Bool) 
   }
 }
 
-fn add_omission(edit report: Lines, omission: Omission) {
+fn add_omission(edit report: Lines, omission: Omission, excerpts: Excerpts?) {
   claim headings(report).last() is some(line)
     and is_heading_for(line, omission)
     and headings(report) == headings(old report) + [line]
@@ -209,6 +227,7 @@ fn add_omission(edit report: Lines, omission: Omission) {
     :given_up(from) => {
       report.add("UNKNOWN line {from.number} of {quote(from.crontab)}")
       add_prose(edit report, "  not followed: audit the rest of it by hand.")
+      add_excerpt(edit report, from, excerpts)
     }
     :unread(crontab) => {
       report.add("UNKNOWN jobs in {quote(crontab)}")
@@ -285,7 +304,13 @@ fn tally(paths: [Audited], omissions: Size) -> Text {
   "{safe} safe, {weak} weak, {unknown} unknown"
 }
 
-pub fn render(paths: [Audited], jobs: Jobs, trust: Trust, is_verbose: Bool) -> Lines {
+pub fn render(
+  paths: [Audited],
+  jobs: Jobs,
+  trust: Trust,
+  is_verbose: Bool,
+  shows_lines: Bool,
+) -> Lines {
   proved require every audited in paths { audited.trust == trust }
   claim result.text.ends_with(basis)
 
@@ -298,19 +323,20 @@ pub fn render(paths: [Audited], jobs: Jobs, trust: Trust, is_verbose: Bool) -> L
     planned_for == paths and has_commands_of(result, plan.proposals)
   }
 
+  excerpts = if shows_lines { Excerpts.of(jobs) } else { none }
   var report = Lines.new()
   add_prose(
     edit report,
     "Trusted users: {id_list([0] + trust.users)}. Trusted groups: {id_list(trust.groups)}.",
   )
   add_prose(edit report, "")
-  for audited in paths { add_path(edit report, audited, jobs, is_verbose) }
+  for audited in paths { add_path(edit report, audited, jobs, is_verbose, excerpts) }
 
   omissions = jobs.omissions.keys()
   for at, omission in omissions {
     invariant has_headings_of(report, paths, omissions[..at]), commands(report) == []
 
-    add_omission(edit report, omission)
+    add_omission(edit report, omission, excerpts)
   }
 
   add_plan(edit report, changes.plan(paths, trust), paths.size + jobs.omissions.size)

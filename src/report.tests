@@ -12,7 +12,7 @@ test "a report gives the right owner, group and reason for each place" {
 
   trust = Trust { users: [7], groups: [70] }
   paths = ["/tmp/job", "/log"].map(path => Audited.of(path, resolve_in(tree, path), trust))
-  expect render(paths, Jobs {}, trust, false).text == """
+  expect render(paths, Jobs {}, trust, false, false).text == """
     Trusted users: 0, 7. Trusted groups: 70.
 
     WEAK /tmp/job
@@ -51,6 +51,6 @@ test "a report says why a path with a loop, or one that changed, wasn't inspecte
   )
 
   trail = Trail { crossings: [], end: :stopped(Gap { path: "/b", obstacle }) }
-  expect render([Audited.of("/a", trail, Trust {})], Jobs {}, Trust {}, false).text
+  expect render([Audited.of("/a", trail, Trust {})], Jobs {}, Trust {}, false, false).text
     .contains("UNKNOWN /a\n  not inspected: /b\n    {reason}\n")
 }
