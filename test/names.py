@@ -2,6 +2,7 @@
 """Audits files whose names are hostile, and has bash read each name back from the report."""
 import os
 import re
+import shlex
 import subprocess
 
 ATTACKS = [
@@ -107,3 +108,41 @@ for start, folder in [
     script = " ".join([r"printf '%s\0'", *words]).encode()
     run = subprocess.run(["bash"], input=script, capture_output=True, check=True)
     assert run.stdout.split(b"\0")[:-1] == [b"odd-tabs/%s/%s" % (folder, n) for n in sorted(names)]
+
+
+def check_shown(crontab):
+    """Checks that -s adds each of the crontab's lines where it's due, and changes nothing else."""
+    without, shown = (
+        subprocess.run(
+            [os.environ["PROGRAM"], *TRUST, *options, "-C", "-"],
+            input=crontab, capture_output=True,
+        )
+        for options in (["-v"], ["-v", "-s"])
+    )
+    assert without.returncode == shown.returncode == 1, shown.stderr
+
+    lines = crontab.split(b"\n")
+    expected = []
+    for line in without.stdout.decode().split("\n"):
+        expected.append(line)
+        if not line.startswith(" "):
+            heading = line
+        if line.startswith("  not followed"):
+            number = heading.split()[2]
+        elif line.startswith("  from line ") and not heading.startswith("SAFE"):
+            number = line.split()[2]
+        else:
+            continue
+        text = lines[int(number) - 1].decode(errors="replace").replace("\t", " ").lstrip(" ")
+        expected.append("    " + re.sub("[\0-\x1f\x7f-\x9f\u2028-\u202e\U0010feff]", "\ufffd", text))
+    assert shown.stdout.decode().split("\n") == expected
+    assert [line for line in expected if line.startswith("     ")] == [
+        f"     chmod go-w {shlex.quote(TOP.decode() + '/plain/0/x')}"
+    ]
+
+
+# Each name goes at the start and the end of lines that are safe, weak, unknown and given up.
+JOBS = [b"@daily / ", b"@daily '%s/plain/0/x' " % TOP, b"SHELL=/nowhere/", b"chmod 777 /", b""]
+check_shown(b"\n".join(
+    line for name in NAMES for job in JOBS for line in (job + name, name.removeprefix(b"x") + job)
+))
