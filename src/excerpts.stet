@@ -9,7 +9,7 @@ pub type Excerpts { by_crontab: Map<Text, List<List<u8>>> }
 pub fn Excerpts.of(jobs: Jobs) -> Excerpts {
   var by_crontab = Map<Text, List<List<u8>>>()
   for crontab, contents in jobs.contents {
-    if contents is some(text) {
+    if contents.value is some(text) {
       by_crontab[crontab] = text.split('\n').list().map(line => copy line)
     }
   }

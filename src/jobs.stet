@@ -20,7 +20,7 @@ pub type Omission = given_up(Line) | unread(crontab: Text)
 pub data Jobs {
   paths: Map<Text, Set<Line>> = Map(),  // each with the lines that led to it
   omissions: Set<Omission> = Set(),
-  contents: Map<Text, List<u8>?> = Map(),  // of each crontab, or none if it wasn't read
+  contents: Map<Text, Frozen<List<u8>?>> = Map(),  // of each crontab, or none if it wasn't read
 }
 
 // The path `-` is standard input.
@@ -251,8 +251,8 @@ fn Follower.follow_entry(edit self, entry: Entry, context: Context) {
 }
 
 // A crontab that's met again may have been edited since, but a `Line` has to name just one text.
-fn Follower.read_once(edit self, crontab: Str, read: fn() -> List<u8>?) -> List<u8>? {
-  @jobs.contents.get_or_insert_by(crontab, read)
+fn Follower.read_once(edit self, crontab: Str, read: fn() -> List<u8>?) -> Frozen<List<u8>?> {
+  @jobs.contents.get_or_insert_by(crontab, () => Frozen.of(read()))
 }
 
 fn Follower.follow_crontab(edit self, crontab: Str, contents: [u8]?, format: Format) {
@@ -285,7 +285,7 @@ fn Follower.follow_file(edit self, path: Str, format: Format) {
   _ = @jobs.paths.get_or_insert(path, Set())
   crontab = @judge(path)
   contents = @read_once(path, () => contents_of(crontab))
-  @follow_crontab(path, contents, format)
+  @follow_crontab(path, contents.value, format)
 }
 
 fn Follower.follow_folder(edit self, folder: Str, files: [Text], format: Format) {
@@ -313,7 +313,7 @@ fn Follower.follow_source(edit self, source: Source) {
 
   if source.path == "-" {
     contents = @read_once("-", disk.read_input)
-    @follow_crontab("-", contents, source.format)
+    @follow_crontab("-", contents.value, source.format)
   } else if entries_of(@judge(source.path)) is some(entries) {
     @follow_folder(source.path, entries, source.format)
   } else {
