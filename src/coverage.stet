@@ -9,6 +9,9 @@ pub spec fn Jobs.includes(self, earlier: Jobs) -> Bool {
     and (every path: Text {
       if earlier.paths.has(path) { @paths.has(path) }
     })
+    and (every crontab: Text {
+      if earlier.contents.has(crontab) { @contents.get(crontab) == earlier.contents.get(crontab) }
+    })
     and every path: Text, from: Line {
       if earlier.leads(from, path) { @leads(from, path) }
     }
@@ -61,6 +64,13 @@ spec fn Jobs.accounts_for(self, crontab: Str, contents: [u8]?, format: Format) -
     from = Line { crontab, number: at + 1 }
     @omissions.has(:given_up(from)) or @covers(from, crontabs.entry_of(line, format))
   }
+}
+
+// The line as it was when its crontab was read.
+pub spec fn Jobs.text_of(self, from: Line) -> [u8]? {
+  contents = try @contents.get(from.crontab)
+  text = try contents.value
+  text.split('\n').list().get(from.number - 1)
 }
 
 spec fn ends_at_program(trail: Trail) -> Bool {

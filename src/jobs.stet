@@ -278,9 +278,15 @@ fn Follower.follow_crontab(edit self, crontab: Str, contents: [u8]?, format: For
 
 fn Follower.follow_file(edit self, path: Str, format: Format) {
   claim @jobs.paths.has(path)
-  claim last contents_of(file) returned contents
-    and file.path == path
-    and @jobs.accounts_for(path, contents, format)
+
+  // What's kept is what was followed, and what the file held when it was first met.
+  claim @jobs.contents.get(path) is some(kept) and @jobs.accounts_for(path, kept.value, format)
+  claim if not (old @jobs).contents.has(path) {
+    last contents_of(file) returned held
+      and file.path == path
+      and @jobs.contents.get(path) is some(kept)
+      and kept.value == held
+  }
 
   _ = @jobs.paths.get_or_insert(path, Set())
   crontab = @judge(path)
@@ -301,7 +307,10 @@ fn Follower.follow_folder(edit self, folder: Str, files: [Text], format: Format)
 fn Follower.follow_source(edit self, source: Source) {
   claim source.path == "-" or @jobs.paths.has(source.path)
   claim if source.path == "-" {
-    last disk.read_input returned contents and @jobs.accounts_for("-", contents, source.format)
+    @jobs.contents.get("-") is some(kept)
+      and @jobs.accounts_for("-", kept.value, source.format)
+      and ((old @jobs).contents.has("-")
+        or (last disk.read_input returned held and kept.value == held))
   } else {
     Follower.follow_file(_, source.path, source.format) returned _
       or any entries_of(given) returned listed {
@@ -312,7 +321,7 @@ fn Follower.follow_source(edit self, source: Source) {
   }
 
   if source.path == "-" {
-    contents = @read_once("-", disk.read_input)
+    contents = @read_once("-", () => disk.read_input())
     @follow_crontab("-", contents.value, source.format)
   } else if entries_of(@judge(source.path)) is some(entries) {
     @follow_folder(source.path, entries, source.format)

@@ -323,6 +323,12 @@ pub fn render(
     planned_for == paths and has_commands_of(result, plan.proposals)
   }
 
+  // A job may hold a password.
+  claim if not shows_lines { Excerpts.show never called }
+
+  // A line that's shown comes from the contents that were audited.
+  claim before Excerpts.show(kept, from) { kept.text_of(from) == jobs.text_of(from) }
+
   excerpts = if shows_lines { Excerpts.of(jobs) } else { none }
   var report = Lines.new()
   add_prose(
