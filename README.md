@@ -41,13 +41,15 @@ prints
 | `-l FILE`, `--list` | Audits each line of FILE too, or of standard input for `-` |
 | `-c FILE`, `--crontab` | Audits a system crontab, and what its jobs run. See below |
 | `-C FILE`, `--user-crontab` | The same, for a crontab with no user field |
+| `-s`, `--show-lines` | Shows each crontab line that needs a look, with any password that it holds |
 | `-v`, `--verbose` | Lists every folder that's crossed |
 
-All but `-v` can be repeated. A path is **weak** if someone untrusted owns or can write a folder
-on the way, or the target, or owns a link on the way. In a sticky folder such as /tmp, writing only
-counts if an untrusted user owns the entry, or it's missing. A path with no weakness is **safe** if
-every step was inspected, and otherwise **unknown**. Naming a folder doesn't audit the files in it,
-so name those too.
+All but `-s` and `-v` can be repeated.
+
+A path is **weak** if someone untrusted owns or can write a folder on the way, or the target, or
+owns a link on the way. In a sticky folder such as /tmp, writing only counts if an untrusted user
+owns the entry, or it's missing. A path with no weakness is **safe** if every step was inspected,
+and otherwise **unknown**. Naming a folder doesn't audit the files in it, so name those too.
 
 An untrusted user may have chosen where their link leads, so no change makes a path through it safe.
 Check its target, and give it a trusted owner with `chown -h`. A link with a trusted owner that a
@@ -123,6 +125,23 @@ A job's user changes nobody's trust, and the search of PATH doesn't ask whether 
 program that it finds. Jobs are read as sh reads them, whatever SHELL is. If your cron has another
 default PATH, set PATH in the crontab.
 
+With `-s`, the crontab's line appears as it was when it was audited, under each `not followed`, and
+under each `from line` of a weak or unknown path:
+
+    UNKNOWN /srv/gone
+      from line 7 of /etc/crontab
+        0 3 * * * root /srv/gone --all
+      not inspected: /srv/gone
+        It doesn't exist.
+    UNKNOWN line 9 of /etc/crontab
+      not followed: audit the rest of it by hand.
+        @daily root nice '/srv/night job' >$LOG
+
+It's the whole line as you wrote it, except that leading blanks are left out, any other tab is one
+space, and whatever isn't safe to print is `�`. So it always has four spaces in front, and only a
+proposed command has five. If a script picks the commands out of a report, have it match all five.
+The report is built in memory, and repeats a line under each weak or unknown path that it leads to.
+
 ## How sure it is
 
 The proofs are about what the audit saw on the disk. They rest on three short statements of how the
@@ -173,6 +192,9 @@ can't be proved right, so read them. The scripts in test/ try the program on the
   file with an execute bit. It records that, and each try that an untrusted person could tamper with
   or that couldn't be examined. That it's given the right PATH setting is only tested.
 - Every path that was recorded is in the report, and so is every line given up and crontab not read.
+- The contents that are kept for a crontab are those that were read and followed, and they never
+  change. `-s` takes each line from them, by its crontab and number. A line that's shown has no
+  leading space, and no character that's unsafe to print.
 
 **Proved, of the report:**
 - Whatever the names and the crontabs, it has one SAFE, WEAK or UNKNOWN line for each audited path,
@@ -206,6 +228,10 @@ order of what's found; the `from line` lines; that files and folders are read co
 path gets the same verdict in the report as it did in the search. test/shells.py has dash and bash
 run random jobs, and compares what they ran with what was found. test/model.py searches random PATHs
 in its trees, and test/names.py gives crontabs hostile names and contents. No test runs a real cron.
+
+Of `-s`, these are only tested: that lines appear just when it's given and where they're due, each
+under its own number; that they keep their spelling; and that the rest of the report stays the same.
+test/names.py checks all three on lines with every possible byte.
 
 **Checked on every run:** a path isn't safe unless Linux, given the whole path as you spelled it,
 reaches the same file. A relative one isn't safe unless the working folder's name still leads to it.
