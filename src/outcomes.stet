@@ -152,6 +152,7 @@ pub proof fn sound_way_has_sound_name(trail: Trail, place: Frozen<Node>, trust: 
   }
 
   if trail.end == :reached(place) and trail.crossings.size > 0 {
+    // The way to the target is the whole trail.
     way_in_has_every_step(trail, trail.crossings.size, place)
   }
 }
