@@ -139,7 +139,8 @@ under each `from line` of a weak or unknown path:
 
 It's the whole line as you wrote it, except that leading blanks are left out, any other tab is one
 space, and whatever isn't safe to print is `�`. So it always has four spaces in front, and only a
-proposed command has five. If a script picks the commands out of a report, have it match all five.
+proposed command has five. If a script picks the commands out of a report, have it match five ASCII
+spaces and not `\s`, since a shown line may begin with another blank, such as a no-break space.
 The report is built in memory, and repeats a line under each weak or unknown path that it leads to.
 
 ## How sure it is
@@ -182,56 +183,65 @@ can't be proved right, so read them. The scripts in test/ try the program on the
 - Changes are in order of the paths that they protect, and then of those that they make safe.
 
 **Proved, of crontabs** (src/coverage.stet defines the terms):
-- Each crontab is either read or recorded as not read, and a file is only read if it was judged a
-  safe, ordinary one. Only blank lines and comments are skipped.
-- Each other line is given up, or else is a setting or a job that was split into commands to its end.
-  Then it leads to a SHELL setting's value, and to each command's program, script or `run-parts`
-  folder and its listed entries. Splitting a line, telling which kind of program a word names, and
-  choosing the folder for a relative path are only tested.
-- A search tries the folders of its PATH in order, leaves none out, and only succeeds at an ordinary
-  file with an execute bit. It records that, and each try that an untrusted person could tamper with
-  or that couldn't be examined. That it's given the right PATH setting is only tested.
-- Every path that was recorded is in the report, and so is every line given up and crontab not read.
-- The contents that are kept for a crontab are those that were read and followed, and they never
-  change. `-s` takes each line from them, by its crontab and number. A line that's shown has no
-  leading space, and no character that's unsafe to print.
+- Each crontab that the audit comes to is either read or recorded as not read. A file is only read if
+  it was judged a safe, ordinary one.
+- Every line but a blank one or a comment is either given up, or followed as a setting or a job.
+  Telling a setting from a job, and splitting a job into its fields and commands, are only tested.
+- Following a line records a SHELL setting's value, or each command's program and its script or
+  `run-parts` folder. Telling which kind of program a word names, which commands to skip, and which
+  folder a relative path is in are only tested.
+- A search of PATH tries its folders in order, leaves none out, and only succeeds at an ordinary file
+  with an execute bit. It records that file, and each try that an untrusted person could tamper with
+  or that couldn't be examined. That each name gets a search, of the right PATH, is only tested.
+- `-s` takes each line from the very contents that were audited, by its crontab and number. A line
+  that's shown has no character that's unsafe to print, and doesn't begin with an ASCII space. It can
+  still begin with another blank, such as a no-break space, and so look like a proposed command.
 
 **Proved, of the report:**
-- Whatever the names and the crontabs, it has one SAFE, WEAK or UNKNOWN line for each audited path,
-  with that path's verdict, then an UNKNOWN line for each line given up or crontab not read, and no
-  other. Its commands are just those of the changes that aren't held back, in order. No line holds an
-  ASCII control character.
-- The name in such a line or command is one shell word, which bash reads back exactly. A shell
+- Each audited path gets one line that begins SAFE, WEAK or UNKNOWN, with its own verdict. Then each
+  line given up or crontab not read gets one that begins UNKNOWN. No name or crontab can add another.
+- The lines that begin with five ASCII spaces are just the commands of the changes that aren't held
+  back, in order. No line holds an ASCII control character.
+- The name in a verdict's line or a command is one shell word, which bash reads back exactly. A shell
   without `$'…'` may read another name, but runs nothing more.
 - It ends by saying that it rests on modes and owners alone.
-- Apart from `--help`, the program only exits with 0 after writing a report in which every path is
-  safe, no line was given up and every crontab was read. Once a report is written, it exits with 1 if
-  a path is weak, and with 3 if none is but anything is unknown. If it accepts the command line and
-  writes no report, it exits with 2.
-- It has each path that was read from the command line and the lists, in order, and trusts just root
-  and the numbers that were read.
+- Apart from `--help`, the program only exits with 0 after writing a report with nothing weak or
+  unknown in it. Once a report is written, it exits with 1 if a path is weak, and with 3 if none is
+  but anything is unknown. If it accepts the command line and writes no report, it exits with 2.
+- It has each path that was gathered for the audit, in order, and trusts just root and the numbers
+  that were read.
 
-**Only tested:** that modes, owners, kinds of file, device numbers, links' targets and the working
-folder are read correctly; that the paths and the trusted numbers are read as you gave them, and
-each path is judged by its own steps; the order of a path's weaknesses, and the reason given for
-each weakness or uninspected step; that a change is held back only if it has to be, and which of a
-file's names it uses; that the modes, owners and counts are printed as they were worked out, and the
-rest of the wording; the order of changes that tie on both counts; and the exit code for a bad
-command line. test/model.py compares audits of random trees on the real disk with an independent
-model, and tries each proposed command. Its trees have links of both kinds, devices, pipes and
-sockets, and its paths may be relative or end in a slash. test/names.py has bash and sh read
-commands for names with every possible byte. test/growth.py checks that a step costs no more on a
-long route. Automounts, and a mount over the working folder, are only tested on a simulated disk.
+**Gathering is only tested.** No proof says that everything you name reaches the report, so exit 0
+rests on tests too. The tests cover collecting the paths, lists, crontabs and trusted numbers from the
+command line; listing every entry of a folder of crontabs or a `run-parts` folder; and passing on
+what was recorded from the crontabs, including the lines given up and the crontabs not read.
 
-Also only tested: that a line is given up only if it has to be, and leads to no other paths; the
-order of what's found; the `from line` lines; that files and folders are read correctly; and that a
-path gets the same verdict in the report as it did in the search. test/shells.py has dash and bash
-run random jobs, and compares what they ran with what was found. test/model.py searches random PATHs
-in its trees, and test/names.py gives crontabs hostile names and contents. No test runs a real cron.
+**Also only tested, of paths and changes:**
+- That modes, owners, kinds of file, device numbers, links' targets and the working folder are read
+  correctly, and that each path is judged by its own steps.
+- The order of a path's weaknesses, and the reason given for each weakness or uninspected step.
+- That a change is held back only if it has to be, which of a file's names it uses, and the order of
+  changes that tie on both counts.
+- That the modes, owners and counts are printed as they were worked out, the rest of the wording, and
+  the exit code for a bad command line.
 
-Of `-s`, these are only tested: that lines appear just when it's given and where they're due, each
-under its own number; that they keep their spelling; and that the rest of the report stays the same.
-test/names.py checks all three on lines with every possible byte.
+test/model.py compares audits of random trees on the real disk with an independent model, and tries
+each proposed command. Its trees have links of both kinds, devices, pipes and sockets, and its paths
+may be relative or end in a slash. test/names.py has bash and sh read commands for names with every
+possible byte. test/growth.py checks that a step costs no more on a long route. Automounts, and a
+mount over the working folder, are only tested on a simulated disk.
+
+**Also only tested, of crontabs:**
+- That files are read correctly, and that a crontab is left unread, or a line given up, only if it
+  has to be.
+- That a line leads to no other paths, the order of what's found, and the `from line` lines.
+- That a path gets the same verdict in the report as it did in the search of PATH.
+- That lines are shown just when `-s` is given and where they're due, each under its own number, and
+  in its own spelling; and that `-s` leaves the rest of the report the same.
+
+test/shells.py has dash and bash run random jobs, and compares what they ran with what was found.
+test/model.py searches random PATHs in its trees. test/names.py gives crontabs hostile names and
+contents, and tries `-s` on lines with every possible byte. No test runs a real cron.
 
 **Checked on every run:** a path isn't safe unless Linux, given the whole path as you spelled it,
 reaches the same file. A relative one isn't safe unless the working folder's name still leads to it.
