@@ -65,3 +65,73 @@ from the command line, files given to `-C`, short names from a folder's listing,
 line and unread crontab as `jobs.follow` returns. They also took `@reboot` jobs for settings, and
 skipped the search of PATH after a `cd`. The committed program has none of these faults, but README.md
 read as if they were ruled out by proof, so I've corrected it.
+
+## 2027-01-07, second review, of 932112f
+
+The code is as it was for the first review, so its bugs and gaps stand, and the numbers go on from them.
+
+Tried, on the built program: some 77,000 random jobs that the audit passed, run by dash, with
+here-documents, odd redirections, `.` on PATH, and `cd` through links, files and missing folders;
+closed folders and crontabs, as root without its power to override modes; extreme times, sizes, owners
+and device numbers; names that resemble escaped bytes; 3,000 audits while an entry kept changing its
+kind; few file descriptors; non-blocking pipes that stall for a minute; and 100,000 arguments. Only
+the two bugs below came of it. I had no real cron, and didn't run as another user.
+
+As before, /srv/open has mode 0777 and /srv/safe is protected.
+
+### Bugs
+
+**3. A job passes though a stranger has planted its program on PATH, if its `cd` has `..` after a
+missing folder or a file.**
+
+- Input: /srv/old doesn't exist, and user 1001 has put a program at /srv/open/date. Give `-C`:
+
+      PATH=.:/usr/bin:/bin
+      @daily cd /srv/old/../open && date
+
+- Right answer: weak, or the line given up, but not exit 0. Debian's /bin/sh, which is dash, enters
+  /srv/open all the same, and ran the planted program when I tried it. Rule 13 in NOTES.md says that
+  such a job never passes, and rule 12 that exit 0 means that all it led to is safe.
+- What it did: printed `SAFE /usr/bin/date`, said nothing of /srv/open, and exited with 0. While
+  /srv/old exists, the job is rightly weak, so deleting an unused folder silences the warning. The
+  same happens with `cd /srv/safe/job/../../open`, where `job` is a file, and with an empty entry on
+  PATH in place of `.`. bash refuses both of these `cd`s.
+
+**4. After `<<-` and a blank, the wrong word is taken for the program or script.** (Minor, since a
+here-document is of little use in a one-line job.)
+
+- Input, each as a crontab file for `-C`: `@daily <<- true /srv/open/job`, and
+  `@daily sh <<- /srv/safe/job /srv/open/job`.
+- Right answer: /srv/open/job is weak, or the line is given up. `<<-` is one of sh's redirections, and
+  the word after it is its delimiter. dash and bash both ran /srv/open/job for each line. See rule 12.
+- What it did: exited with 0, and never named /srv/open/job. For the first line it audited only the
+  crontab, and for the second, `sh` and /srv/safe/job too. `sh <<-EOF /srv/open/job` is read rightly.
+
+### Gaps, for the owner to decide
+
+These follow the tickets, README.md or NOTES.md, but could hurt. In 8 to 12, the audit exits with 0.
+
+7. **Run by sh, a proposed command can change a file of a stranger's choosing.** README.md only says
+   that such a shell "may read another name". User 1001 left a file `x\001` (a control byte), of mode
+   0666, in a `run-parts` folder that's now protected. The command was `chmod go-w $'/srv/jobs/x\001'`.
+   To dash that's a relative path, beginning with `$`. I piped it to `sh` from /srv/open, where a link
+   had been planted under that name: the link's target was changed, and the weak file wasn't. Should
+   the report say to use bash, or spell such names another way?
+8. **A list given to `-l` isn't audited, as a crontab is.** One that user 1001 owns, in /srv/open, is
+   used without a word, so they can take the weak paths out of it.
+9. **Empty input passes, if any other path is named.** In `crontab -l | who-could-swap -C - PATH`, a
+   `crontab` that fails goes unnoticed in the report and the exit code. (I tried it with `false`.)
+10. **An anacrontab given to `-C` passes.** In `1 5 cron.daily run-parts --report /srv/parts`, the
+    first five words are taken for times, and the folder for the program. It's called safe, and its
+    weak entries aren't looked at. Should a program that's a folder give up the line?
+11. **A Python script in a sticky folder passes.** With root's job.py in a folder like /tmp,
+    `python3 /tmp/job.py` is safe. But its `import json` ran user 1001's json.py from beside it.
+12. **`su` and `xargs` pass with no arguments, though they still run something.** `su < /srv/open/job`
+    passes. (I didn't run it.) So does `/usr/bin/xargs` with /srv/open first on PATH, which ran a
+    planted `echo`.
+13. **A swap that has already happened turns safe once the folder is closed.** README.md warns of
+    renamed links alone. But a stranger can as well rename one of root's own files over the script,
+    and after the proposed `chmod` the path is `SAFE`.
+14. **A link's target can forge a line on the screen.** Spaces are printed as they are, so a target
+    that's padded for 80 columns wraps to a row of just `chmod u+s /usr/bin/dash`, five columns in. A
+    script that reads the report isn't fooled.
