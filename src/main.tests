@@ -1313,3 +1313,59 @@ test "a line that's shown can't pass for a command or a heading" with scenarios 
     expect line_under(result, "UNKNOWN line 2 ", 2) == "    �SAFE /a�"
   })
 }
+
+test "-c gives up a job whose user has a slash, or that has no command" with scenarios {
+  with_debian(() => {
+    input = """
+      0 3 * * * /var/mail/job >/dev/null 2>&1
+      @daily /var/mail/job du
+      @hourly backup >/tmp/log # nightly
+      @daily root true
+      @daily root >/tmp/log; sync
+
+      """
+    stdout = """
+      Trusted users: 0. Trusted groups: none.
+
+      SAFE /usr/bin/sync
+        from line 5 of -
+      UNKNOWN line 1 of -
+        not followed: audit the rest of it by hand.
+      UNKNOWN line 2 of -
+        not followed: audit the rest of it by hand.
+      UNKNOWN line 3 of -
+        not followed: audit the rest of it by hand.
+
+      Verdict: 1 safe, 0 weak, 3 unknown.
+      {caveat}
+      """
+    expect run_command("-c -", input: input) == CommandResult { exit_code: 3, stdout }
+  })
+}
+
+test "-C follows a job that has no command" with scenarios {
+  with_debian(() => {
+    input = """
+      @daily >/tmp/log
+      @daily /usr/bin/du >/dev/null 2>&1
+
+      """
+    stdout = """
+      Trusted users: 0. Trusted groups: none.
+
+      SAFE /usr/bin/du
+        from line 2 of -
+
+      Verdict: 1 safe, 0 weak, 0 unknown.
+      {caveat}
+      """
+    expect run_command("-C -", input: input) == CommandResult { stdout }
+  })
+}
+
+test "a job that's given up for its user leaves PATH as it was" with scenarios {
+  with_debian(() => {
+    expect outline(run_command("-c -", input: "@daily /srv/PATH du\n@daily root sync\n"))
+      == ["SAFE /usr/bin/sync", "  from line 2 of -", "UNKNOWN line 1 of -"]
+  })
+}
