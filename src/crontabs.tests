@@ -24,6 +24,34 @@ test "a job has five times or one @word, and in a system crontab a user" {
   expect entry_of(times + each("", " "), :user) == :unclear
 }
 
+// What a job is made of. Only a word can be a command, and no user's name has a slash.
+table Piece | text: Str    | is_word: Bool {
+  name      | "backup"     | true
+  builtin   | "true"       | true
+  absolute  | "/srv/job"   | true
+  relative  | "bin/job"    | true
+  to_file   | ">/dev/null" | false
+  to_output | "2>&1"       | false
+  separator | ";"          | false
+  chain     | "&&"         | false
+}
+
+test "a system job is followed just if it could have a user, and has a command" (
+  first: Piece,
+  rest: List<Piece>,
+) {
+  command_line = rest.map(piece => copy piece.text).join(" ") + each(" #", " # a", " >a%b")
+  line = "{each("0 3 * * *", "@daily")} {first.text} {command_line}"
+  expect entry_of(line, :user) is :job(_)
+
+  entry = entry_of(line, :system)
+  if not first.text.has('/') and rest.any(piece => piece.is_word) {
+    expect entry == entry_of("@daily {command_line}", :user)
+  } else {
+    expect entry is not :job(_) | :setting(_, _) | :nothing
+  }
+}
+
 test "a command line ends at the first % that isn't escaped, even in quotes" {
   expect entry_of(`@daily a\%b '\%' 'c%d' % e`, :user) == job(`a%b '%' 'c`)
   expect entry_of(`@daily a\\%b`, :user) == job(`a\\`)
