@@ -74,6 +74,7 @@
   crontab that wasn't read, and so does a folder that can't be listed.
 - A crontab's blanks are spaces and tabs, and only a line feed ends a line. A line with a NUL byte is
   given up, and so is a job with no command line.
+- With `-c`, a job that has only settings, redirections, separators or a comment has no command.
 - A setting's name is one that sh accepts, and its value isn't expanded. A setting with any other
   name, or whose opening quote isn't closed at its end, is given up. If it may have set PATH, no name
   is found until PATH is set again.

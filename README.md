@@ -118,6 +118,11 @@ guesses. It keeps what it has found, and gives up the line at:
 - the arguments of `env`, `flock`, `ionice`, `nice`, `nohup`, `su`, `sudo`, `timeout` or `xargs`;
 - anything that fits none of these rules, such as `if`, `exec` or a job with too few fields.
 
+With `-c`, a job is given up, and nothing from it is audited, if its user has a slash or it has no
+command at all, not even `true`. That's how a user's crontab often looks when it's given to `-c`. But
+**a crontab of the wrong kind can still pass:** `-c` takes `@daily nice /srv/job` for a job of the
+user `nice`, and `-C` takes a system job's user for its program.
+
 **These aren't audited, so a job can pass in spite of them:** other programs' arguments, even if
 they're run, as by `setsid /tmp/job`; `#!` lines, and whatever a script goes on to read or run; the
 files in redirections; and settings other than SHELL and PATH, such as BASH_ENV. Times aren't checked.

@@ -52,7 +52,7 @@ spec fn Jobs.covers(self, from: Line, entry: Entry) -> Bool {
     :nothing => true
     :setting(name, value) => name != "SHELL" or @leads_to_word(from, value)
     :job(script) => @covers_script(from, script)
-    :unclear => false
+    :wrong_kind | :unclear => false
   }
 }
 

@@ -9,6 +9,7 @@ pub type Entry =
   | nothing  // a blank line or a comment
   | setting(name: Text, value: Text)
   | job(Script)
+  | wrong_kind  // a job in a system crontab that seems to have no user
   | unclear
 
 fn setting_of(name: [u8], value: [u8]) -> Entry {
@@ -41,14 +42,21 @@ fn before_percent(text: [u8]) -> List<u8> {
 
 fn job_of(text: [u8], format: Format) -> Entry {
   times = if text.starts_with("@") { 1 } else { 5 }
-  var at: Size = 0
+  var at: Size = 0, last_field = text[..0]
   for _ in 0..times + Int(format == :system) {
     length = text[at..].find_in(blanks) else return :unclear
+    last_field = text[at..at + length]
     at = text.skip(at + length, blanks)
   }
 
   command_line = before_percent(text[at..])
-  if command_line.is_empty() { :unclear } else { :job(commands.split(command_line)) }
+  if command_line.is_empty() { return :unclear }
+
+  // In a user's crontab that's read as a system one, the program is taken for the user.
+  script = commands.split(command_line)
+  has_command = script.commands.any(command => not command.words.is_empty())
+  if format == :system and (last_field.has('/') or not has_command) { return :wrong_kind }
+  :job(script)
 }
 
 // cron may make more of an unclear line than we do. It accepts quotes around a name, for one.

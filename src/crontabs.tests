@@ -48,7 +48,7 @@ test "a system job is followed just if it could have a user, and has a command" 
   if not first.text.has('/') and rest.any(piece => piece.is_word) {
     expect entry == entry_of("@daily {command_line}", :user)
   } else {
-    expect entry is not :job(_) | :setting(_, _) | :nothing
+    expect entry == :wrong_kind
   }
 }
 

@@ -246,7 +246,7 @@ fn Follower.follow_entry(edit self, entry: Entry, context: Context) {
     :setting("SHELL", shell) => @record(context.locate(shell), context.from)
     :setting(_, _) | :nothing => {}
     :job(script) => @follow_job(script, context)
-    :unclear => fail GiveUp {}
+    :wrong_kind | :unclear => fail GiveUp {}
   }
 }
 
