@@ -508,6 +508,8 @@ fn with_debian(scene: fn()) {
     add_program("/usr/sbin/e2scrub_all")
     add_program("/usr/lib/x86_64-linux-gnu/e2fsprogs/e2scrub_all_cron")
     add_program("/etc/cron.weekly/man-db")
+    add_program("/usr/lib/dbus-1.0/dbus-daemon-launch-helper")
+    file_details.chmod("/usr/lib/dbus-1.0/dbus-daemon-launch-helper", 0o4754)
     file_details.make_symlink("dash", "/usr/bin/sh")
     file_details.make_symlink("usr/bin", "/bin")
     file_details.make_symlink("usr/sbin", "/sbin")
@@ -1367,5 +1369,72 @@ test "a job that's given up for its user leaves PATH as it was" with scenarios {
   with_debian(() => {
     expect outline(run_command("-c -", input: "@daily /srv/PATH du\n@daily root sync\n"))
       == ["SAFE /usr/bin/sync", "  from line 2 of -", "UNKNOWN line 1 of -"]
+  })
+}
+
+test "a search goes on past a program that not everyone may run" with scenarios {
+  with_debian(() => {
+    input = """
+      PATH=/usr/lib/dbus-1.0:/var/local
+      @daily nobody dbus-daemon-launch-helper
+
+      """
+    stdout = """
+      Trusted users: 0. Trusted groups: none.
+
+      SAFE /usr/lib/dbus-1.0/dbus-daemon-launch-helper
+        from line 2 of -
+      WEAK /var/local/dbus-daemon-launch-helper
+        from line 2 of -
+        weakness: folder /var/local (mode 2775, owner 0, group 50)
+          Anyone in group 50 can add, remove or replace its entries.
+        not inspected: /var/local/dbus-daemon-launch-helper
+          It doesn't exist.
+
+      Proposed changes, best first. None has been made.
+        1. Protects 1 path, and makes 0 safe by itself (mode 2775 to 2755):
+           chmod g-w /var/local
+      With every change made, 1 of 2 paths would be safe.
+
+      Verdict: 1 safe, 1 weak, 0 unknown.
+      {caveat}
+      """
+    expect run_command("-c -", input: input) == CommandResult { exit_code: 1, stdout }
+  })
+}
+
+test "a program that not everyone may run counts as found" with scenarios {
+  with_debian(() => {
+    input = """
+      PATH=/usr/lib/dbus-1.0:/usr/bin
+      @daily root dbus-daemon-launch-helper
+      PATH=/usr/bin:/var/local
+      @daily nobody sync
+
+      """
+    stdout = """
+      Trusted users: 0. Trusted groups: none.
+
+      SAFE /usr/lib/dbus-1.0/dbus-daemon-launch-helper
+        from line 2 of -
+      SAFE /usr/bin/sync
+        from line 4 of -
+
+      Verdict: 2 safe, 0 weak, 0 unknown.
+      {caveat}
+      """
+    expect run_command("-c -", input: input) == CommandResult { stdout }
+  })
+}
+
+test "a search goes on past a folder that not everyone may cross, even behind a link"
+    with scenarios {
+  with_debian(() => {
+    add_program("/a/b/du")
+    file_details.make_symlink("/a/b/../../bin", "/c")
+    file_details.chmod(if each(true, false) { "/a" } else { "/a/b" }, each(0o750, 0o705))
+    expect led_to("du", "PATH=/a/b:/c:/gone:/tmp:/bin:/var/mail") == "/a/b/du /c/du /tmp/du /bin/du"
+    expect led_to("du; /bin/sort", "PATH=/a/b:/gone") == "/a/b/du /bin/sort"
+    expect led_to("du; /bin/sort", "PATH=/a/b:.") == "/a/b/du …"
   })
 }
