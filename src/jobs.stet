@@ -6,7 +6,7 @@ import ./commands { Command, Script, Word }
 import ./crontabs { Entry, Format }
 import ./disk { Inspector }
 import ./nodes { Trust }
-import ./permissions { Person, can_tamper, is_stranger }
+import ./permissions { Person, can_run, can_tamper, is_stranger }
 import ./programs
 import ./trails { Trail }
 
@@ -140,6 +140,14 @@ fn Follower.search(edit self, name: Str, context: Context) {
     last Follower.judge(_, path) returned found
       and ends_at_program(found.trail)
       and @jobs.leads(context.from, path)
+  }
+
+  // Whoever runs the job, their shell comes to no folder that the search didn't.
+  claim if succeeds {
+    context.search_path is some(setting)
+      and (Follower.judge.calls.size == setting.bytes.parts(':').size
+        or (last Follower.judge returned final
+          and every person: Person { can_run(person, final.trail) }))
   }
 
   // No try is passed by if a stranger could plant the program there.

@@ -59,6 +59,27 @@ pub spec fn can_tamper(person: Person, trail: Trail) -> Bool {
     or (trail.end is :reached(target) and can_alter(person, target))
 }
 
+// Whether they can run a file, or look up a name in a folder, without changing its mode first.
+spec fn can_execute(person: Person, node: Node) -> Bool {
+  bit: u16 = if person.user == node.owner {
+    0o100
+  } else if person.groups.has(node.group) {
+    0o010
+  } else {
+    0o001
+  }
+
+  (node.mode & bit) != 0
+}
+
+// Whether modes let them run what the trail leads to.
+pub spec fn can_run(person: Person, trail: Trail) -> Bool {
+  (every crossing in trail.crossings { can_execute(person, crossing.folder) })
+    and trail.end is :reached(target)
+    and target.kind is :file
+    and can_execute(person, target)
+}
+
 // Whether no stranger has a say in where these lookups lead.
 pub spec fn are_sound(crossings: [Crossing], trust: Trust) -> Bool {
   every person: Person {

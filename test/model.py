@@ -140,7 +140,7 @@ def fill(rng, top, folder, depth):
             make_special_file(path, special, rng.choice([0o644, 0o620, 0o646, 0o666, 0o666]))
         elif kind == "file":
             path.touch()
-            path.chmod(rng.choice([0o755] * 6 + [0o664, 0o646, 0o666, 0o1666]))
+            path.chmod(rng.choice([0o755] * 6 + [0o744, 0o754, 0o745, 0o655, 0o664, 0o646, 0o666, 0o1666]))
         else:
             path.mkdir()
             fill(rng, top, path, depth + 1)
@@ -228,15 +228,20 @@ def check_routes(report):
 
 
 def search(folders, name):
-    """Returns the tries that have to be audited, and whether the last of them is the program."""
-    tries = []
+    """Returns the tries that have to be audited, and those of them that are programs."""
+    tries, programs = [], []
     for folder in folders:
         path = folder + "/" * (not folder.endswith("/")) + name
+        made, links, _ = route(os.getcwd(), path)
         if os.path.isfile(path) and os.stat(path).st_mode & 0o111:
-            return tries + [path], True
-        if model(path)[0] == "WEAK" or len(route(os.getcwd(), path)[1]) > 40:
             tries.append(path)
-    return tries, False
+            programs.append(path)
+            places = [path] + [at for at, _ in made]
+            if all(os.stat(place).st_mode & 0o111 == 0o111 for place in places):
+                break
+        elif model(path)[0] == "WEAK" or len(links) > 40:
+            tries.append(path)
+    return tries, programs
 
 
 def check_searches(rng, top):
@@ -246,11 +251,13 @@ def check_searches(rng, top):
         folders = [f"{top}/{random_path(rng)}" for _ in range(rng.randint(1, 5))]
         name = rng.choice(NAMES)
         crontab += f"PATH={':'.join(folders)}\n@daily {name}\n"
-        tries, is_found = search(folders, name)
+        tries, programs = search(folders, name)
+        is_found = bool(programs)
         for path in dict.fromkeys(tries):
             origins.setdefault(path, []).append(str(number))
         given_up += [("UNKNOWN", f"line {number} of -", [])] * (not is_found)
         endings.append("found late" if is_found and tries[1:] else f"found: {is_found}")
+        endings += ["went past a program"] * (is_found and programs[0] != tries[-1])
     report = audit([], "-C", "-", crontab=crontab).stdout
     assert [
         (verdict, path, re.findall(r"^  from line (\d+) of -$", details, re.M))
@@ -367,4 +374,4 @@ for seed in range(120):
 
 # The trees have to be varied enough to show something.
 print(seen)
-assert len(seen) == 16 and min(seen.values()) >= 40
+assert len(seen) == 17 and min(seen.values()) >= 40
