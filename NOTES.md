@@ -24,7 +24,8 @@
     step of the name in it.
 12. No job is passed over in silence: exit 0 means that every line was followed to its end, and all
     that it led to is safe.
-13. A job never passes if someone untrusted could plant its program earlier on its PATH.
+13. A job never passes if someone untrusted could plant its program on its PATH before the first one
+    that modes let everyone run.
 14. No crontab can forge a line of the report.
 15. Each line that `-s` shows is the one that the report has just named, as it was when it was
     audited.

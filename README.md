@@ -91,8 +91,9 @@ entry, and `-` is standard input. Of its lines, these are audited:
 - The value of a SHELL setting.
 - The program of each command in a job, apart from `cd`, `test`, `[`, `echo`, `true` and `exit`. A
   name without a slash is tried in each folder of the PATH setting, or of /usr/bin:/bin, up to the
-  first ordinary file with an execute bit. Earlier tries are audited too, if they're weak or couldn't
-  be examined.
+  first ordinary file with all three execute bits, where each folder crossed has all three too. Any
+  other ordinary file with an execute bit is audited and counts as found, but the search goes on.
+  Other tries are audited if they're weak or couldn't be examined.
 - The first argument of `sh`, `bash`, `dash`, `perl`, `php`, `python`, `ruby` or `node`, with any
   version number.
 - The folder that `run-parts` is given, and each of its entries.
@@ -126,9 +127,10 @@ user `nice`, and `-C` takes a system job's user for its program.
 **These aren't audited, so a job can pass in spite of them:** other programs' arguments, even if
 they're run, as by `setsid /tmp/job`; `#!` lines, and whatever a script goes on to read or run; the
 files in redirections; and settings other than SHELL and PATH, such as BASH_ENV. Times aren't checked.
-A job's user changes nobody's trust, and the search of PATH doesn't ask whether they may run the
-program that it finds. Jobs are read as sh reads them, whatever SHELL is. If your cron has another
-default PATH, set PATH in the crontab.
+A job's user changes nobody's trust, nor where a search of PATH ends. **A job can still pass if its
+program fails to start for another reason,** such as its `#!` line, though sh may then go on along
+PATH. Jobs are read as sh reads them, whatever SHELL is. If your cron has another default PATH, set
+PATH in the crontab.
 
 With `-s`, the crontab's line appears as it was when it was audited, under each `not followed`, and
 under each `from line` of a weak or unknown path:
@@ -195,9 +197,11 @@ can't be proved right, so read them. The scripts in test/ try the program on the
 - Following a line records a SHELL setting's value, or each command's program and its script or
   `run-parts` folder. Telling which kind of program a word names, which commands to skip, and which
   folder a relative path is in are only tested.
-- A search of PATH tries its folders in order, leaves none out, and only succeeds at an ordinary file
-  with an execute bit. It records that file, and each try that an untrusted person could tamper with
-  or that couldn't be examined. That each name gets a search, of the right PATH, is only tested.
+- A search of PATH tries its folders in order, and leaves none out. It only succeeds if it has found
+  an ordinary file with an execute bit, and has either tried every folder or come to a program that
+  modes let everyone run. It records each such file, and each try that an untrusted person could
+  tamper with or that couldn't be examined. That each name gets a search, of the right PATH, and that
+  it goes no further than it has to, are only tested.
 - `-s` takes each line from the very contents that were audited, by its crontab and number. A line
   that's shown has no character that's unsafe to print, and doesn't begin with an ASCII space. It can
   still begin with another blank, such as a no-break space, and so look like a proposed command.

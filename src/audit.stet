@@ -36,6 +36,14 @@ pub fn Audited.is_program(self) -> Bool {
   @trail.end is :reached(target) and target.kind is :file and (target.mode & 0o111) != 0
 }
 
+// Whether it leads to a program that modes let everyone reach and run.
+pub fn Audited.runs_for_everyone(self) -> Bool {
+  @trail.end is :reached(target)
+    and target.kind is :file
+    and target.has_every_execute_bit()
+    and @trail.crossings.all(crossing => crossing.folder.has_every_execute_bit())
+}
+
 pub fn Audited.has_link(self) -> Bool {
   @trail.crossings.any(crossing => crossing.lookup is :found(entry) and entry.kind is :link(_))
 }

@@ -129,7 +129,7 @@ fn Follower.search(edit self, name: Str, context: Context) {
   proved require not name.has('/')
   claim if succeeds { @jobs.leads_to_word(context.from, name) }
 
-  // The folders are tried in order, with none left out, and the search only succeeds at a program.
+  // The folders are tried in order, with none left out, and it only succeeds with a program.
   claim before Follower.judge(_, path) {
     context.search_path is some(setting)
       and setting.bytes.parts(':').get(Follower.judge.calls.size) is some(folder)
@@ -137,9 +137,12 @@ fn Follower.search(edit self, name: Str, context: Context) {
   }
 
   claim if succeeds {
-    last Follower.judge(_, path) returned found
-      and ends_at_program(found.trail)
-      and @jobs.leads(context.from, path)
+    any Follower.judge returned found { ends_at_program(found.trail) }
+  }
+
+  // Each program that it comes to is recorded, since it may be the one that runs.
+  claim every Follower.judge(_, path) returned seen {
+    if ends_at_program(seen.trail) { @jobs.leads(context.from, path) }
   }
 
   // Whoever runs the job, their shell comes to no folder that the search didn't.
@@ -156,13 +159,15 @@ fn Follower.search(edit self, name: Str, context: Context) {
   }
 
   search_path = context.search_path else fail GiveUp {}
+  var is_found = false
   for folder in search_path.split(':').list() {
     tried = @judge(context.try_in(folder, name))
     if not is_ruled_out(tried) { @record(tried.path, context.from) }
-    if tried.is_program() { return }
+    if tried.runs_for_everyone() { return }
+    if tried.is_program() { is_found = true }
   }
 
-  fail GiveUp {}
+  if not is_found { fail GiveUp {} }
 }
 
 fn Follower.follow_script(edit self, arguments: [Word], context: Context) {

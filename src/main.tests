@@ -812,14 +812,17 @@ test "a job's paths are ranked and held back like any other" with scenarios {
   })
 }
 
-test "a search ends at the first ordinary file with any execute bit" with scenarios {
+test "a search ends at the first ordinary file with every execute bit" with scenarios {
   with_debian(() => {
     io.make_folders("/a/du")
     scenarios.write_file("/b/du", "")
     settings = "PATH=/a:/b/:/gone:/etc/motd:/usr/bin"
     expect led_to("du", settings) == "/usr/bin/du"
 
-    file_details.chmod("/b/du", each(0o744, 0o654, 0o645))
+    file_details.chmod("/b/du", each(0o744, 0o654, 0o645, 0o655, 0o745, 0o754))
+    expect led_to("du", settings) == "/b/du /usr/bin/du"
+
+    file_details.chmod("/b/du", 0o111)
     expect led_to("du", settings) == "/b/du"
   })
 }

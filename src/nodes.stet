@@ -22,6 +22,8 @@ pub data Node { path: Text, kind: Kind, mode: Mode, owner: Id, group: Id, identi
 
 pub fn Node.is_sticky(self) -> Bool { (@mode & 0o1000) != 0 }
 
+pub fn Node.has_every_execute_bit(self) -> Bool { (@mode & 0o111) == 0o111 }
+
 // Other programs rely on the mode of a sticky folder such as /tmp, and of a device, pipe or socket.
 pub fn Node.can_get_change(self) -> Bool {
   match @kind {

@@ -9,6 +9,7 @@ import random
 import re
 import stat
 import subprocess
+import tempfile
 from collections import Counter
 from functools import cache
 from pathlib import Path
@@ -127,7 +128,7 @@ def make_special_file(path, special, mode):
         path.chmod(mode)
 
 
-def fill(rng, top, folder, depth):
+def fill(rng, top, folder, depth, special_files=SPECIAL_FILES):
     for name in NAMES:
         path = folder / name
         kind = rng.choice(["folder"] * (4 - depth) * (depth < 3) + ["file", "link", "special"])
@@ -136,14 +137,14 @@ def fill(rng, top, folder, depth):
         elif kind == "link":
             path.symlink_to(rng.choice(["", "../", f"{top}/"]) + random_path(rng))
         elif kind == "special":
-            special = rng.choice(SPECIAL_FILES)
+            special = rng.choice(special_files)
             make_special_file(path, special, rng.choice([0o644, 0o620, 0o646, 0o666, 0o666]))
         elif kind == "file":
             path.touch()
             path.chmod(rng.choice([0o755] * 6 + [0o744, 0o754, 0o745, 0o655, 0o664, 0o646, 0o666, 0o1666]))
         else:
             path.mkdir()
-            fill(rng, top, path, depth + 1)
+            fill(rng, top, path, depth + 1, special_files)
             path.chmod(rng.choice([0o755] * 8 + [0o1777] * 3 + [0o777, 0o2775, 0o757, 0o766, 0o1770]))
         if ME == 0:  # Nobody else can give a file away.
             owner = rng.choice([ME, FRIEND] * (1 if kind == "link" else 5) + [STRANGER])
@@ -228,7 +229,7 @@ def check_routes(report):
 
 
 def search(folders, name):
-    """Returns the tries that have to be audited, and those of them that are programs."""
+    """Returns the tries that have to be audited, the programs among them, and whether it ended."""
     tries, programs = [], []
     for folder in folders:
         path = folder + "/" * (not folder.endswith("/")) + name
@@ -238,10 +239,10 @@ def search(folders, name):
             programs.append(path)
             places = [path] + [at for at, _ in made]
             if all(os.stat(place).st_mode & 0o111 == 0o111 for place in places):
-                break
+                return tries, programs, True
         elif model(path)[0] == "WEAK" or len(links) > 40:
             tries.append(path)
-    return tries, programs
+    return tries, programs, False
 
 
 def check_searches(rng, top):
@@ -251,13 +252,14 @@ def check_searches(rng, top):
         folders = [f"{top}/{random_path(rng)}" for _ in range(rng.randint(1, 5))]
         name = rng.choice(NAMES)
         crontab += f"PATH={':'.join(folders)}\n@daily {name}\n"
-        tries, programs = search(folders, name)
+        tries, programs, has_ended = search(folders, name)
         is_found = bool(programs)
         for path in dict.fromkeys(tries):
             origins.setdefault(path, []).append(str(number))
         given_up += [("UNKNOWN", f"line {number} of -", [])] * (not is_found)
         endings.append("found late" if is_found and tries[1:] else f"found: {is_found}")
         endings += ["went past a program"] * (is_found and programs[0] != tries[-1])
+        endings += ["ended at a program"] * has_ended
     report = audit([], "-C", "-", crontab=crontab).stdout
     assert [
         (verdict, path, re.findall(r"^  from line (\d+) of -$", details, re.M))
@@ -372,6 +374,14 @@ for seed in range(120):
     seen.update(check_changes(run.stdout, expected))
     seen.update(features(expected))
 
+    # No search ends below a private folder, so this tree is an open one, and has no devices.
+    with tempfile.TemporaryDirectory(dir="/tmp") as scratch:
+        os.chmod(scratch, 0o755)
+        top = Path(scratch).resolve() / "1/2/3/4/5/6"
+        top.mkdir(parents=True)
+        fill(rng, top, top, 0, [(stat.S_IFIFO, 0)])
+        seen.update(check_searches(rng, top))
+
 # The trees have to be varied enough to show something.
 print(seen)
-assert len(seen) == 17 and min(seen.values()) >= 40
+assert len(seen) == 18 and min(seen.values()) >= 40

@@ -6,10 +6,14 @@ import re
 import shlex
 import shutil
 import subprocess
+import tempfile
 from collections import defaultdict
 from pathlib import Path
 
-TOP = Path.cwd()
+# A search of PATH never ends below a private folder, such as the one that scripts start in.
+SCRATCH = tempfile.TemporaryDirectory(dir="/tmp")
+TOP = Path(SCRATCH.name).resolve()
+TOP.chmod(0o755)
 PATH = f"{TOP}/first:{TOP}/second"
 NAMES = ["a", "b", "a b", "it's", 'q"', "$a", "a;b", "#a", "{", "50%", "a\\b", "*", "~", "A=1", "é"]
 SHELLS = [shutil.which(name) for name in ("dash", "bash") if shutil.which(name)]
