@@ -1441,3 +1441,56 @@ test "a search goes on past a folder that not everyone may cross, even behind a 
     expect led_to("du; /bin/sort", "PATH=/a/b:.") == "/a/b/du …"
   })
 }
+
+// Spells the absolute `path` with `size` bytes.
+fn padded(path: Str, size: Size) -> Text {
+  extra = size - path.size
+  "/".repeat(extra % 2) + "/.".repeat(extra / 2) + path
+}
+
+test "a path that's too long for Linux is unknown" with scenarios {
+  with_debian(() => {
+    expect run_command("-l -", input: padded("/usr/bin/du", 4095)).exit_code == 0
+
+    path = each(padded("/usr/bin/du", 4096), "../".repeat(2000) + "usr/bin/du")
+    stdout = """
+      Trusted users: 0. Trusted groups: none.
+
+      UNKNOWN {path}
+        not inspected: /usr/bin/du
+          The names lead here, but the path is longer than the 4,095 bytes that Linux accepts.
+
+      Verdict: 0 safe, 0 weak, 1 unknown.
+      {caveat}
+      """
+    expect run_command("-l -", input: path) == CommandResult { exit_code: 3, stdout }
+  })
+}
+
+test "a path that's too long can be weak, and no change makes it safe" with scenarios {
+  with_debian(() => {
+    if each(true, false) {
+      file_details.chmod("/usr/bin/du", 0o777)
+    } else {
+      file_details.chmod("/usr/bin", 0o777)
+    }
+
+    result = run_command("-l -", input: each("/.", "/usr/..", "//").repeat(3000) + "/usr/bin/du")
+    expect result.exit_code == 1
+    expect result.stdout.contains("Protects 1 path, and makes 0 safe by itself")
+    expect result.stdout.contains("With every change made, 0 of 1 path would be safe.")
+  })
+}
+
+test "a try that's too long for Linux doesn't end a search" with scenarios {
+  with_debian(() => {
+    fits = padded("/usr/bin", 4095 - "/du".size)
+    expect led_to("du", "PATH={fits}:/tmp") == "{fits}/du"
+
+    // After a folder's own final slash, dash adds another.
+    expect led_to("du", "PATH={fits}/:/tmp") == "{fits}/du /tmp/du"
+
+    folder = each("/{fits}", "/usr/" + "./".repeat(3000) + "bin")
+    expect led_to("du", "PATH={folder}:/tmp") == "{folder}/du /tmp/du"
+  })
+}
