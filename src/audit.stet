@@ -1,6 +1,7 @@
 // The result of auditing some paths.
 import ./nodes { Trust }
 import ./permissions { Person, can_tamper, is_stranger }
+import ./resolution { linux_accepts }
 import ./trails { Trail }
 import ./weaknesses { Finding, Verdict, are_weaknesses_of }
 
@@ -15,6 +16,9 @@ pub type Audited {
   claim are_weaknesses_of(@finding.weaknesses, @trail, @trust)
   claim (@finding.verdict == :weak) == (@finding.weaknesses.size > 0)
   claim if @finding.verdict != :weak { (@finding.verdict == :safe) == (@trail.end is :reached(_)) }
+
+  // Nothing is safe that Linux would refuse to look up.
+  claim if @finding.verdict == :safe { linux_accepts(@path) }
 
 pub fn Audited.of(path: Str, take trail: Trail, trust: Trust) -> Audited {
   claim result.path == path, result.trail == trail, result.trust == trust

@@ -8,6 +8,7 @@ import ./disk { Inspector }
 import ./nodes { Trust }
 import ./permissions { Person, can_run, can_tamper, is_stranger }
 import ./programs
+import ./resolution { linux_accepts }
 import ./trails { Trail }
 
 // `crontab` is spelled as it was given, and the first line is 1.
@@ -149,7 +150,8 @@ fn Follower.search(edit self, name: Str, context: Context) {
   claim if succeeds {
     context.search_path is some(setting)
       and (Follower.judge.calls.size == setting.bytes.parts(':').size
-        or (last Follower.judge returned final
+        or (last Follower.judge(_, path) returned final
+          and linux_accepts(path)
           and every person: Person { can_run(person, final.trail) }))
   }
 

@@ -1,5 +1,6 @@
 // How Linux resolves a path, after path_resolution(7). Only claims use this, and it shares no code
 // with the resolver that it checks. A folder is known by its real path alone.
+import system
 import ./nodes { Node }
 import ./surveys { Sight, Survey }
 import ./trails { Crossing, End, Trail }
@@ -14,6 +15,9 @@ pub spec data Route { steps: List<Step>, target: Frozen<Node>? }
 pub spec fn Route.after(self, earlier: [Step]) -> Route {
   Route { steps: earlier + @steps, target: @target }
 }
+
+// Linux refuses a path unless it fits in PATH_MAX with its final NUL, however short its route is.
+pub spec fn linux_accepts(path: Str) -> Bool { system.raw_name_bytes(path).size + 1 <= 4096 }
 
 // A final slash asks for a folder, as `/.` does.
 pub spec fn names_in(path: [u8]) -> [[u8]] {

@@ -30,22 +30,23 @@ def add_programs(folder, names):
         program.chmod(0o755)
 
 
-def ran(shell, job):
+def ran(shell, job, search_path=PATH):
     """The programs that run when all of them succeed, or when all of them fail."""
     programs = set()
     for code in "01":
         words = subprocess.run(
             ["/bin/sh", "-c", 'exec "$0" -c "$1" 9>&1 >/dev/null 2>&1', shell, job],
-            env={"PATH": PATH, "CODE": code, "HOME": f"{TOP}/home"}, cwd=TOP / "home",
+            env={"PATH": search_path, "CODE": code, "HOME": f"{TOP}/home"}, cwd=TOP / "home",
             stdin=subprocess.DEVNULL, stdout=subprocess.PIPE, text=True, timeout=20,
         ).stdout.split("\0")
         programs |= {os.path.realpath(os.path.join(*pair)) for pair in zip(words[::2], words[1::2])}
     return programs
 
 
-def audit(jobs):
+def audit(jobs, search_path=PATH):
     """For each job, the files that were found, or None if it was given up."""
-    crontab = f"PATH={PATH}\n" + "".join("@daily " + job.replace("%", "\\%") + "\n" for job in jobs)
+    crontab = f"PATH={search_path}\n"
+    crontab += "".join("@daily " + job.replace("%", "\\%") + "\n" for job in jobs)
     run = subprocess.run(
         [os.environ["PROGRAM"], *TRUST, "-C", "-"], input=crontab, capture_output=True, text=True,
     )
@@ -106,6 +107,15 @@ def random_scraps(rng):
     return start + "".join(rng.choices(scraps, k=rng.randint(1, 8)))
 
 
+def random_long_folder(rng):
+    """A spelling of the folder `first`, in which a try for `a` is near Linux's limit, or far past it."""
+    start = f"{TOP}/" + rng.choice(["", "é/../"])
+    end = "first" + rng.choice(["", "/", "/."])
+    room = rng.choice([*range(4093, 4099), 6000]) - len(f"{start}{end}/a".encode())
+    filler = rng.choice(["./", "/", "home/../"])
+    return start + "/" * (room % len(filler)) + filler * (room // len(filler)) + end
+
+
 os.umask(0o022)
 add_programs("first", NAMES[::2])
 for folder in ("second", "work", "home", "work/inner"):
@@ -113,6 +123,7 @@ for folder in ("second", "work", "home", "work/inner"):
 (TOP / "first/b").touch()  # The search goes past it, since it has no execute bit.
 (TOP / "second/sh").symlink_to("/bin/sh")
 (TOP / "link").symlink_to("work/inner")
+(TOP / "é").mkdir()
 shutil.copy(TOP / "work/a", TOP / "a")
 rng = random.Random(1)
 
@@ -135,3 +146,9 @@ for job, found in zip(jobs, audit(jobs)):
         running += bool(programs)
 print(running, "jumbles were followed, and ran something")
 assert running >= 300
+
+# However a folder on PATH is spelled, the search goes just as far as some shell's does.
+for _ in range(200):
+    search_path = f"{random_long_folder(rng)}:{TOP}/second"
+    programs = {f"{TOP}/first/a"}.union(*(ran(shell, "a", search_path) for shell in SHELLS))
+    assert audit(["a"], search_path) == [programs], search_path
