@@ -59,6 +59,8 @@
 - A link in /proc is an uninspected step, since where it leads can depend on who follows it. So is a
   41st link, and a place whose full path is longer than the 4,095 bytes that Linux accepts. A
   folder's path is counted with a final slash.
+- A path that's spelled with more than 4,095 bytes is still followed, so it's weak if its way or its
+  target is. No change counts as making it safe. A path that's joined to a `cd` folder is counted whole.
 - An automounted folder is mounted by the audit, and judged by its own mode and owner, even at the
   end of a path. One that can't be mounted is an uninspected step.
 - A list's lines are taken exactly, apart from empty ones. A list with a NUL byte is refused, and so
@@ -89,6 +91,9 @@
   give up nothing if they have no arguments. A version number may follow a dash, as in `node-18`.
 - Weak tries on PATH are audited even if the name is never found. A try with too many links, or one
   that Linux doesn't confirm, counts as one that couldn't be examined.
+- A try that's too long is otherwise like any other: it counts as found if it leads to a program, and
+  is passed by if nothing is there or could be planted. After a folder that ends in a slash, a try of
+  just 4,095 bytes doesn't end the search either, since dash adds a second slash.
 - A relative or empty folder on PATH makes a relative path, once the search comes to it. A folder
   that a shell reads specially, with a leading `~`, `%builtin` or `%func`, gives up the line there.
 - The argument of `run-parts` is audited even if it can't be listed.

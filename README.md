@@ -49,7 +49,8 @@ All but `-s` and `-v` can be repeated.
 A path is **weak** if someone untrusted owns or can write a folder on the way, or the target, or
 owns a link on the way. In a sticky folder such as /tmp, writing only counts if an untrusted user
 owns the entry, or it's missing. A path with no weakness is **safe** if every step was inspected,
-and otherwise **unknown**. Naming a folder doesn't audit the files in it, so name those too.
+and otherwise **unknown**. One that's spelled with more than 4,095 bytes is never safe, since Linux
+refuses it. Naming a folder doesn't audit the files in it, so name those too.
 
 An untrusted user may have chosen where their link leads, so no change makes a path through it safe.
 Check its target, and give it a trusted owner with `chown -h`. A link with a trusted owner that a
@@ -93,7 +94,8 @@ entry, and `-` is standard input. Of its lines, these are audited:
   name without a slash is tried in each folder of the PATH setting, or of /usr/bin:/bin, up to the
   first ordinary file with all three execute bits, where each folder crossed has all three too. Any
   other ordinary file with an execute bit is audited and counts as found, but the search goes on.
-  Other tries are audited if they're weak or couldn't be examined.
+  So it does after a try of more than 4,095 bytes. Other tries are audited if they're weak or
+  couldn't be examined.
 - The first argument of `sh`, `bash`, `dash`, `perl`, `php`, `python`, `ruby` or `node`, with any
   version number.
 - The folder that `run-parts` is given, and each of its entries.
@@ -161,8 +163,8 @@ can't be proved right, so read them. The scripts in test/ try the program on the
 - The steps that are judged are just those that Linux takes, in order, through every link, `.`, `..`
   and final slash, until a step can't be inspected. A relative path is followed from the root, by
   way of the working folder, and is unknown if that can't be found.
-- A path is only judged safe if every lookup succeeded and its target was reached. If it was
-  reached, and no weakness was found, it is judged safe.
+- A path is only judged safe if every lookup succeeded, its target was reached, and it's spelled with
+  at most 4,095 bytes. Such a path is judged safe if no weakness was found.
 
 **Proved, of a verdict:**
 - If an untrusted person could tamper with a path, it's judged weak, and every such place is among
@@ -199,9 +201,9 @@ can't be proved right, so read them. The scripts in test/ try the program on the
   folder a relative path is in are only tested.
 - A search of PATH tries its folders in order, and leaves none out. It only succeeds if it has found
   an ordinary file with an execute bit, and has either tried every folder or come to a program that
-  modes let everyone run. It records each such file, and each try that an untrusted person could
-  tamper with or that couldn't be examined. That each name gets a search, of the right PATH, and that
-  it goes no further than it has to, are only tested.
+  modes let everyone run, by a path of at most 4,095 bytes. It records each such file, and each try
+  that an untrusted person could tamper with or that couldn't be examined. That each name gets a
+  search, of the right PATH, and that it goes just as far as sh's does, are only tested.
 - `-s` takes each line from the very contents that were audited, by its crontab and number. A line
   that's shown has no character that's unsafe to print, and doesn't begin with an ASCII space. It can
   still begin with another blank, such as a no-break space, and so look like a proposed command.

@@ -1,6 +1,6 @@
 // The result of auditing some paths.
 import ./nodes { Trust }
-import ./permissions { Person, can_tamper, is_stranger }
+import ./permissions { Person, can_run, can_tamper, is_stranger }
 import ./resolution { linux_accepts }
 import ./trails { Trail }
 import ./weaknesses { Finding, Verdict, are_weaknesses_of }
@@ -15,12 +15,13 @@ pub type Audited {
   // The finding is this trail's own.
   claim are_weaknesses_of(@finding.weaknesses, @trail, @trust)
   claim (@finding.verdict == :weak) == (@finding.weaknesses.size > 0)
-  claim if @finding.verdict != :weak { (@finding.verdict == :safe) == (@trail.end is :reached(_)) }
+  claim if @finding.verdict != :weak { (@finding.verdict == :safe) == @trail.is_complete() }
 
   // Nothing is safe that Linux would refuse to look up.
   claim if @finding.verdict == :safe { linux_accepts(@path) }
 
 pub fn Audited.of(path: Str, take trail: Trail, trust: Trust) -> Audited {
+  proved require if trail.is_complete() { linux_accepts(path) }
   claim result.path == path, result.trail == trail, result.trust == trust
   claim every person: Person {
     if is_stranger(person, trust) and can_tamper(person, trail) { result.finding.verdict == :weak }
@@ -42,7 +43,12 @@ pub fn Audited.is_program(self) -> Bool {
 
 // Whether it leads to a program that modes let everyone reach and run.
 pub fn Audited.runs_for_everyone(self) -> Bool {
-  @trail.end is :reached(target)
+  claim if result {
+    @trail.is_complete() and every person: Person { can_run(person, @trail) }
+  }
+
+  @trail.is_complete()
+    and @trail.end is :reached(target)
     and target.kind is :file
     and target.has_every_execute_bit()
     and @trail.crossings.all(crossing => crossing.folder.has_every_execute_bit())

@@ -142,7 +142,7 @@ pub spec fn protects(change: Change, audited: Audited, trust: Trust) -> Bool {
 }
 
 pub spec fn ends_safe(audited: Audited, changes: [Change], trust: Trust) -> Bool {
-  audited.trail.end is :reached(_) and every weakness in audited.finding.weaknesses {
+  audited.trail.is_complete() and every weakness in audited.finding.weaknesses {
     any change in changes { change.closes(weakness, trust) }
   }
 }
@@ -169,7 +169,7 @@ fn benefit_for(audited: Audited, changes: Map<Identity, Change>, trust: Trust) -
   closed = audited.finding.weaknesses.filter(weakness => is_closed(weakness, changes, trust))
   Benefit {
     helpful: Set.of(closed.map(weakness => weakness.node.identity)),
-    is_safe_afterward: audited.trail.end is :reached(_)
+    is_safe_afterward: audited.trail.is_complete()
       and closed.size == audited.finding.weaknesses.size,
   }
 }

@@ -4,7 +4,7 @@ import io
 import system
 import unix
 import ./nodes { Identity, Kind, Mode, Node }
-import ./resolution { keeps_to, linux_route }
+import ./resolution { keeps_to, linux_accepts, linux_route }
 import ./resolver
 import ./surveys { Sight, Survey }
 import ./trails { Gap, Trail }
@@ -79,6 +79,15 @@ pub fn read_input() -> List<u8>? {
   io.read_stdin() catch _ { return none }
 }
 
+const max_path_bytes = 4095
+
+// `destination` can't tell, since a Path drops each `./` from its spelling.
+pub fn is_too_long(path: Str) -> Bool {
+  claim result == not linux_accepts(path)
+
+  system.raw_name_bytes(path).size > max_path_bytes
+}
+
 // A trail only counts as complete if it ends where Linux does.
 fn confirm(take trail: Trail, expected: Identity?) -> Trail {
   claim result.crossings == old trail.crossings
@@ -108,13 +117,16 @@ pub fn Inspector.trace(edit self, path: Str) -> Trail {
       }
   }
 
-  // No path counts as reached unless Linux, given the whole of it, reached the same file.
-  claim if result.end is :reached(target) {
+  // A trail that reaches its target is complete unless Linux refuses the path's length.
+  claim if result.end is :reached(_) { result.is_complete() == linux_accepts(path) }
+
+  // No trail is complete unless Linux, given the whole path, reached the same file.
+  claim if result.is_complete() and result.end is :reached(target) {
     any destination(asked) returned found { asked == path and found == target.identity }
   }
 
-  // Nor does a relative one, unless the working folder's name still leads to the working folder.
-  claim if result.end is :reached(_) and not path.starts_with("/") {
+  // Nor is a relative path's, unless the working folder's name still leads to the working folder.
+  claim if result.is_complete() and not path.starts_with("/") {
     any io.real_path(_) returned folder {
       any destination(named) returned there {
         named == folder and any destination(dot) returned here { dot == "." and here == there }
@@ -140,5 +152,6 @@ pub fn Inspector.trace(edit self, path: Str) -> Trail {
 
   // This comes first, since it mounts an automounted target, and Linux's own answer doesn't.
   trail = resolver.resolve(absolute, edit @survey, look)
+  if is_too_long(path) { return Trail { ..trail, is_too_long: true } }
   confirm(trail, if is_start_confirmed { destination(path) } else { none })
 }

@@ -69,6 +69,7 @@ fn Follower.record(edit self, path: Str, from: Line) {
 
 fn Follower.judge(edit self, path: Str) -> Audited {
   claim result.path == path, identical(@jobs, old @jobs)
+  claim if result.trail.is_complete() { linux_accepts(path) }
   claim Inspector.trace.calls.size == 1
   claim last Inspector.trace(_, asked) returned trail and asked == path and result.trail == trail
   claim every person: Person {
@@ -165,8 +166,10 @@ fn Follower.search(edit self, name: Str, context: Context) {
   for folder in search_path.split(':').list() {
     tried = @judge(context.try_in(folder, name))
     if not is_ruled_out(tried) { @record(tried.path, context.from) }
-    if tried.runs_for_everyone() { return }
     if tried.is_program() { is_found = true }
+
+    // dash puts a slash after a folder that already ends in one, which may be a byte too many.
+    if tried.runs_for_everyone() and not disk.is_too_long("{folder}/{name}") { return }
   }
 
   if not is_found { fail GiveUp {} }

@@ -41,7 +41,7 @@ spec fn secures(change: Change, place: Node, trust: Trust) -> Bool {
 // A path is only counted as safe after some changes if it would be.
 pub proof fn what_ends_safe_is_safe(audited: Audited, changes: [Change], person: Person) {
   require ends_safe(audited, changes, audited.trust), is_stranger(person, audited.trust)
-  claim audited.trail.end is :reached(_)
+  claim audited.trail.is_complete()
   claim not can_still_tamper(person, audited.trail, changes)
 
   prove every crossing in audited.trail.crossings {
@@ -67,7 +67,7 @@ pub proof fn what_ends_safe_is_safe(audited: Audited, changes: [Change], person:
 // And it's always counted then, unless every user is trusted.
 pub proof fn what_is_safe_ends_safe(audited: Audited, changes: [Change], anyone: Person) {
   require is_stranger(anyone, audited.trust), changes.all_distinct(change => change.node.identity)
-  require audited.trail.end is :reached(_)
+  require audited.trail.is_complete()
   require every person: Person {
     if is_stranger(person, audited.trust) { not can_still_tamper(person, audited.trail, changes) }
   }

@@ -144,6 +144,8 @@ fn explain_obstacle(obstacle: Obstacle) -> Text {
     :too_many_links => "The path has more links than Linux follows, or they form a loop."
     :unreadable(reason) => "It couldn't be examined: {reason}."
     :unconfirmed => "The names lead here, but Linux didn't. The path may have changed meanwhile."
+    :too_long =>
+      "The names lead here, but the path is longer than the 4,095 bytes that Linux accepts."
   }
 }
 
@@ -211,7 +213,7 @@ fn add_path(
     add_prose(edit report, "    {explain(weakness)}")
   }
 
-  if audited.trail.end is :stopped(gap) {
+  if audited.trail.gap() is some(gap) {
     add_prose(edit report, "  not inspected: {quote(gap.path)}")
     add_prose(edit report, "    {explain_obstacle(gap.obstacle)}")
   }

@@ -170,7 +170,7 @@ pub fn resolve(path: Str, edit survey: Survey, look: fn(Str) -> Sight) -> Trail 
     }
   }
 
-  claim survey.includes(old survey)
+  claim survey.includes(old survey), not result.is_too_long
 
   // A trail only reaches its target if every lookup succeeded.
   claim if result.end is :reached(_) {

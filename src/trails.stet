@@ -17,6 +17,7 @@ pub type Obstacle =
   | too_many_links
   | unreadable(reason: FsError)
   | unconfirmed  // The names led to this file, but Linux didn't reach it by the whole path.
+  | too_long     // The names led to this file, but Linux refuses a path of that length.
 
 // The step at which the inspection had to stop. Nothing is known of what lies past it.
 pub data Gap { path: Text, obstacle: Obstacle }
@@ -24,4 +25,22 @@ pub data Gap { path: Text, obstacle: Obstacle }
 pub type End = reached(Frozen<Node>) | stopped(Gap)
 
 // There's a crossing for each name that was looked up, in order.
-pub data Trail { crossings: List<Crossing>, end: End }
+pub data Trail {
+  crossings: List<Crossing>,
+  end: End,
+  is_too_long: Bool = false,  // Linux refuses the path as it's spelled, wherever its names lead.
+}
+
+// Whether the path has a target, and Linux gets there by it.
+pub fn Trail.is_complete(self) -> Bool { @end is :reached(_) and not @is_too_long }
+
+// Why the trail isn't complete. One that's too long still has its target, which may be weak.
+pub fn Trail.gap(self) -> Gap? {
+  claim (result is none) == @is_complete()
+
+  match @end {
+    :stopped(gap) => gap
+    :reached(target) if @is_too_long => Gap { path: target.path, obstacle: :too_long }
+    :reached(_) => none
+  }
+}

@@ -203,7 +203,7 @@ pub data Finding { verdict: Verdict, weaknesses: List<Weakness> }
 
 pub fn judge(trail: Trail, trust: Trust) -> Finding {
   // A path with an uninspected step is never called safe.
-  claim if result.verdict == :safe { trail.end is :reached(_) }
+  claim if result.verdict == :safe { trail.is_complete() }
 
   // If any stranger could tamper with any step, the path is called weak.
   claim every person: Person {
@@ -219,13 +219,13 @@ pub fn judge(trail: Trail, trust: Trust) -> Finding {
 
   // A path is only denied the verdict safe for a reason that's reported.
   claim (result.verdict == :weak) == (result.weaknesses.size > 0)
-  claim if result.verdict == :unknown { trail.end is :stopped(_) }
+  claim if result.verdict == :unknown { not trail.is_complete() }
   claim are_weaknesses_of(result.weaknesses, trail, trust)
 
   weaknesses = find(trail, trust)
   verdict: Verdict = if not weaknesses.is_empty() {
     :weak
-  } else if trail.end is :reached(_) {
+  } else if trail.is_complete() {
     :safe
   } else {
     :unknown

@@ -72,6 +72,13 @@ expect_text out 'not inspected: .'
 # Linux accepts this relative path, though it's too long to put after the working folder's.
 expect_exit 0 audit "$(printf 'cron/../%.0s' $(seq 510))cron/backup"
 
+# A path's length is counted in bytes as it's spelled, whether or not they're UTF-8.
+mkdir "$(printf '\377')"
+long=$(printf '\377/../%.0s' $(seq 818))cron/
+expect_exit 0 audit "$long"
+expect_exit 3 audit "$long/"
+expect_text out 'longer than the 4,095 bytes'
+
 # A pipe isn't opened, which would hang.
 mkfifo cron/pipe
 expect_exit 0 audit cron/pipe
