@@ -1494,3 +1494,64 @@ test "a try that's too long for Linux doesn't end a search" with scenarios {
     expect led_to("du", "PATH={folder}:/tmp") == "{folder}/du /tmp/du"
   })
 }
+
+test "nothing is joined to a folder with .. after a missing folder or a file" with scenarios {
+  with_debian(() => {
+    scenarios.write_file("/etc/passwd", "")
+    input = """
+      PATH=.:/usr/bin
+      @daily cd /var/no-such-folder/../local && sync
+      @daily cd /etc/passwd/../../var/local && /usr/bin/du && ./job
+
+      """
+    stdout = """
+      Trusted users: 0. Trusted groups: none.
+
+      SAFE /usr/bin/du
+        from line 3 of -
+      UNKNOWN line 2 of -
+        not followed: audit the rest of it by hand.
+      UNKNOWN line 3 of -
+        not followed: audit the rest of it by hand.
+
+      Verdict: 1 safe, 0 weak, 2 unknown.
+      {caveat}
+      """
+    expect run_command("-C -", input: input) == CommandResult { exit_code: 3, stdout }
+  })
+}
+
+test "a folder with .. is joined to if it can be followed" with scenarios {
+  with_debian(() => {
+    io.make_folders("/var/cache")
+    input = """
+      PATH=.:/usr/bin
+      @daily cd /var/cache/../local && sync
+      @daily cd /var/no-such-folder/../local && /usr/bin/du
+
+      """
+    stdout = """
+      Trusted users: 0. Trusted groups: none.
+
+      WEAK /var/cache/../local/./sync
+        from line 2 of -
+        weakness: folder /var/local (mode 2775, owner 0, group 50)
+          Anyone in group 50 can add, remove or replace its entries.
+        not inspected: /var/local/sync
+          It doesn't exist.
+      SAFE /usr/bin/sync
+        from line 2 of -
+      SAFE /usr/bin/du
+        from line 3 of -
+
+      Proposed changes, best first. None has been made.
+        1. Protects 1 path, and makes 0 safe by itself (mode 2775 to 2755):
+           chmod g-w /var/local
+      With every change made, 2 of 3 paths would be safe.
+
+      Verdict: 2 safe, 1 weak, 0 unknown.
+      {caveat}
+      """
+    expect run_command("-C -", input: input) == CommandResult { exit_code: 1, stdout }
+  })
+}
