@@ -152,3 +152,22 @@ for _ in range(200):
     search_path = f"{random_long_folder(rng)}:{TOP}/second"
     programs = {f"{TOP}/first/a"}.union(*(ran(shell, "a", search_path) for shell in SHELLS))
     assert audit(["a"], search_path) == [programs], search_path
+
+# Wherever a cd takes a shell, the job is given up or else what runs from there is found.
+jobs = [
+    f"cd {TOP}/{way_in}{up * count}{onward} && {word}"
+    for way_in in ("work", "work/inner", "work/a", "work/gone", "link", "link/a", "a", "gone/gone")
+    for up in ("/..", "/.//..")
+    for count in range(way_in.count("/") + 2)
+    for onward in ("", "/", "/work", "/link", "/gone")
+    for word in ("a", "./a")
+]
+followed = 0
+for search_path in (f".:{PATH}", f":{PATH}"):
+    for job, found in zip(jobs, audit(jobs, search_path)):
+        if found is not None:
+            followed += ".." in job
+            for shell in SHELLS:
+                programs = ran(shell, job, search_path)
+                assert programs <= found, (shell, job, programs, found)
+assert followed >= 40, followed
