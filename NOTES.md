@@ -97,5 +97,4 @@
 - A relative or empty folder on PATH makes a relative path, once the search comes to it. A folder
   that a shell reads specially, with a leading `~`, `%builtin` or `%func`, gives up the line there.
 - The argument of `run-parts` is audited even if it can't be listed.
-- Nothing is joined to a `cd` folder that has a wildcard, or that has `..` and goes through a link.
-  sh takes `link/..` to the link's own folder, and Linux to the one above its target.
+- Nothing is joined to a `cd` folder that has a wildcard.

@@ -101,7 +101,8 @@ entry, and `-` is standard input. Of its lines, these are audited:
 - The folder that `run-parts` is given, and each of its entries.
 
 A relative path is joined to FOLDER if the job begins `cd FOLDER`, FOLDER is absolute, and only `&&`
-and no other `cd` came since. Under each path's heading are the lines that led to it:
+and no other `cd` came since. A FOLDER with `..` in it also has to lead to a folder, through no link,
+since sh drops `name/..` without looking at it. Under each path's heading are the lines that led to it:
 
     SAFE /usr/bin/nice
       from line 9 of /etc/crontab

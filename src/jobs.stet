@@ -235,8 +235,12 @@ fn Follower.folder_after(edit self, command: Command) -> Text? {
   [_, folder] = command.words else return none
   if not is_cd(command) or folder.is_pattern or not folder.text.starts_with("/") { return none }
 
-  // sh takes `link/..` back to the link's own folder, so a joined path would name another file.
-  if folder.text.split('/').has("..") and @judge(folder.text).has_link() { return none }
+  // sh drops `name/..` without looking at it. Linux only agrees if the name is a real folder.
+  if folder.text.split('/').has("..") {
+    entered = @judge(folder.text)
+    if entered.has_link() or not entered.is_folder() { return none }
+  }
+
   folder.text
 }
 
