@@ -77,3 +77,25 @@ bottom = plant_depths(plant_folder(f"{TOP}/wide"), "n" * 100, 3850)
 for name in PAIRS:
     plant_folder(f"{bottom}/{name}")
 check(plant_chain(bottom, "".join(f"{name}/../" for name in PAIRS), 38))
+
+# However a maze is built, one link into it adds only so much to a report that lists every step.
+for number, (name, size, mode, detour) in enumerate(itertools.product(
+    ["d", "n" * 250, "\1" * 250],
+    [0, 600, 3800],
+    [0o755, 0o777, 0o1777],
+    ["dots", "slashes", "visits", "root", "descents"],
+)):
+    bottom = plant_depths(plant_folder(f"{TOP}/{number}"), name, size, mode)
+    for pair in PAIRS[:100]:
+        plant_folder(f"{bottom}/{pair}", mode)
+    detours = {
+        "dots": "./" * 2040,
+        "slashes": "." + "/" * 4080,
+        "visits": "".join(f"{pair}/../" for pair in PAIRS[:100]),
+        "root": "/." * ((4080 - len(bottom)) // 2) + f"{bottom}/",
+        "descents": f"{bottom}/",
+    }
+    try:
+        assert audit(plant_chain(bottom, detours[detour], 39), 1, "-v") < 400_000, number
+    finally:
+        subprocess.run(["rm", "-rf", str(number)], check=True)  # It's too deep for some tools.
