@@ -10,7 +10,8 @@
 
 ## Rules that must always hold
 1. A path is never called safe if modes and owners let someone I don't trust swap or change it.
-2. Every folder that's crossed on the way to my script is judged, including those behind links.
+2. Every folder that's crossed on the way to my script is judged, including those behind links, unless
+   the path is cut short past a stranger's link.
 3. A path with a step that wasn't inspected is never called safe.
 4. A proposed change only removes permissions, and the audit itself changes nothing.
 5. The change that protects the most paths comes first.
@@ -31,6 +32,7 @@
     audited.
 16. `-s` only adds lines: verdicts, changes, totals and exit codes stay the same.
 17. No crontab's line is shown without `-s`, since it may hold a password.
+18. A path is only cut short by the limit on a route when it's already weak.
 
 ## Other rules
 - A change protects each path on which it closes a weakness, even if that path has others. How many
@@ -61,6 +63,8 @@
   folder's path is counted with a final slash.
 - A path that's spelled with more than 4,095 bytes is still followed, so it's weak if its way or its
   target is. No change counts as making it safe. A path that's joined to a `cd` folder is counted whole.
+- The limit on a route is checked before each step, so the step that passes it is still judged, and so
+  is the target if that was the last. A byte of a name that isn't UTF-8 counts as four.
 - An automounted folder is mounted by the audit, and judged by its own mode and owner, even at the
   end of a path. One that can't be mounted is an uninspected step.
 - A list's lines are taken exactly, apart from empty ones. A list with a NUL byte is refused, and so

@@ -56,6 +56,12 @@ An untrusted user may have chosen where their link leads, so no change makes a p
 Check its target, and give it a trusted owner with `chown -h`. A link with a trusted owner that a
 stranger has renamed can't be detected, so look at the links in any folder that was loose.
 
+So that a maze of links can't use up the audit's memory, **a route has a limit of 16,384 bytes** from
+the first link that someone untrusted owns. Each step from there on counts the full path of the folder
+that it crosses, and the target of any link that it finds. Once they add up to more, the next step is
+reported as not inspected. The path is weak by then, but may have more weaknesses further on. A route
+with no such link is followed to its end.
+
 Put `--` before a pattern such as `*`, or write `./*`. Otherwise a file that a stranger has named
 `-h` or `-u1000` is taken for an option.
 
@@ -162,8 +168,10 @@ can't be proved right, so read them. The scripts in test/ try the program on the
 
 **Proved, of the way to a path:**
 - The steps that are judged are just those that Linux takes, in order, through every link, `.`, `..`
-  and final slash, until a step can't be inspected. A relative path is followed from the root, by
-  way of the working folder, and is unknown if that can't be found.
+  and final slash, until a step can't be inspected or the path is cut short. A relative path is
+  followed from the root, by way of the working folder, and is unknown if that can't be found.
+- A path is only cut short past a link that someone untrusted owns, and is then judged weak. That
+  it's cut just at the limit is only tested. What follows is about the steps before the cut.
 - A path is only judged safe if every lookup succeeded, its target was reached, and it's spelled with
   at most 4,095 bytes. Such a path is judged safe if no weakness was found.
 
@@ -240,8 +248,9 @@ what was recorded from the crontabs, including the lines given up and the cronta
 test/model.py compares audits of random trees on the real disk with an independent model, and tries
 each proposed command. Its trees have links of both kinds, devices, pipes and sockets, and its paths
 may be relative or end in a slash. test/names.py has bash and sh read commands for names with every
-possible byte. test/growth.py checks that a step costs no more on a long route. Automounts, and a
-mount over the working folder, are only tested on a simulated disk.
+possible byte. test/growth.py checks that a step costs no more on a long route, and test/mazes.py that
+2,000 links into a maze take less than 10 seconds and 500 MB. Automounts, and a mount over the working
+folder, are only tested on a simulated disk.
 
 **Also only tested, of crontabs:**
 - That files are read correctly, and that a crontab is left unread, or a line given up, only if it

@@ -1,6 +1,6 @@
 // The result of auditing some paths.
 import ./nodes { Trust }
-import ./permissions { Person, can_run, can_tamper, is_stranger }
+import ./permissions { Person, can_run, can_tamper, has_strangers_link, is_stranger }
 import ./resolution { linux_accepts }
 import ./trails { Trail }
 import ./weaknesses { Finding, Verdict, are_weaknesses_of }
@@ -20,8 +20,12 @@ pub type Audited {
   // Nothing is safe that Linux would refuse to look up.
   claim if @finding.verdict == :safe { linux_accepts(@path) }
 
+  // A path is only cut short when it's already weak.
+  claim if @trail.end.is_cut_short() { @finding.verdict == :weak }
+
 pub fn Audited.of(path: Str, take trail: Trail, trust: Trust) -> Audited {
   proved require if trail.is_complete() { linux_accepts(path) }
+  proved require if trail.end.is_cut_short() { has_strangers_link(trail.crossings, trust) }
   claim result.path == path, result.trail == trail, result.trust == trust
   claim every person: Person {
     if is_stranger(person, trust) and can_tamper(person, trail) { result.finding.verdict == :weak }

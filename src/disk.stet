@@ -3,7 +3,8 @@ import file_details
 import io
 import system
 import unix
-import ./nodes { Identity, Kind, Mode, Node }
+import ./nodes { Identity, Kind, Mode, Node, Trust }
+import ./permissions { has_strangers_link }
 import ./resolution { keeps_to, linux_accepts, linux_route }
 import ./resolver
 import ./surveys { Sight, Survey }
@@ -106,7 +107,7 @@ fn confirm(take trail: Trail, expected: Identity?) -> Trail {
 }
 
 // A relative path is traced from the root too, by way of the working folder.
-pub fn Inspector.trace(edit self, path: Str) -> Trail {
+pub fn Inspector.trace(edit self, path: Str, trust: Trust) -> Trail {
   // The trail is Linux's route through what has been seen.
   claim if path.starts_with("/") {
     keeps_to(result, linux_route(@survey, path))
@@ -134,6 +135,7 @@ pub fn Inspector.trace(edit self, path: Str) -> Trail {
     }
   }
 
+  claim if result.end.is_cut_short() { has_strangers_link(result.crossings, trust) }
   claim resolver.is_unbroken(result)
   claim @survey.includes(old @survey)
 
@@ -151,7 +153,10 @@ pub fn Inspector.trace(edit self, path: Str) -> Trail {
   }
 
   // This comes first, since it mounts an automounted target, and Linux's own answer doesn't.
-  trail = resolver.resolve(absolute, edit @survey, look)
+  trail = resolver.resolve(absolute, trust, edit @survey, look)
   if is_too_long(path) { return Trail { ..trail, is_too_long: true } }
+
+  // Linux would go through the whole of a maze that the trail stopped short of.
+  if trail.end is :stopped(_) { return trail }
   confirm(trail, if is_start_confirmed { destination(path) } else { none })
 }

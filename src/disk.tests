@@ -18,7 +18,7 @@ test "modes, owners and links are read from the disk" {
   file_details.chmod("/here/jobs", 0o1775)
   file_details.chown("/here/jobs", 7, 70)
   var inspector = Inspector.new()
-  trail = inspector.trace(each("/here/link", "link"))
+  trail = inspector.trace(each("/here/link", "link"), Trust {})
   expect trail.crossings.map(step => copy step.folder.path) == ["/", "/here", "/here", "/here/jobs"]
   jobs = trail.crossings[3].folder
   expect (jobs.mode, jobs.owner, jobs.group) == (0o1775, 7, 70)
@@ -27,15 +27,17 @@ test "modes, owners and links are read from the disk" {
 
 test "a character device's numbers are read from the disk" {
   var inspector = Inspector.new()
-  expect inspector.trace("/dev/null").end is :reached(target) and target.kind == :device(1, 3)
-  expect gap_of(inspector.trace("/dev/null/")) == Gap { path: "/dev/null", obstacle: :not_folder }
+  expect inspector.trace("/dev/null", Trust {}).end is :reached(target)
+    and target.kind == :device(1, 3)
+  expect gap_of(inspector.trace("/dev/null/", Trust {}))
+    == Gap { path: "/dev/null", obstacle: :not_folder }
 }
 
 test "a folder that can't be searched leaves a gap" {
   make_job()
   file_details.chmod("/here/jobs", 0o600)
   var inspector = Inspector.new()
-  expect gap_of(inspector.trace("link"))
+  expect gap_of(inspector.trace("link", Trust {}))
     == Gap { path: "/here/jobs/run", obstacle: :unreadable(:denied) }
 }
 
@@ -43,17 +45,18 @@ test "a link that can't be read leaves a gap" {
   make_job()
   FileInfo.read_link_in.answer_next(:failed(:denied))
   var inspector = Inspector.new()
-  expect gap_of(inspector.trace("link"))
+  expect gap_of(inspector.trace("link", Trust {}))
     == Gap { path: "/here/link", obstacle: :unreadable(:denied) }
 }
 
 test "a link that's swapped during the audit leaves a gap" {
   make_job()
   var inspector = Inspector.new()
-  expect gap_of(inspector.trace("link")) is none
+  expect gap_of(inspector.trace("link", Trust {})) is none
   io.remove("/here/link")
   file_details.make_symlink("jobs", "/here/link")
-  expect gap_of(inspector.trace("link")) == Gap { path: "/here/jobs/run", obstacle: :unconfirmed }
+  expect gap_of(inspector.trace("link", Trust {}))
+    == Gap { path: "/here/jobs/run", obstacle: :unconfirmed }
 }
 
 test "a relative path isn't reached if the working folder's name leads to another folder" {
@@ -65,7 +68,7 @@ test "a relative path isn't reached if the working folder's name leads to anothe
   // Linux still gives a folder's old name after something else has been mounted there.
   Disk.real_path.answer_next(:ok("/cover"))
   var inspector = Inspector.new()
-  expect gap_of(inspector.trace(each("jobs/run", "link")))?.obstacle == :unconfirmed
+  expect gap_of(inspector.trace(each("jobs/run", "link"), Trust {}))?.obstacle == :unconfirmed
 }
 
 test "files on two disks are told apart, even with the same inode number" {
@@ -114,8 +117,8 @@ test "an automounted folder has its own mode, and not its mount point's" {
   file_details.chmod("/here/jobs", 0o777)
   with FileInfo = Automounter { unmounted: ["/here/jobs"] } {
     var inspector = Inspector.new()
-    folder = inspector.trace("/here/jobs")
-    job = inspector.trace("/here/jobs/run")
+    folder = inspector.trace("/here/jobs", Trust {})
+    job = inspector.trace("/here/jobs/run", Trust {})
     expect job.end is :reached(_) and job.crossings[2].folder.mode == 0o777
     expect folder.end is :reached(target) and target.mode == 0o777
   }
@@ -144,7 +147,7 @@ test "what's mounted, and what was audited before, make no difference to a trail
   file_details.chmod("/here/jobs", 0o777)
   expected = places.map(each => {
     var fresh = Inspector.new()
-    fresh.trace(each.path)
+    fresh.trace(each.path, Trust {})
   })
 
   var unmounted = List<Text>()
@@ -152,7 +155,7 @@ test "what's mounted, and what was audited before, make no difference to a trail
   if not are_jobs_mounted { unmounted.push("/here/jobs") }
   with FileInfo = Automounter { unmounted } {
     var inspector = Inspector.new()
-    expect places.map(each => inspector.trace(each.path)) == expected
+    expect places.map(each => inspector.trace(each.path, Trust {})) == expected
   }
 }
 
@@ -166,7 +169,7 @@ test "a folder that can't be mounted leaves a gap" {
   FileInfo.stat.answer_next(:ok(root))
   FileInfo.stat.answer_next(:failed(reason))
   var inspector = Inspector.new()
-  expect gap_of(inspector.trace("/")) == Gap { path: "/", obstacle }
+  expect gap_of(inspector.trace("/", Trust {})) == Gap { path: "/", obstacle }
 }
 
 test "a folder that's swapped for a link as it's entered doesn't pass for the link's target" {
@@ -174,11 +177,11 @@ test "a folder that's swapped for a link as it's entered doesn't pass for the li
   file_details.make_symlink("jobs", "/here/theirs")
   file_details.chown("/here/theirs", 8, none)
   var inspector = Inspector.new()
-  _ = inspector.trace("/here")
+  _ = inspector.trace("/here", Trust {})
 
   // At the first look, it was still the stranger's folder.
   jobs = file_details.metadata("/here/jobs", follow: false) else panic("it was just made")
   FileInfo.stat.answer_next(:ok(unix.Metadata { ..jobs, user: 8 }))
-  expect inspector.trace("/here/theirs/run").crossings[1].lookup is :found(entry)
+  expect inspector.trace("/here/theirs/run", Trust {}).crossings[1].lookup is :found(entry)
     and entry.owner == 8
 }

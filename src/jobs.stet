@@ -71,14 +71,14 @@ fn Follower.judge(edit self, path: Str) -> Audited {
   claim result.path == path, identical(@jobs, old @jobs)
   claim if result.trail.is_complete() { linux_accepts(path) }
   claim Inspector.trace.calls.size == 1
-  claim last Inspector.trace(_, asked) returned trail and asked == path and result.trail == trail
+  claim last Inspector.trace(_, asked, _) returned trail and asked == path and result.trail == trail
   claim every person: Person {
     if is_stranger(person, @trust) and can_tamper(person, result.trail) {
       result.finding.verdict == :weak
     }
   }
 
-  Audited.of(path, @inspector.trace(path), @trust)
+  Audited.of(path, @inspector.trace(path, @trust), @trust)
 }
 
 // The paths of a folder's entries, if it can be listed.

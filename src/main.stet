@@ -137,7 +137,7 @@ fn main() -> u8 {
     return io.report(error_code, "who-could-swap: {e}")
   }
 
-  audited = paths.map(path => Audited.of(path, inspector.trace(path), trust))
+  audited = paths.map(path => Audited.of(path, inspector.trace(path, trust), trust))
 
   worded = report.render(audited, found, trust, options.verbose, options.show_lines)
   io.write_stdout(worded.text) catch e {

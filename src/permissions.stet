@@ -39,6 +39,14 @@ pub spec fn can_steer(person: Person, crossing: Crossing) -> Bool {
   crossing.lookup is :found(entry) and entry.kind is :link(_) and entry.owner == person.user
 }
 
+pub spec fn has_strangers_link(crossings: [Crossing], trust: Trust) -> Bool {
+  any crossing in crossings {
+    crossing.lookup is :found(entry)
+      and entry.kind is :link(_)
+      and is_stranger(Person { user: entry.owner, groups: [] }, trust)
+  }
+}
+
 // Whether they can change what's found at the end of a path. The null device, which is character
 // device 1, 3, discards what's written to it, so only its owner has any hold over it.
 pub spec fn can_alter(person: Person, target: Node) -> Bool {

@@ -144,6 +144,8 @@ fn explain_obstacle(obstacle: Obstacle) -> Text {
     :too_many_links => "The path has more links than Linux follows, or they form a loop."
     :unreadable(reason) => "It couldn't be examined: {reason}."
     :unconfirmed => "The names lead here, but Linux didn't. The path may have changed meanwhile."
+    :cut_short =>
+      "The route past an untrusted user's link is too long, so the audit didn't follow it further."
     :too_long =>
       "The names lead here, but the path is longer than the 4,095 bytes that Linux accepts."
   }

@@ -41,6 +41,17 @@ test "a report gives the right owner, group and reason for each place" {
     """
 }
 
+test "a stranger's maze is weak, and the report says where it stopped and why" {
+  tree = [folder("/"), link("/maze", "./".repeat(2000) + "maze", owner: 8)]
+  audited = Audited.of("/maze", resolve_in(tree, "/maze"), Trust {})
+  lines = render([audited], Jobs {}, Trust {}, false, false).text.lines().map(line => copy line)
+  expect lines[2] == "WEAK /maze"
+  expect lines.last_items(6)[..2] == [
+    "  not inspected: /.",
+    "    The route past an untrusted user's link is too long, so the audit didn't follow it further.",
+  ]
+}
+
 test "a report says why a path with a loop, or one that changed, wasn't inspected" {
   (obstacle, reason): (Obstacle, Str) = each(
     (Obstacle.too_many_links, "The path has more links than Linux follows, or they form a loop."),

@@ -109,8 +109,10 @@ pub spec fn target_of(end: End) -> Frozen<Node>? {
   if end is :reached(target) { target } else { none }
 }
 
-// Whether the trail has just the route's steps, and has no target but the route's.
+// Whether the trail has just the route's steps, and has no target but the route's. One that's cut
+// short has only the first of them.
 pub spec fn keeps_to(trail: Trail, route: Route) -> Bool {
+  if trail.end.is_cut_short() { return steps_of(trail.crossings).is_prefix_of(route.steps) }
   steps_of(trail.crossings) == route.steps
     and if trail.end is :reached(target) { route.target == target }
 }

@@ -1,7 +1,8 @@
 // Resolves a path one name at a time, as Linux does, and records each folder that it crosses.
 part proofs/resolver
 
-import ./nodes { Node }
+import ./nodes { Node, Trust }
+import ./permissions { has_strangers_link }
 import ./resolution {
   Route, child, linux_route, names_in, parent, route_from, route_past, step_of, steps_of, target_of,
 }
@@ -10,6 +11,10 @@ import ./trails { Crossing, End, Gap, Lookup, Obstacle, Trail }
 
 // Linux gives up on a path after following this many links.
 const max_links = 40
+
+// How long a route may get from a stranger's link on. A count of steps wouldn't bound the report,
+// since a stranger chooses how long the names in each step are.
+const max_route_bytes = 16_384
 
 // A resolution that's under way.
 type Walk {
@@ -23,6 +28,10 @@ type Walk {
 fn Walk.folder(self) -> Frozen<Node> { @below_root.last() else @root }
 
 fn stop(path: Str, take obstacle: Obstacle) -> End { :stopped(Gap { path, obstacle }) }
+
+fn Walk.path_of(self, name: Str) -> Text {
+  if @below_root.is_empty() { "/{name}" } else { "{@folder().path}/{name}" }
+}
 
 // Puts the names in `path` ahead of those that are left.
 fn Walk.follow(edit self, path: Str) {
@@ -73,6 +82,7 @@ fn Walk.step(edit self, edit survey: Survey, look: fn(Str) -> Sight) -> End? {
   proved require @is_on(survey)
   claim @is_on(survey), survey.includes(old survey)
   claim (old @crossings).is_prefix_of(@crossings)
+  claim if result is some(end) { not end.is_cut_short() }
   claim every added in @crossings[(old @crossings).size..] {
     added.folder == (old self).folder() and (was_inspected(added) or result is some(:stopped(_)))
   }
@@ -105,7 +115,7 @@ fn Walk.step(edit self, edit survey: Survey, look: fn(Str) -> Sight) -> End? {
     return none
   }
 
-  path: Text = if @below_root.is_empty() { "/{name}" } else { "{folder.path}/{name}" }
+  path = @path_of(name)
   proof parent_of_child(folder.path, name)
   prove path == child(folder.path, name)
   match survey.at(path, look) {
@@ -159,14 +169,32 @@ pub spec fn is_unbroken(trail: Trail) -> Bool {
     and if trail.end is :reached(target) { has_known_way_in(target, first.folder, trail.crossings) }
 }
 
+// What a step adds to the length of a route, which is none until it comes to a stranger's link.
+fn lengthen(route_bytes: Size?, crossing: Crossing, trust: Trust) -> Size? {
+  if crossing.lookup is :found(entry) and entry.kind is :link(target) {
+    if route_bytes is none and trust.has_user(entry.owner) { return none }
+    return (route_bytes else 0) + crossing.folder.path.size + target.size
+  }
+
+  (try route_bytes) + crossing.folder.path.size
+}
+
 // Resolves `path` from the root folder. It calls `look` for the places that the survey lacks.
-pub fn resolve(path: Str, edit survey: Survey, look: fn(Str) -> Sight) -> Trail {
+pub fn resolve(path: Str, trust: Trust, edit survey: Survey, look: fn(Str) -> Sight) -> Trail {
   // The trail has just the steps that Linux takes, in order, and ends where Linux does. That holds
   // on any disk that looks as the survey does, whatever is in the places that weren't looked at.
   claim every disk: Survey {
-    if disk.includes(survey) {
+    if disk.includes(survey) and not result.end.is_cut_short() {
       linux_route(disk, path)
         == Route { steps: steps_of(result.crossings), target: target_of(result.end) }
+    }
+  }
+
+  // Or else it's cut short, past a stranger's link, and has the first of those steps.
+  claim if result.end.is_cut_short() { has_strangers_link(result.crossings, trust) }
+  claim every disk: Survey {
+    if disk.includes(survey) {
+      steps_of(result.crossings).is_prefix_of(linux_route(disk, path).steps)
     }
   }
 
@@ -186,7 +214,7 @@ pub fn resolve(path: Str, edit survey: Survey, look: fn(Str) -> Sight) -> Trail 
     :unreadable(reason) => return Trail { crossings: [], end: stop("/", :unreadable(reason)) }
   }
 
-  var walk = Walk { root }
+  var walk = Walk { root }, route_bytes: Size? = none
   walk.follow(path)
   loop {
     // The steps so far, and Linux's from here on, make up Linux's whole route.
@@ -195,6 +223,7 @@ pub fn resolve(path: Str, edit survey: Survey, look: fn(Str) -> Sight) -> Trail 
       if disk.includes(survey) { walk.whole_route(disk, none) == linux_route(disk, path) }
     }
 
+    invariant if route_bytes is not none { has_strangers_link(walk.crossings, trust) }
     invariant every crossing in walk.crossings { was_inspected(crossing) }
     invariant every crossing in walk.crossings { finds_in_own_folder(crossing) }
     invariant if walk.crossings.first() is some(first) {
@@ -219,5 +248,12 @@ pub fn resolve(path: Str, edit survey: Survey, look: fn(Str) -> Sight) -> Trail 
     }
 
     if outcome is some(end) { return Trail { crossings: walk.crossings, end } }
+
+    route_bytes = lengthen(route_bytes, walk.crossings[walk.crossings.size - 1], trust)
+    if route_bytes is some(bytes)
+        and bytes > max_route_bytes
+        and walk.names_left.last() is some(next) {
+      return Trail { crossings: walk.crossings, end: stop(walk.path_of(next), :cut_short) }
+    }
   }
 }

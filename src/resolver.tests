@@ -52,10 +52,29 @@ test "forty links are followed, and no more" {
   expect resolve_in(tree, "/41").end == stop("/1", :too_many_links)
 }
 
+// Crosses /m once for each dot and once for jobs, behind a link that user 8 owns.
+fn through_maze(dots: Size, trust: Trust = Trust {}, start: Str = "") -> Trail {
+  maze = link("/m/in", "./".repeat(dots) + "jobs/run", owner: 8)
+  tree = [folder("/"), folder("/m"), maze, folder("/m/jobs"), file("/m/jobs/run")]
+  resolve_in(tree, "{start}/m/in", trust)
+}
+
+test "a route stops once it has more than 16,384 bytes from a stranger's link on" {
+  // The link's step has 2 + 8 bytes, the one to jobs 2, and each dot adds 4.
+  start = each("", "/.".repeat(20_000))
+  expect through_maze(4093, start: start).end == :reached(file("/m/jobs/run"))
+  expect through_maze(4094, start: start).end == stop("/m/jobs", :cut_short)
+  expect through_maze(5000, start: start).end == stop("/m/.", :cut_short)
+}
+
+test "a route through trusted links is followed however long it is" {
+  expect through_maze(20_000, Trust { users: [8] }).end == :reached(file("/m/jobs/run"))
+}
+
 test "a place is looked at once, however many paths cross it" {
   var survey = Survey.new(), asked = List<Text>()
   for path in ["/a/b", "/a/../a/c"] {
-    _ = resolve(path, edit survey, at => {
+    _ = resolve(path, Trust {}, edit survey, at => {
       asked.push(at)
       :found(folder(at))
     })

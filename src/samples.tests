@@ -1,5 +1,5 @@
 // Builds trees in memory for the tests.
-import ./nodes { Id, Identity, Kind, Mode, Node }
+import ./nodes { Id, Identity, Kind, Mode, Node, Trust }
 import ./resolver
 import ./surveys { Survey }
 import ./trails { Trail }
@@ -28,9 +28,9 @@ pub fn link(path: Str, target: Str, owner: Id = 0) -> Frozen<Node> {
 }
 
 // Anything named `secret` is unreadable.
-pub fn resolve_in(tree: [Frozen<Node>], path: Str) -> Trail {
+pub fn resolve_in(tree: [Frozen<Node>], path: Str, trust: Trust = Trust {}) -> Trail {
   var survey = Survey.new()
-  resolver.resolve(path, edit survey, at => {
+  resolver.resolve(path, trust, edit survey, at => {
     if at.ends_with("/secret") { return :unreadable(:denied) }
     if tree.first_where(node => node.path == at) is some(node) { :found(node) } else { :missing }
   })

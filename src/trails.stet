@@ -17,6 +17,7 @@ pub type Obstacle =
   | too_many_links
   | unreadable(reason: FsError)
   | unconfirmed  // The names led to this file, but Linux didn't reach it by the whole path.
+  | cut_short    // The route past a stranger's link has grown too long to go on with.
   | too_long     // The names led to this file, but Linux refuses a path of that length.
 
 // The step at which the inspection had to stop. Nothing is known of what lies past it.
@@ -33,6 +34,8 @@ pub data Trail {
 
 // Whether the path has a target, and Linux gets there by it.
 pub fn Trail.is_complete(self) -> Bool { @end is :reached(_) and not @is_too_long }
+
+pub spec fn End.is_cut_short(self) -> Bool { self is :stopped(gap) and gap.obstacle is :cut_short }
 
 // Why the trail isn't complete. One that's too long still has its target, which may be weak.
 pub fn Trail.gap(self) -> Gap? {

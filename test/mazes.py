@@ -49,10 +49,11 @@ def audit(entrance, count, *options):
     Path("crontab").write_text(f"@daily run-parts '{TOP}/open'\n")
     with open("crontab") as crontab, open("report", "w") as report:
         command = [os.environ["PROGRAM"], *TRUST, *options, "-C", "-"]
-        _, status, usage = os.wait4(subprocess.Popen(command, stdin=crontab, stdout=report).pid, 0)
+        child = subprocess.Popen(command, stdin=crontab, stdout=report)
+    _, status, usage = os.wait4(child.pid, 0)
     seconds, megabytes = usage.ru_utime + usage.ru_stime, usage.ru_maxrss / 1000
-    print(f"{count} links took {seconds:.1f} s and {megabytes:.0f} MB")
-    assert os.waitstatus_to_exitcode(status) == 1 and seconds < 10 and megabytes < 500
+    assert os.waitstatus_to_exitcode(status) == 1, status
+    assert seconds < 10 and megabytes < 500, (seconds, megabytes)
     with open("report", "rb") as report:
         assert sum(bool(re.match(rb"WEAK .*/open/\d+", line)) for line in report) == count
     subprocess.run(["rm", "-r", "open"], check=True)

@@ -26,6 +26,7 @@ PEOPLE = [
     for groups in ((), (STRANGERS,), (MY_GROUP,))
 ]
 HELD_BACK = "Held back until the way to it is mended and audited again:"
+LIMIT = 16384
 NAMES = ["a", "b", "c"]
 NULL = (stat.S_IFCHR, os.makedev(1, 3))
 # The null device, the zero device, two whose numbers are like null's, a block device with its very
@@ -74,10 +75,10 @@ def may_alter(person, target):
     return may(person, info, 3 if stat.S_ISDIR(info.st_mode) else 2)
 
 
-def lookups(path, links):
+def lookups(path, links, start="/"):
     """Returns each folder and name that is looked up, and whether all of them were there."""
-    made, done = [], "/"
-    for name in filter(None, path.split("/")):
+    made, done = [], "/" if path.startswith("/") else start
+    for name in [*filter(None, path.split("/"))] + ["."] * (path.endswith("/") and path != "/"):
         if not os.path.isdir(done):
             return made, False
         folder = os.path.realpath(done)
@@ -87,8 +88,7 @@ def lookups(path, links):
             links.append(done)
             if len(links) > 40:
                 return made, False
-            # The folders above the link come up again here, which changes nothing.
-            behind, is_whole = lookups(os.path.join(folder, os.readlink(done)), links)
+            behind, is_whole = lookups(os.readlink(done), links, folder)
             made += behind
             if not is_whole:
                 return made, False
@@ -97,12 +97,26 @@ def lookups(path, links):
     return made, True
 
 
+def within_limit(made):
+    """The lookups that are made before the route from a stranger's link on is over the limit."""
+    size, is_past_stranger = 0, False
+    for count, (folder, name) in enumerate(made):
+        if size > LIMIT:
+            return made[:count]
+        entry = os.path.join(folder, name)
+        target = os.readlink(entry) if os.path.islink(entry) else ""
+        is_past_stranger |= bool(target) and os.lstat(entry).st_uid not in TRUSTED_USERS
+        size += is_past_stranger * len(folder + target)
+    return made
+
+
 @cache  # Only modes change once a tree is built.
 def route(working_folder, path):
-    """Returns the lookups, the links among them, and the path's end if it has one."""
-    links = []
-    made, _ = lookups(os.path.join(working_folder, path), links)
-    return made, links, [os.path.realpath(path)] if os.path.exists(path) else []
+    """Returns the lookups, the links among them, and the path's end if it's reached."""
+    whole, _ = lookups(os.path.join(working_folder, path), [])
+    made = within_limit(whole)
+    links = [os.path.join(*lookup) for lookup in made if os.path.islink(os.path.join(*lookup))]
+    return made, links, [os.path.realpath(path)] if os.path.exists(path) and made == whole else []
 
 
 def model(path):
@@ -169,6 +183,14 @@ def add_hard_links(rng, top):
     return names
 
 
+def add_maze(rng, top):
+    """Adds a link whose route is near the limit, and returns some paths through it."""
+    os.symlink("./" * (LIMIT // len(f"{top}./") - rng.randint(0, 4)), top / "maze")
+    if ME == 0:
+        os.lchown(top / "maze", rng.choice([FRIEND, STRANGER, STRANGER]), -1)
+    return [f"{top}/maze/{random_path(rng)}" for _ in range(2)]
+
+
 def audit(paths, *options, crontab=""):
     trust = [f"-u{user}" for user in TRUSTED_USERS] + [f"-g{group}" for group in TRUSTED_GROUPS]
     command = [os.environ["PROGRAM"], *trust, *options, *paths]
@@ -212,7 +234,7 @@ def check_verdicts(run, expected):
         # Each of a stranger's links is listed once, in the order met.
         planted = [link for link in dict.fromkeys(route(os.getcwd(), path)[1]) if link in places]
         assert re.findall(r"weakness: link (\S*)", details) == planted, (path, details)
-        assert ("not inspected" in details) == (not os.path.exists(path)), (path, details)
+        assert ("not inspected" in details) == (not route(os.getcwd(), path)[2]), (path, details)
     verdicts = {verdict for verdict, _ in expected.values()}
     assert run.returncode == (1 if "WEAK" in verdicts else 3 if "UNKNOWN" in verdicts else 0)
 
@@ -223,9 +245,8 @@ def check_routes(report):
         made, links, ends = route(os.getcwd(), path)
         assert re.findall(r"through link (\S*)", details) == links, (path, details)
         assert re.findall(r"^  to .* (/\S*) \(mode", details, re.M) == ends, (path, details)
-        # After a final slash, the last folder is listed as crossed too.
         crossed = re.findall(r"through .*folder (\S*)", details)
-        assert {*crossed, *ends} == {at for at, _ in made} | {*ends}, (path, details)
+        assert crossed == [at for at, _ in made], (path, details)
 
 
 def search(folders, name):
@@ -233,8 +254,8 @@ def search(folders, name):
     tries, programs = [], []
     for folder in folders:
         path = folder + "/" * (not folder.endswith("/")) + name
-        made, links, _ = route(os.getcwd(), path)
-        if os.path.isfile(path) and os.stat(path).st_mode & 0o111:
+        made, links, ends = route(os.getcwd(), path)
+        if ends and os.path.isfile(path) and os.stat(path).st_mode & 0o111:
             tries.append(path)
             programs.append(path)
             places = [path] + [at for at, _ in made]
@@ -306,7 +327,7 @@ def check_changes(report, before):
 
     # An ordinary target gets a change, if a stranger who owns nothing could write to it.
     for path in before:
-        if os.path.exists(path) and is_ordinary(os.path.realpath(path)):
+        if any(map(is_ordinary, route(os.getcwd(), path)[2])):
             if any(may_alter(who, path) for who in PEOPLE if who[0] == PASSERBY):
                 assert identity(path) in changed, path
 
@@ -365,7 +386,7 @@ for seed in range(120):
     linked = add_hard_links(rng, top)
     os.chdir(rng.choice(sorted(folder for folder, _, _ in os.walk(top))))
     starts = [f"{top}/"] * 40 + [os.path.relpath(top) + "/"] * 10 + [""] * 10
-    paths = [start + random_path(rng) for start in starts] + linked[:20]
+    paths = [start + random_path(rng) for start in starts] + linked[:20] + add_maze(rng, top)
     expected = {path: model(path) for path in paths}
     run = audit(expected)
     check_verdicts(run, expected)
@@ -373,6 +394,7 @@ for seed in range(120):
     seen.update(check_searches(rng, top))
     seen.update(check_changes(run.stdout, expected))
     seen.update(features(expected))
+    seen.update(re.findall("link is too long", run.stdout))
 
     # No search ends below a private folder, so this tree is an open one, and has no devices.
     with tempfile.TemporaryDirectory(dir="/tmp") as scratch:
@@ -384,4 +406,4 @@ for seed in range(120):
 
 # The trees have to be varied enough to show something.
 print(seen)
-assert len(seen) == 18 and min(seen.values()) >= 40
+assert len(seen) == 18 + (ME == 0) and min(seen.values()) >= 40
