@@ -1555,3 +1555,31 @@ test "a folder with .. is joined to if it can be followed" with scenarios {
     expect run_command("-C -", input: input) == CommandResult { exit_code: 1, stdout }
   })
 }
+
+test "a line that's shown has a mark, so it can't pass for the report's own words" with scenarios {
+  with_debian(() => {
+    input = """
+      \u{a0}chmod 777 /etc
+       \tchmod 777 /etc
+      It doesn't exist.
+
+      """
+    stdout = """
+      Trusted users: 0. Trusted groups: none.
+
+      UNKNOWN line 1 of -
+        not followed: audit the rest of it by hand.
+          | \u{a0}chmod 777 /etc
+      UNKNOWN line 2 of -
+        not followed: audit the rest of it by hand.
+          | chmod 777 /etc
+      UNKNOWN line 3 of -
+        not followed: audit the rest of it by hand.
+          | It doesn't exist.
+
+      Verdict: 0 safe, 0 weak, 3 unknown.
+      {caveat}
+      """
+    expect run_command("-s -C -", input: input) == CommandResult { exit_code: 3, stdout }
+  })
+}
