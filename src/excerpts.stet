@@ -35,6 +35,9 @@ pub fn Excerpts.show(self, from: Line) -> Text {
   claim @text_of(from) is some(line) and result == make_printable(line)
   claim is_printable(result), not result.starts_with(" ")
 
+  // No caller gets a crontab's words without a mark in front.
+  claim result.starts_with("| ")
+
   texts = @by_crontab.get(from.crontab) else panic("only a crontab that was read has lines")
   make_printable(texts[from.number - 1])
 }

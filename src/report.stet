@@ -25,6 +25,9 @@ spec fn is_heading(line: [u8]) -> Bool {
 
 spec fn is_command(line: [u8]) -> Bool { line.starts_with("     ") }
 
+// And those that they would take for a crontab's, and not for the report's own words.
+spec fn is_excerpt(line: [u8]) -> Bool { line.starts_with("    | ") }
+
 spec fn headings(report: Lines) -> [[u8]] { report.all.filter(line => is_heading(line)) }
 
 spec fn commands(report: Lines) -> [[u8]] { report.all.filter(line => is_command(line)) }
@@ -72,9 +75,12 @@ spec fn has_headings_of(report: Lines, paths: [Audited], omissions: [Omission]) 
     }
 }
 
-// Adds a line that's neither a heading nor a command.
+// Adds a line of the report's own that's neither a heading nor a command.
 fn add_prose(edit report: Lines, line: Str) {
-  proved require is_printable(line), not is_heading(line), not is_command(line)
+  proved require is_printable(line),
+    not is_heading(line),
+    not is_command(line),
+    not is_excerpt(line)
   claim headings(report) == headings(old report), commands(report) == commands(old report)
   claim report.text == old report.text + line + "\n"
 
@@ -122,7 +128,7 @@ fn writer_power(node: Node) -> Str {
 }
 
 fn explain(weakness: Weakness) -> Text {
-  claim is_printable(result), result.size > 0 and result[0] != ' '
+  claim is_printable(result), result.size > 0 and result[0] is not ' ' | '|'
 
   node = weakness.node
   match weakness.flaw {
@@ -136,7 +142,7 @@ fn explain(weakness: Weakness) -> Text {
 }
 
 fn explain_obstacle(obstacle: Obstacle) -> Text {
-  claim is_printable(result), result.size > 0 and result[0] != ' '
+  claim is_printable(result), result.size > 0 and result[0] is not ' ' | '|'
 
   match obstacle {
     :missing => "It doesn't exist."
@@ -173,6 +179,7 @@ fn add_route(edit report: Lines, audited: Audited, is_verbose: Bool) {
 // Adds the crontab's own line, if lines are being shown.
 fn add_excerpt(edit report: Lines, from: Line, excerpts: Excerpts?) {
   claim headings(report) == headings(old report), commands(report) == commands(old report)
+  claim every line in report.all[(old report).all.size..] { is_excerpt(line) }
 
   if excerpts is some(kept) { add_prose(edit report, "    {kept.show(from)}") }
 }
