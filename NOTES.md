@@ -1,12 +1,7 @@
 # Notes
 
 ## Open questions
-1. Should `-s` show that a line was indented? The ticket asks for its own spacing, but a fifth space is
-   what marks a proposed command, so ` chmod 777 /etc` would forge one (rule 14). For now the blanks
-   at the start of a line are left out, as cron ignores them too.
-2. Should a shown line have a mark in front, such as `> `? For now it has just the ticket's four
-   spaces, so only its place, right under `from line` or `not followed`, tells a malformed line such
-   as `It doesn't exist.` or `chmod 777 /etc` from the report's own advice.
+None.
 
 ## Rules that must always hold
 1. A path is never called safe if modes and owners let someone I don't trust swap or change it.
@@ -27,7 +22,7 @@
     that it led to is safe.
 13. A job never passes if someone untrusted could plant its program on its PATH before the first one
     that modes let everyone run.
-14. No crontab can forge a line of the report.
+14. No crontab can forge a line of the report, and no crontab's line can pass for its own words.
 15. Each line that `-s` shows is the one that the report has just named, as it was when it was
     audited.
 16. `-s` only adds lines: verdicts, changes, totals and exit codes stay the same.

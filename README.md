@@ -146,17 +146,16 @@ under each `from line` of a weak or unknown path:
 
     UNKNOWN /srv/gone
       from line 7 of /etc/crontab
-        0 3 * * * root /srv/gone --all
+        | 0 3 * * * root /srv/gone --all
       not inspected: /srv/gone
         It doesn't exist.
     UNKNOWN line 9 of /etc/crontab
       not followed: audit the rest of it by hand.
-        @daily root nice '/srv/night job' >$LOG
+        | @daily root nice '/srv/night job' >$LOG
 
 It's the whole line as you wrote it, except that leading blanks are left out, any other tab is one
-space, and whatever isn't safe to print is `�`. So it always has four spaces in front, and only a
-proposed command has five. If a script picks the commands out of a report, have it match five ASCII
-spaces and not `\s`, since a shown line may begin with another blank, such as a no-break space.
+space, and whatever isn't safe to print is `�`. It always has four spaces and `| ` in front, and
+none of the report's own lines do.
 The report is built in memory, and repeats a line under each weak or unknown path that it leads to.
 
 ## How sure it is
@@ -214,8 +213,8 @@ can't be proved right, so read them. The scripts in test/ try the program on the
   that an untrusted person could tamper with or that couldn't be examined. That each name gets a
   search, of the right PATH, and that it goes just as far as sh's does, are only tested.
 - `-s` takes each line from the very contents that were audited, by its crontab and number. A line
-  that's shown has no character that's unsafe to print, and doesn't begin with an ASCII space. It can
-  still begin with another blank, such as a no-break space, and so look like a proposed command.
+  that's shown has no character that's unsafe to print, and begins with four spaces and `| `, as
+  none of the report's own lines do.
 
 **Proved, of the report:**
 - Each audited path gets one line that begins SAFE, WEAK or UNKNOWN, with its own verdict. Then each

@@ -32,19 +32,19 @@ pub fn Excerpts.of(jobs: Jobs) -> Excerpts {
 }
 
 pub fn Excerpts.show(self, from: Line) -> Text {
-  claim @text_of(from) is some(line) and result == make_printable(line)
-  claim is_printable(result), not result.starts_with(" ")
+  claim @text_of(from) is some(line) and result == "| " + make_printable(line)
+  claim is_printable(result)
 
   // No caller gets a crontab's words without a mark in front.
   claim result.starts_with("| ")
 
   texts = @by_crontab.get(from.crontab) else panic("only a crontab that was read has lines")
-  make_printable(texts[from.number - 1])
+  "| {make_printable(texts[from.number - 1])}"
 }
 
-// Leading blanks are left out, since a deeper indent is what marks a proposed command.
+// Leading blanks are left out, as cron ignores them too.
 fn make_printable(line: [u8]) -> Text {
-  // No crontab can deepen the indent, break a line, or send the terminal a command.
+  // No crontab can break a line, or send the terminal a command.
   claim is_printable(result), not result.starts_with(" ")
   claim every char in result.chars { not char.is_unsafe_to_print() }
 

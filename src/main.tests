@@ -1089,7 +1089,7 @@ test "-s shows the line under a weak path, but not under a safe one" with scenar
         from line 2 of -
       WEAK /var/mail/job
         from line 2 of -
-          0 3 * * * root sync && /var/mail/job --all
+          | 0 3 * * * root sync && /var/mail/job --all
         weakness: folder /var/mail (mode 2775, owner 0, group 8)
           Anyone in group 8 can add, remove or replace its entries.
         not inspected: /var/mail/job
@@ -1127,13 +1127,13 @@ test "-s shows the whole of each line that's given up, as it was written" with s
         from line 3 of -
       UNKNOWN line 1 of -
         not followed: audit the rest of it by hand.
-          @daily nice '/var/mail/night job'  "café" a\\ b # weekly?
+          | @daily nice '/var/mail/night job'  "café" a\\ b # weekly?
       UNKNOWN line 3 of -
         not followed: audit the rest of it by hand.
-          30 1 * * * /usr/bin/du >/tmp/du-$(date +\\%F) %first%second
+          | 30 1 * * * /usr/bin/du >/tmp/du-$(date +\\%F) %first%second
       UNKNOWN line 4 of -
         not followed: audit the rest of it by hand.
-          0 3 * *
+          | 0 3 * *
 
       Verdict: 3 safe, 0 weak, 3 unknown.
       {caveat}
@@ -1155,12 +1155,12 @@ test "-s shows the line under an unknown path, with a space for each tab" with s
         from line 1 of -
       UNKNOWN /etc/no-such-folder
         from line 1 of -
-          17 * * * * root cd / && run-parts --report /etc/no-such-folder
+          | 17 * * * * root cd / && run-parts --report /etc/no-such-folder
         not inspected: /etc/no-such-folder
           It doesn't exist.
       UNKNOWN line 1 of -
         not followed: audit the rest of it by hand.
-          17 * * * * root cd / && run-parts --report /etc/no-such-folder
+          | 17 * * * * root cd / && run-parts --report /etc/no-such-folder
 
       Verdict: 1 safe, 0 weak, 2 unknown.
       {caveat}
@@ -1183,16 +1183,16 @@ test "-s shows a SHELL setting, and each line that led to a path" with scenarios
 
       WEAK /var/mail/job
         from line 2 of -
-          @reboot root /var/mail/job; /var/mail/job again
+          | @reboot root /var/mail/job; /var/mail/job again
         from line 4 of -
-          5 4 * * sun   mail   sh /var/mail/job
+          | 5 4 * * sun   mail   sh /var/mail/job
         weakness: folder /var/mail (mode 2775, owner 0, group 8)
           Anyone in group 8 can add, remove or replace its entries.
         not inspected: /var/mail/job
           It doesn't exist.
       WEAK /var/local/sh
         from line 1 of -
-          SHELL = "/var/local/sh"
+          | SHELL = "/var/local/sh"
         weakness: folder /var/local (mode 2775, owner 0, group 50)
           Anyone in group 50 can add, remove or replace its entries.
         not inspected: /var/local/sh
@@ -1228,7 +1228,7 @@ test "-s shows the job under a weak try on PATH" with scenarios {
 
       WEAK /var/local/sync
         from line 2 of -
-          @daily sync
+          | @daily sync
         weakness: folder /var/local (mode 2775, owner 0, group 50)
           Anyone in group 50 can add, remove or replace its entries.
         not inspected: /var/local/sync
@@ -1303,10 +1303,10 @@ test "-s takes each line from its own crontab, and none from a weak one" with sc
     scenarios.write_file("/etc/cron.d/weak", "@daily root /gone secret\n")
     file_details.chmod("/etc/cron.d/weak", 0o666)
     result = run_command("-s -c /etc/cron.d -C -", input: "@daily /gone d")
-    expect line_under(result, "  from line 1 of /etc/cron.d/a") == "    @daily root /gone a"
-    expect line_under(result, "  from line 1 of /etc/cron.d/b") == "    @daily root /gone b"
-    expect line_under(result, "  from line 4 of /etc/cron.d/b") == "    @daily root /gone c"
-    expect line_under(result, "  from line 1 of -") == "    @daily /gone d"
+    expect line_under(result, "  from line 1 of /etc/cron.d/a") == "    | @daily root /gone a"
+    expect line_under(result, "  from line 1 of /etc/cron.d/b") == "    | @daily root /gone b"
+    expect line_under(result, "  from line 4 of /etc/cron.d/b") == "    | @daily root /gone c"
+    expect line_under(result, "  from line 1 of -") == "    | @daily /gone d"
     expect not result.stdout.contains("secret")
   })
 }
@@ -1314,8 +1314,8 @@ test "-s takes each line from its own crontab, and none from a weak one" with sc
 test "a line that's shown can't pass for a command or a heading" with scenarios {
   with_debian(() => {
     result = run_command("-s -C -", input: "{each(" ", "\t", " \t ")}chmod 777 /\n\rSAFE /a\r\n")
-    expect line_under(result, "UNKNOWN line 1 ", 2) == "    chmod 777 /"
-    expect line_under(result, "UNKNOWN line 2 ", 2) == "    �SAFE /a�"
+    expect line_under(result, "UNKNOWN line 1 ", 2) == "    | chmod 777 /"
+    expect line_under(result, "UNKNOWN line 2 ", 2) == "    | �SAFE /a�"
   })
 }
 

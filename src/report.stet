@@ -181,7 +181,7 @@ fn add_excerpt(edit report: Lines, from: Line, excerpts: Excerpts?) {
   claim headings(report) == headings(old report), commands(report) == commands(old report)
   claim every line in report.all[(old report).all.size..] { is_excerpt(line) }
 
-  if excerpts is some(kept) { add_prose(edit report, "    {kept.show(from)}") }
+  if excerpts is some(kept) { report.add("    {kept.show(from)}") }
 }
 
 fn add_origins(edit report: Lines, origins: Set<Line>, verdict: Verdict, excerpts: Excerpts?) {

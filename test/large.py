@@ -42,13 +42,13 @@ report = audit(jobs, option="-C")
 assert "Verdict: 1 safe, 100000 weak, 100000 unknown." in report
 assert report.count("  from line ") == 200000
 report = audit(jobs, option="-sC")
-assert [line[4:] for line in report.splitlines() if line.startswith("    @")] == jobs + jobs
+assert [line[6:] for line in report.splitlines() if line.startswith("    | ")] == jobs + jobs
 job = " && ".join([f"@daily cd '{top}'", *paths, *(f"true {path}" for path in paths)])
 assert "Verdict: 0 safe, 100000 weak, 0 unknown." in audit([job], option="-C")
 
 # A line is shown whole, however long it is.
 job = f"@daily '{top}/{paths[0]}' $given_up %" + "é \\ " * 2_000_000
-assert audit([job], option="-sC").splitlines().count(f"    {job}") == 2
+assert audit([job], option="-sC").splitlines().count(f"    | {job}") == 2
 
 # Forty links, each of which goes in and out of as many loose folders of its own as it can name.
 names = ["".join(pair) for pair in itertools.product(string.ascii_lowercase, repeat=2)]

@@ -18,6 +18,7 @@ ATTACKS = [
     "é\u0085\u2028\u2029\u202e",
     "\U0010feff",  # This is how the program keeps the byte 0xff.
     "{a,b}",
+    "\u00a0\u2002\u200b chmod 777 /",
 ]
 NAMES = [b"x" + bytes([byte]) for byte in range(1, 256) if byte != ord("/")]
 NAMES += [attack.replace("/", "|").encode() for attack in ATTACKS]
@@ -134,7 +135,7 @@ def check_shown(crontab):
         else:
             continue
         text = lines[int(number) - 1].decode(errors="replace").replace("\t", " ").lstrip(" ")
-        expected.append("    " + re.sub("[\0-\x1f\x7f-\x9f\u2028-\u202e\U0010feff]", "\ufffd", text))
+        expected.append("    | " + re.sub("[\0-\x1f\x7f-\x9f\u2028-\u202e\U0010feff]", "\ufffd", text))
     assert shown.stdout.decode().split("\n") == expected
     assert [line for line in expected if line.startswith("     ")] == [
         f"     chmod go-w {shlex.quote(TOP.decode() + '/plain/0/x')}"
