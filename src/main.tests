@@ -1583,3 +1583,10 @@ test "a line that's shown has a mark, so it can't pass for the report's own word
     expect run_command("-s -C -", input: input) == CommandResult { exit_code: 3, stdout }
   })
 }
+
+test "a here-document's delimiter isn't taken for the program or script" with scenarios {
+  with_debian(() => {
+    expect led_to("<<- true du", "PATH=/tmp:/bin") == "/tmp/du /bin/du"
+    expect led_to("sh <<- /srv/jobs/backup /tmp/job") == "/usr/bin/sh /tmp/job"
+  })
+}
