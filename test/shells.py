@@ -171,3 +171,17 @@ for search_path in (f".:{PATH}", f":{PATH}"):
                 programs = ran(shell, job, search_path)
                 assert programs <= found, (shell, job, programs, found)
 assert followed >= 40, followed
+
+# Each of sh's redirections takes one word with it, wherever it stands and however it's spaced.
+words = {"<<": "true", "<<-": "true", "<&": "0", ">&": "2"}
+words |= dict.fromkeys(["<", ">", ">>", ">|", "<>"], "/dev/null")
+jobs = [
+    job % f"{number}{operator}{blank}{word}"
+    for operator, word in words.items()
+    for number in ("", "3")
+    for blank in ("", " ")
+    for job in ("%s a", f"sh %s {TOP}/work/b", "a %s; b")
+]
+for job, found in zip(jobs, audit(jobs)):
+    for shell in SHELLS:
+        assert found and ran(shell, job) == found - {os.path.realpath("/bin/sh")}, (shell, job, found)
