@@ -99,7 +99,7 @@ fn Reader.read_word(edit self) -> Word {
   Word { text: system.decode_file_name(text), is_pattern }
 }
 
-const redirections: [Str] = [">>", ">&", ">|", ">", "<<", "<&", "<>", "<"]
+const redirections: [Str] = [">>", ">&", ">|", ">", "<<-", "<<", "<&", "<>", "<"]
 
 // Skips a redirection and its word, if one comes next.
 fn Reader.skip_redirection(edit self) -> Bool {
