@@ -203,7 +203,7 @@ pub data Finding { verdict: Verdict, weaknesses: List<Weakness> }
 
 pub fn judge(trail: Trail, trust: Trust) -> Finding {
   // A path with an uninspected step is never called safe.
-  claim if result.verdict == :safe { trail.is_complete() }
+  claim if result.verdict == :safe { trail.end is :reached(_) and not trail.is_too_long }
 
   // If any stranger could tamper with any step, the path is called weak.
   claim every person: Person {
