@@ -22,7 +22,7 @@ None.
     that it led to is safe.
 13. A job never passes if someone untrusted could plant its program on its PATH before the first one
     that modes let everyone run.
-14. No crontab can forge a line of the report, and no crontab's line can pass for its own words.
+14. No crontab can forge a line of the report, or have a line pass for the report's own words.
 15. Each line that `-s` shows is the one that the report has just named, as it was when it was
     audited.
 16. `-s` only adds lines: verdicts, changes, totals and exit codes stay the same.

@@ -60,7 +60,7 @@ So that a maze of links can't use up the audit's memory, **a route has a limit o
 the first link that someone untrusted owns. Each step from there on counts the full path of the folder
 that it crosses, and the target of any link that it finds. Once they add up to more, the next step is
 reported as not inspected. The path is weak by then, but may have more weaknesses further on. A route
-with no such link is followed to its end.
+with no such link is followed to its end. With `-v`, every step up to the limit is printed too.
 
 Put `--` before a pattern such as `*`, or write `./*`. Otherwise a file that a stranger has named
 `-h` or `-u1000` is taken for an option.
@@ -130,8 +130,8 @@ guesses. It keeps what it has found, and gives up the line at:
 
 With `-c`, a job is given up, and nothing from it is audited, if its user has a slash or it has no
 command at all, not even `true`. That's how a user's crontab often looks when it's given to `-c`. But
-**a crontab of the wrong kind can still pass:** `-c` takes `@daily nice /srv/job` for a job of the
-user `nice`, and `-C` takes a system job's user for its program.
+**a crontab of the wrong kind can still pass:** `-c` takes `@daily backup /home` for a job of the
+user `backup`, and never looks for that program. `-C` takes a system job's user for its program.
 
 **These aren't audited, so a job can pass in spite of them:** other programs' arguments, even if
 they're run, as by `setsid /tmp/job`; `#!` lines, and whatever a script goes on to read or run; the
@@ -155,8 +155,8 @@ under each `from line` of a weak or unknown path:
 
 It's the whole line as you wrote it, except that leading blanks are left out, any other tab is one
 space, and whatever isn't safe to print is `�`. It always has four spaces and `| ` in front, and
-none of the report's own lines do.
-The report is built in memory, and repeats a line under each weak or unknown path that it leads to.
+none of the report's own lines do. The report is built in memory, and repeats a line under each weak or
+unknown path that it leads to.
 
 ## How sure it is
 
@@ -203,7 +203,8 @@ can't be proved right, so read them. The scripts in test/ try the program on the
 - Each crontab that the audit comes to is either read or recorded as not read. A file is only read if
   it was judged a safe, ordinary one.
 - Every line but a blank one or a comment is either given up, or followed as a setting or a job.
-  Telling a setting from a job, and splitting a job into its fields and commands, are only tested.
+  Telling a setting from a job, splitting a job into its fields and commands, and noticing one of the
+  wrong kind are only tested.
 - Following a line records a SHELL setting's value, or each command's program and its script or
   `run-parts` folder. Telling which kind of program a word names, which commands to skip, and which
   folder a relative path is in are only tested.
@@ -211,7 +212,8 @@ can't be proved right, so read them. The scripts in test/ try the program on the
   an ordinary file with an execute bit, and has either tried every folder or come to a program that
   modes let everyone run, by a path of at most 4,095 bytes. It records each such file, and each try
   that an untrusted person could tamper with or that couldn't be examined. That each name gets a
-  search, of the right PATH, and that it goes just as far as sh's does, are only tested.
+  search, of the right PATH, that it goes no further than it has to, and that it allows for the
+  second slash that dash puts after a folder's final one, are only tested.
 - `-s` takes each line from the very contents that were audited, by its crontab and number. A line
   that's shown has no character that's unsafe to print, and begins with four spaces and `| `, as
   none of the report's own lines do.
@@ -248,8 +250,8 @@ test/model.py compares audits of random trees on the real disk with an independe
 each proposed command. Its trees have links of both kinds, devices, pipes and sockets, and its paths
 may be relative or end in a slash. test/names.py has bash and sh read commands for names with every
 possible byte. test/growth.py checks that a step costs no more on a long route, and test/mazes.py that
-2,000 links into a maze take less than 10 seconds and 500 MB. Automounts, and a mount over the working
-folder, are only tested on a simulated disk.
+2,000 links into either of two mazes take less than 10 seconds and 500 MB. Automounts, and a mount over
+the working folder, are only tested on a simulated disk.
 
 **Also only tested, of crontabs:**
 - That files are read correctly, and that a crontab is left unread, or a line given up, only if it
@@ -261,7 +263,8 @@ folder, are only tested on a simulated disk.
 
 test/shells.py has dash and bash run random jobs, and compares what they ran with what was found.
 test/model.py searches random PATHs in its trees. test/names.py gives crontabs hostile names and
-contents, and tries `-s` on lines with every possible byte. No test runs a real cron.
+contents, and tries `-s` on lines with every possible byte. No test runs a real cron, or a job as
+another user.
 
 **Checked on every run:** a path isn't safe unless Linux, given the whole path as you spelled it,
 reaches the same file. A relative one isn't safe unless the working folder's name still leads to it.

@@ -1,5 +1,8 @@
 # Reviews
 
+Since these were written, bugs 1 to 4 have been fixed, and gaps 1 and 6 closed. So has gap 3, apart from
+a program that fails to start.
+
 ## 2027-01-07, of d877e0d
 
 Tried, on the built program, as root: odd options; working folders with odd names, and a deleted one;
