@@ -35,24 +35,27 @@ pub fn Audited.of(path: Str, take trail: Trail, trust: Trust) -> Audited {
   Audited { path, trail, finding, trust: proof_only(trust) }
 }
 
-pub fn Audited.is_folder(self) -> Bool { @trail.end is :reached(target) and target.kind is :folder }
-
-// Whether it leads to an ordinary file.
-pub fn Audited.is_file(self) -> Bool { @trail.end is :reached(target) and target.kind is :file }
-
-// Whether it leads to an ordinary file with an execute bit.
-pub fn Audited.is_program(self) -> Bool {
-  @trail.end is :reached(target) and target.kind is :file and (target.mode & 0o111) != 0
+pub fn Audited.is_folder(self) -> Bool {
+  @trail.target() is some(target) and target.kind is :folder
 }
 
-// Whether it leads to a program that modes let everyone reach and run.
+// Whether it leads to an ordinary file.
+pub fn Audited.is_file(self) -> Bool { @trail.target() is some(target) and target.kind is :file }
+
+// Whether it leads to an ordinary file with an execute bit. A path that's too long counts, since a
+// search of PATH has to audit whatever might run.
+pub fn Audited.is_program(self) -> Bool {
+  @trail.target() is some(target) and target.kind is :file and (target.mode & 0o111) != 0
+}
+
+// Whether it leads to a program that modes let everyone reach and run. A path that's too long
+// doesn't count, since a shell fails to run it, and goes on along its PATH.
 pub fn Audited.runs_for_everyone(self) -> Bool {
   claim if result {
     @trail.is_complete() and every person: Person { can_run(person, @trail) }
   }
 
-  @trail.is_complete()
-    and @trail.end is :reached(target)
+  @trail.end is :reached(target)
     and target.kind is :file
     and target.has_every_execute_bit()
     and @trail.crossings.all(crossing => crossing.folder.has_every_execute_bit())

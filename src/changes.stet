@@ -9,7 +9,7 @@ import ./permissions {
   is_stranger,
 }
 import ./quoting { quote }
-import ./resolution { parent }
+import ./resolution { parent, target_of }
 import ./resolver { has_known_way_in, is_unbroken }
 import ./shell { takes_bits }
 import ./trails { Crossing, Trail }

@@ -74,7 +74,7 @@ pub spec fn Jobs.text_of(self, from: Line) -> [u8]? {
 }
 
 spec fn ends_at_program(trail: Trail) -> Bool {
-  trail.end is :reached(target) and target.kind is :file and (target.mode & 0o111) != 0
+  target_of(trail.end) is some(target) and target.kind is :file and (target.mode & 0o111) != 0
 }
 
 // Whether all that's there was seen, and no stranger could put a program there.

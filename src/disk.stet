@@ -5,7 +5,7 @@ import system
 import unix
 import ./nodes { Identity, Kind, Mode, Node, Trust }
 import ./permissions { has_strangers_link }
-import ./resolution { keeps_to, linux_accepts, linux_route }
+import ./resolution { keeps_to, linux_accepts, linux_route, target_of }
 import ./resolver
 import ./surveys { Sight, Survey }
 import ./trails { Gap, Trail }
@@ -118,11 +118,11 @@ pub fn Inspector.trace(edit self, path: Str, trust: Trust) -> Trail {
       }
   }
 
-  // A trail that reaches its target is complete unless Linux refuses the path's length.
-  claim if result.end is :reached(_) { result.is_complete() == linux_accepts(path) }
+  // A trail that has a target is complete unless Linux refuses the path's length.
+  claim if target_of(result.end) is not none { result.is_complete() == linux_accepts(path) }
 
   // No trail is complete unless Linux, given the whole path, reached the same file.
-  claim if result.is_complete() and result.end is :reached(target) {
+  claim if result.end is :reached(target) {
     any destination(asked) returned found { asked == path and found == target.identity }
   }
 
@@ -154,9 +154,12 @@ pub fn Inspector.trace(edit self, path: Str, trust: Trust) -> Trail {
 
   // This comes first, since it mounts an automounted target, and Linux's own answer doesn't.
   trail = resolver.resolve(absolute, trust, edit @survey, look)
-  if is_too_long(path) { return Trail { ..trail, is_too_long: true } }
 
-  // Linux would go through the whole of a maze that the trail stopped short of.
-  if trail.end is :stopped(_) { return trail }
+  // Linux isn't asked about a trail that stopped, since it would go through the whole of a maze.
+  :reached(target) = trail.end else return trail
+  if is_too_long(path) {
+    return Trail { crossings: trail.crossings, end: :too_long(target) }
+  }
+
   confirm(trail, if is_start_confirmed { destination(path) } else { none })
 }

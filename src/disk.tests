@@ -9,10 +9,6 @@ fn make_job() {
   file_details.make_symlink("jobs/run", "/here/link")
 }
 
-fn gap_of(trail: Trail) -> Gap? {
-  if trail.end is :stopped(gap) { gap } else { none }
-}
-
 test "modes, owners and links are read from the disk" {
   make_job()
   file_details.chmod("/here/jobs", 0o1775)
@@ -29,34 +25,44 @@ test "a character device's numbers are read from the disk" {
   var inspector = Inspector.new()
   expect inspector.trace("/dev/null", Trust {}).end is :reached(target)
     and target.kind == :device(1, 3)
-  expect gap_of(inspector.trace("/dev/null/", Trust {}))
-    == Gap { path: "/dev/null", obstacle: :not_folder }
+  expect inspector.trace("/dev/null/", Trust {}).end
+    == :stopped(Gap { path: "/dev/null", obstacle: :not_folder })
+}
+
+test "a path that's too long keeps its target, unless it stops before that" {
+  make_job()
+  var inspector = Inspector.new()
+  start = "/.".repeat(2048)
+  expect inspector.trace("{start}/here/link", Trust {}).end is :too_long(target)
+    and target.path == "/here/jobs/run"
+  expect inspector.trace("{start}/here/gone", Trust {}).end
+    == :stopped(Gap { path: "/here/gone", obstacle: :missing })
 }
 
 test "a folder that can't be searched leaves a gap" {
   make_job()
   file_details.chmod("/here/jobs", 0o600)
   var inspector = Inspector.new()
-  expect gap_of(inspector.trace("link", Trust {}))
-    == Gap { path: "/here/jobs/run", obstacle: :unreadable(:denied) }
+  expect inspector.trace("link", Trust {}).end
+    == :stopped(Gap { path: "/here/jobs/run", obstacle: :unreadable(:denied) })
 }
 
 test "a link that can't be read leaves a gap" {
   make_job()
   FileInfo.read_link_in.answer_next(:failed(:denied))
   var inspector = Inspector.new()
-  expect gap_of(inspector.trace("link", Trust {}))
-    == Gap { path: "/here/link", obstacle: :unreadable(:denied) }
+  expect inspector.trace("link", Trust {}).end
+    == :stopped(Gap { path: "/here/link", obstacle: :unreadable(:denied) })
 }
 
 test "a link that's swapped during the audit leaves a gap" {
   make_job()
   var inspector = Inspector.new()
-  expect gap_of(inspector.trace("link", Trust {})) is none
+  expect inspector.trace("link", Trust {}).is_complete()
   io.remove("/here/link")
   file_details.make_symlink("jobs", "/here/link")
-  expect gap_of(inspector.trace("link", Trust {}))
-    == Gap { path: "/here/jobs/run", obstacle: :unconfirmed }
+  expect inspector.trace("link", Trust {}).end
+    == :stopped(Gap { path: "/here/jobs/run", obstacle: :unconfirmed })
 }
 
 test "a relative path isn't reached if the working folder's name leads to another folder" {
@@ -68,7 +74,8 @@ test "a relative path isn't reached if the working folder's name leads to anothe
   // Linux still gives a folder's old name after something else has been mounted there.
   Disk.real_path.answer_next(:ok("/cover"))
   var inspector = Inspector.new()
-  expect gap_of(inspector.trace(each("jobs/run", "link"), Trust {}))?.obstacle == :unconfirmed
+  expect inspector.trace(each("jobs/run", "link"), Trust {}).end is :stopped(gap)
+    and gap.obstacle == :unconfirmed
 }
 
 test "files on two disks are told apart, even with the same inode number" {
@@ -169,7 +176,7 @@ test "a folder that can't be mounted leaves a gap" {
   FileInfo.stat.answer_next(:ok(root))
   FileInfo.stat.answer_next(:failed(reason))
   var inspector = Inspector.new()
-  expect gap_of(inspector.trace("/", Trust {})) == Gap { path: "/", obstacle }
+  expect inspector.trace("/", Trust {}).end == :stopped(Gap { path: "/", obstacle })
 }
 
 test "a folder that's swapped for a link as it's entered doesn't pass for the link's target" {

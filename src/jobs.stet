@@ -8,7 +8,7 @@ import ./disk { Inspector }
 import ./nodes { Trust }
 import ./permissions { Person, can_run, can_tamper, is_stranger }
 import ./programs
-import ./resolution { linux_accepts }
+import ./resolution { linux_accepts, target_of }
 import ./trails { Trail }
 
 // `crontab` is spelled as it was given, and the first line is 1.
@@ -107,7 +107,7 @@ fn contents_of(crontab: Audited) -> List<u8>? {
 // Whether a search can pass this try by: no program is there, and no stranger could put one there.
 fn is_ruled_out(tried: Audited) -> Bool {
   is_examined = match tried.trail.end {
-    :reached(_) => true
+    :reached(_) | :too_long(_) => true
     :stopped(gap) => gap.obstacle is :missing | :not_folder
   }
 

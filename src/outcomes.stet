@@ -26,7 +26,7 @@ spec fn can_still_tamper(person: Person, trail: Trail, changes: [Change]) -> Boo
     can_swap(person, Crossing { ..crossing, folder: Frozen.of(changed(crossing.folder, changes)) })
   })
     or (any crossing in trail.crossings { can_steer(person, crossing) })
-    or (trail.end is :reached(target) and can_alter(person, changed(target, changes)))
+    or (target_of(trail.end) is some(target) and can_alter(person, changed(target, changes)))
 }
 
 // Whether the change is for this place, and leaves no stranger but its owner able to write there.
@@ -151,7 +151,7 @@ pub proof fn sound_way_has_sound_name(trail: Trail, place: Frozen<Node>, trust: 
     way_in_has_every_step(trail, at, crossing.folder)
   }
 
-  if trail.end == :reached(place) and trail.crossings.size > 0 {
+  if target_of(trail.end) == place and trail.crossings.size > 0 {
     // The way to the target is the whole trail.
     way_in_has_every_step(trail, trail.crossings.size, place)
   }

@@ -1,6 +1,7 @@
 // Linux's permission rules, from the side of someone who wants to swap a script. Only claims use
 // them, and they share no code with the audit that they check.
 import ./nodes { Id, Node, Trust }
+import ./resolution { target_of }
 import ./trails { Crossing, Trail }
 
 pub data Person { user: Id, groups: List<Id> }
@@ -59,12 +60,12 @@ pub spec fn can_tamper_at(person: Person, place: Frozen<Node>, trail: Trail) -> 
     or (any crossing in trail.crossings {
       crossing.lookup == :found(place) and can_steer(person, crossing)
     })
-    or (trail.end == :reached(place) and can_alter(person, place))
+    or (target_of(trail.end) == place and can_alter(person, place))
 }
 
 pub spec fn can_tamper(person: Person, trail: Trail) -> Bool {
   (any crossing in trail.crossings { can_swap(person, crossing) or can_steer(person, crossing) })
-    or (trail.end is :reached(target) and can_alter(person, target))
+    or (target_of(trail.end) is some(target) and can_alter(person, target))
 }
 
 // Whether they can run a file, or look up a name in a folder, without changing its mode first.
@@ -103,5 +104,5 @@ pub spec fn are_sound(crossings: [Crossing], trust: Trust) -> Bool {
 pub spec fn has_sound_way(trail: Trail, place: Frozen<Node>, trust: Trust) -> Bool {
   (any at, crossing in trail.crossings {
     crossing.folder == place and are_sound(trail.crossings[..at], trust)
-  }) or (trail.end == :reached(place) and are_sound(trail.crossings, trust))
+  }) or (target_of(trail.end) == place and are_sound(trail.crossings, trust))
 }

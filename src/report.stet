@@ -8,7 +8,7 @@ import ./lines { Lines, is_printable }
 import ./nodes { Id, Mode, Node, Trust, Writers }
 import ./quoting { quote }
 import ./shell { spells, takes_bits }
-import ./trails { Obstacle }
+import ./trails { Obstacle, Trail }
 import ./weaknesses { Verdict, Weakness }
 
 const rests_on = "This verdict rests on modes and owners alone, as they were during the audit."
@@ -152,10 +152,11 @@ fn explain_obstacle(obstacle: Obstacle) -> Text {
     :unconfirmed => "The names lead here, but Linux didn't. The path may have changed meanwhile."
     :cut_short =>
       "The route past an untrusted user's link is too long, so the audit didn't follow it further."
-    :too_long =>
-      "The names lead here, but the path is longer than the 4,095 bytes that Linux accepts."
   }
 }
+
+const too_long_reason =
+  "The names lead here, but the path is longer than the 4,095 bytes that Linux accepts."
 
 // The links that were followed. If `is_verbose`, the folders that were crossed and the target too.
 fn add_route(edit report: Lines, audited: Audited, is_verbose: Bool) {
@@ -171,9 +172,24 @@ fn add_route(edit report: Lines, audited: Audited, is_verbose: Bool) {
     }
   }
 
-  if is_verbose and audited.trail.end is :reached(target) {
+  if is_verbose and audited.trail.target() is some(target) {
     add_prose(edit report, "  to {describe(target)}")
   }
+}
+
+// Says where and why the trail falls short, if it does.
+fn add_ending(edit report: Lines, trail: Trail) {
+  claim headings(report) == headings(old report), commands(report) == commands(old report)
+  claim (report.text.size == (old report).text.size) == trail.is_complete()
+
+  (path, reason): (Str, Text) = match trail.end {
+    :reached(_) => return
+    :too_long(target) => (target.path, too_long_reason)
+    :stopped(gap) => (gap.path, explain_obstacle(gap.obstacle))
+  }
+
+  add_prose(edit report, "  not inspected: {quote(path)}")
+  add_prose(edit report, "    {reason}")
 }
 
 // Adds the crontab's own line, if lines are being shown.
@@ -222,10 +238,7 @@ fn add_path(
     add_prose(edit report, "    {explain(weakness)}")
   }
 
-  if audited.trail.gap() is some(gap) {
-    add_prose(edit report, "  not inspected: {quote(gap.path)}")
-    add_prose(edit report, "    {explain_obstacle(gap.obstacle)}")
-  }
+  add_ending(edit report, audited.trail)
 }
 
 fn add_omission(edit report: Lines, omission: Omission, excerpts: Excerpts?) {

@@ -106,7 +106,7 @@ pub spec fn step_of(crossing: Crossing) -> Step {
 pub spec fn steps_of(crossings: [Crossing]) -> [Step] { crossings.map(each => step_of(each)) }
 
 pub spec fn target_of(end: End) -> Frozen<Node>? {
-  if end is :reached(target) { target } else { none }
+  if end is :reached(target) | :too_long(target) { target } else { none }
 }
 
 // Whether the trail has just the route's steps, and has no target but the route's. One that's cut
@@ -114,5 +114,5 @@ pub spec fn target_of(end: End) -> Frozen<Node>? {
 pub spec fn keeps_to(trail: Trail, route: Route) -> Bool {
   if trail.end.is_cut_short() { return steps_of(trail.crossings).is_prefix_of(route.steps) }
   steps_of(trail.crossings) == route.steps
-    and if trail.end is :reached(target) { route.target == target }
+    and if target_of(trail.end) is some(target) { route.target == target }
 }

@@ -82,7 +82,7 @@ fn Walk.step(edit self, edit survey: Survey, look: fn(Str) -> Sight) -> End? {
   proved require @is_on(survey)
   claim @is_on(survey), survey.includes(old survey)
   claim (old @crossings).is_prefix_of(@crossings)
-  claim if result is some(end) { not end.is_cut_short() }
+  claim if result is some(end) { not end.is_cut_short() and end is not :too_long(_) }
   claim every added in @crossings[(old @crossings).size..] {
     added.folder == (old self).folder() and (was_inspected(added) or result is some(:stopped(_)))
   }
@@ -160,13 +160,15 @@ spec fn finds_in_own_folder(crossing: Crossing) -> Bool {
 // Whether the trail starts at the root, and comes to no place before finding it in its own folder.
 pub spec fn is_unbroken(trail: Trail) -> Bool {
   first = trail.crossings.first()
-    else return if trail.end is :reached(target) { target.path == "/" }
+    else return if target_of(trail.end) is some(target) { target.path == "/" }
   first.folder.path == "/"
     and (every crossing in trail.crossings { finds_in_own_folder(crossing) })
     and (every at, crossing in trail.crossings {
       has_known_way_in(crossing.folder, first.folder, trail.crossings[..at])
     })
-    and if trail.end is :reached(target) { has_known_way_in(target, first.folder, trail.crossings) }
+    and if target_of(trail.end) is some(target) {
+      has_known_way_in(target, first.folder, trail.crossings)
+    }
 }
 
 // What a step adds to the length of a route, which is none until it comes to a stranger's link.
@@ -198,7 +200,7 @@ pub fn resolve(path: Str, trust: Trust, edit survey: Survey, look: fn(Str) -> Si
     }
   }
 
-  claim survey.includes(old survey), not result.is_too_long
+  claim survey.includes(old survey), result.end is not :too_long(_)
 
   // A trail only reaches its target if every lookup succeeded.
   claim if result.end is :reached(_) {

@@ -18,32 +18,27 @@ pub type Obstacle =
   | unreadable(reason: FsError)
   | unconfirmed  // The names led to this file, but Linux didn't reach it by the whole path.
   | cut_short    // The route past a stranger's link has grown too long to go on with.
-  | too_long     // The names led to this file, but Linux refuses a path of that length.
 
 // The step at which the inspection had to stop. Nothing is known of what lies past it.
 pub data Gap { path: Text, obstacle: Obstacle }
 
-pub type End = reached(Frozen<Node>) | stopped(Gap)
+pub type End =
+  | reached(Frozen<Node>)
+  | too_long(Frozen<Node>)  // The names lead to this target, but Linux refuses so long a path.
+  | stopped(Gap)
 
 // There's a crossing for each name that was looked up, in order.
-pub data Trail {
-  crossings: List<Crossing>,
-  end: End,
-  is_too_long: Bool = false,  // Linux refuses the path as it's spelled, wherever its names lead.
-}
+pub data Trail { crossings: List<Crossing>, end: End }
 
-// Whether the path has a target, and Linux gets there by it.
-pub fn Trail.is_complete(self) -> Bool { @end is :reached(_) and not @is_too_long }
-
-pub spec fn End.is_cut_short(self) -> Bool { self is :stopped(gap) and gap.obstacle is :cut_short }
-
-// Why the trail isn't complete. One that's too long still has its target, which may be weak.
-pub fn Trail.gap(self) -> Gap? {
-  claim (result is none) == @is_complete()
-
+// What the path's names lead to. One that's too long has a target too, which may make it weak.
+pub fn Trail.target(self) -> Frozen<Node>? {
   match @end {
-    :stopped(gap) => gap
-    :reached(target) if @is_too_long => Gap { path: target.path, obstacle: :too_long }
-    :reached(_) => none
+    :reached(target) | :too_long(target) => target
+    :stopped(_) => none
   }
 }
+
+// Whether Linux gets to a target by this path. No other path is safe, or sure to run a program.
+pub fn Trail.is_complete(self) -> Bool { @end is :reached(_) }
+
+pub spec fn End.is_cut_short(self) -> Bool { self is :stopped(gap) and gap.obstacle is :cut_short }

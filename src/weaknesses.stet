@@ -6,6 +6,7 @@ import ./permissions {
   Person, are_sound, can_alter, can_steer, can_swap, can_tamper, can_tamper_at, can_write,
   has_sound_way, is_stranger,
 }
+import ./resolution { target_of }
 import ./trails { Crossing, Trail }
 
 pub type Flaw =
@@ -92,7 +93,7 @@ pub spec fn are_weaknesses_of(found: [Weakness], trail: Trail, trust: Trust) -> 
   every weakness: Weakness {
     found.has(weakness)
       == (is_on_the_way(weakness, trail.crossings, trust)
-        or (trail.end is :reached(target)
+        or (target_of(trail.end) is some(target)
           and is_weakness_of(weakness, target, target_flaw(target, trust), trust)))
   }
 }
@@ -118,7 +119,9 @@ pub fn find(trail: Trail, trust: Trust) -> List<Weakness> {
   }
 
   claim every person: Person {
-    if is_stranger(person, trust) and trail.end is :reached(target) and can_alter(person, target) {
+    if is_stranger(person, trust)
+        and target_of(trail.end) is some(target)
+        and can_alter(person, target) {
       lists(result, target)
     }
   }
@@ -152,7 +155,7 @@ pub fn find(trail: Trail, trust: Trust) -> List<Weakness> {
     if link_weakness(crossing, trust) is some(weakness) { found.put(weakness) }
   }
 
-  if trail.end is :reached(target) {
+  if trail.target() is some(target) {
     add_weaknesses(edit found, target, target_flaw(target, trust), trust)
   }
 
@@ -196,14 +199,14 @@ pub fn last_sound_place(trail: Trail, trust: Trust) -> Frozen<Node>? {
     if has_weakness(crossing, trust) { return crossing.folder }
   }
 
-  if trail.end is :reached(target) { target } else { none }
+  trail.target()
 }
 
 pub data Finding { verdict: Verdict, weaknesses: List<Weakness> }
 
 pub fn judge(trail: Trail, trust: Trust) -> Finding {
   // A path with an uninspected step is never called safe.
-  claim if result.verdict == :safe { trail.end is :reached(_) and not trail.is_too_long }
+  claim if result.verdict == :safe { trail.end is :reached(_) }
 
   // If any stranger could tamper with any step, the path is called weak.
   claim every person: Person {

@@ -25,7 +25,7 @@ pub proof fn is_listed(
       }
     }
 
-    prove if trail.end == :reached(place) and can_alter(person, place) {
+    prove if target_of(trail.end) == place and can_alter(person, place) {
       target_flaw(place, trust) is some(flaw) and found.has(Weakness { node: place, flaw })
     }
   }
