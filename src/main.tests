@@ -10,6 +10,17 @@ const caveat = """
 
   """
 
+// A run that prints `body` between the opening and closing lines that every report has.
+fn whole_report(
+  body: Str,
+  exit_code: Int = 0,
+  users: Str = "0",
+  groups: Str = "none",
+) -> CommandResult {
+  stdout = "Trusted users: {users}. Trusted groups: {groups}.\n\n{body}\n{caveat}"
+  CommandResult { exit_code, stdout }
+}
+
 // Runs a test on a machine where root owns two scripts, and a link to one of them.
 fn with_jobs(scene: fn()) {
   files: [(Str, [u8])] = [("/srv/jobs/backup", ""), ("/srv/jobs/rotate", ""), ("/etc/motd", "")]
@@ -21,25 +32,20 @@ fn with_jobs(scene: fn()) {
 
 test "a well-protected path is safe, and the verdict says what it rests on" with scenarios {
   with_jobs(() => {
-    stdout = """
-      Trusted users: 0, 5, 7. Trusted groups: 70.
-
+    body = """
       SAFE /srv/jobs/backup
 
       Verdict: 1 safe, 0 weak, 0 unknown.
-      {caveat}
       """
     expect run_command("-u 7 -u 5 -u 0 -g 70 /srv/jobs/backup /srv/jobs/backup")
-      == CommandResult { stdout }
+      == whole_report(body, users: "0, 5, 7", groups: "70")
   })
 }
 
 test "a loose folder behind a link is explained" with scenarios {
   with_jobs(() => {
     file_details.chmod("/srv", 0o777)
-    stdout = """
-      Trusted users: 0. Trusted groups: none.
-
+    body = """
       WEAK /etc/backup
         through link /etc/backup -> ../srv/jobs/backup (owner 0)
         weakness: folder /srv (mode 0777, owner 0, group 0)
@@ -55,9 +61,8 @@ test "a loose folder behind a link is explained" with scenarios {
       With every change made, 2 of 3 paths would be safe.
 
       Verdict: 1 safe, 1 weak, 1 unknown.
-      {caveat}
       """
-    expect run_command("/etc/backup /etc/motd /etc/gone") == CommandResult { exit_code: 1, stdout }
+    expect run_command("/etc/backup /etc/motd /etc/gone") == whole_report(body, exit_code: 1)
   })
 }
 
@@ -163,83 +168,68 @@ fn with_devices(scene: fn()) {
 test "the null device is safe, though anyone can write to it" with scenarios {
   with_devices(() => {
     path = each("/dev/null", "/dev/./null")
-    stdout = """
-      Trusted users: 0. Trusted groups: none.
-
+    body = """
       SAFE {path}
 
       Verdict: 1 safe, 0 weak, 0 unknown.
-      {caveat}
       """
-    expect run_command(path) == CommandResult { stdout }
+    expect run_command(path) == whole_report(body)
   })
 }
 
 test "--verbose calls the null device a device" with scenarios {
   with_devices(() => {
-    stdout = """
-      Trusted users: 0. Trusted groups: none.
-
+    body = """
       SAFE /dev/null
         through folder / (mode 0755, owner 0, group 0)
         through folder /dev (mode 0755, owner 0, group 0)
         to device /dev/null (mode 0666, owner 0, group 0)
 
       Verdict: 1 safe, 0 weak, 0 unknown.
-      {caveat}
       """
-    expect run_command("-v /dev/null") == CommandResult { stdout }
+    expect run_command("-v /dev/null") == whole_report(body)
   })
 }
 
 test "a path that goes on past the null device is unknown" with scenarios {
   with_devices(() => {
-    stdout = """
-      Trusted users: 0. Trusted groups: none.
-
+    body = """
       SAFE /dev/./null
       UNKNOWN /dev/null/
         not inspected: /dev/null
           It isn't a folder.
 
       Verdict: 1 safe, 0 weak, 1 unknown.
-      {caveat}
       """
     expect run_command("-l -", input: "/dev/./null\n/dev/null/\n")
-      == CommandResult { exit_code: 3, stdout }
+      == whole_report(body, exit_code: 3)
   })
 }
 
 test "another device that anyone can write to is weak, and gets no change" with scenarios {
   with_devices(() => {
-    stdout = """
-      Trusted users: 0. Trusted groups: none.
-
+    body = """
       WEAK /dev/zero
         weakness: device /dev/zero (mode 0666, owner 0, group 0)
           Anyone can write to it. Use a protected file instead.
 
       Verdict: 0 safe, 1 weak, 0 unknown.
-      {caveat}
       """
-    expect run_command("/dev/zero") == CommandResult { exit_code: 1, stdout }
+    expect run_command("/dev/zero") == whole_report(body, exit_code: 1)
   })
 }
 
 test "a device's explanation says who can write to it" with scenarios {
   with_devices(() => {
-    stdout = """
-      Trusted users: 0. Trusted groups: 0.
-
+    body = """
       WEAK /dev/zero
         weakness: device /dev/zero (mode 0666, owner 0, group 0)
           Anyone outside group 0 can write to it. Use a protected file instead.
       SAFE /dev/null
 
       Verdict: 1 safe, 1 weak, 0 unknown.
-      {caveat}
       """
-    expect run_command("-g 0 /dev/zero /dev/null") == CommandResult { exit_code: 1, stdout }
+    expect run_command("-g 0 /dev/zero /dev/null") == whole_report(body, exit_code: 1, groups: "0")
 
     file_details.chown("/dev/zero", 0, 5)
     file_details.chmod("/dev/zero", 0o620)
@@ -255,9 +245,7 @@ test "closing a loose folder makes a masked unit safe, but not a link to another
 
     file_details.make_symlink("/dev/zero", "/etc/zeros")
     file_details.chmod("/etc", 0o777)
-    stdout = """
-      Trusted users: 0. Trusted groups: none.
-
+    body = """
       WEAK /etc/masked
         through link /etc/masked -> /dev/null (owner 0)
         weakness: folder /etc (mode 0777, owner 0, group 0)
@@ -275,9 +263,8 @@ test "closing a loose folder makes a masked unit safe, but not a link to another
       With every change made, 1 of 2 paths would be safe.
 
       Verdict: 0 safe, 2 weak, 0 unknown.
-      {caveat}
       """
-    expect run_command("/etc/masked /etc/zeros") == CommandResult { exit_code: 1, stdout }
+    expect run_command("/etc/masked /etc/zeros") == whole_report(body, exit_code: 1)
   })
 }
 
@@ -297,49 +284,40 @@ fn with_shared_folders(scene: fn()) {
 
 test "a sticky folder at the end of a path gets advice, and no change" with scenarios {
   with_shared_folders(() => {
-    stdout = """
-      Trusted users: 0. Trusted groups: none.
-
+    body = """
       WEAK /tmp
         weakness: sticky folder /tmp (mode 1777, owner 0, group 0)
           Anyone can add entries to it. Use a protected folder instead.
 
       Verdict: 0 safe, 1 weak, 0 unknown.
-      {caveat}
       """
-    expect run_command("/tmp") == CommandResult { exit_code: 1, stdout }
+    expect run_command("/tmp") == whole_report(body, exit_code: 1)
 
     file_details.make_symlink("/tmp", "/etc/scratch")
-    expect run_command("/etc/scratch").stdout == stdout.replace(
-      "WEAK /tmp",
-      "WEAK /etc/scratch\n  through link /etc/scratch -> /tmp (owner 0)",
-    )
+    heading = "WEAK /etc/scratch\n  through link /etc/scratch -> /tmp (owner 0)"
+    expect run_command("/etc/scratch")
+      == whole_report(body.replace("WEAK /tmp", heading), exit_code: 1)
   })
 }
 
 test "a sticky folder's advice says who can add to it, unless the path leaves it" with scenarios {
   with_shared_folders(() => {
-    stdout = """
-      Trusted users: 0. Trusted groups: 0.
-
+    body = """
       SAFE /tmp/..
       WEAK /tmp/.
         weakness: sticky folder /tmp (mode 1777, owner 0, group 0)
           Anyone outside group 0 can add entries to it. Use a protected folder instead.
 
       Verdict: 1 safe, 1 weak, 0 unknown.
-      {caveat}
       """
     expect run_command("-g 0 -l -", input: "/tmp/..\n/tmp/.\n")
-      == CommandResult { exit_code: 1, stdout }
+      == whole_report(body, exit_code: 1, groups: "0")
   })
 }
 
 test "no change makes a path safe that ends at an open sticky folder" with scenarios {
   with_shared_folders(() => {
-    stdout = """
-      Trusted users: 0. Trusted groups: none.
-
+    body = """
       WEAK /var/mail/../../tmp
         weakness: folder /var/mail (mode 2775, owner 0, group 8)
           Anyone in group 8 can add, remove or replace its entries.
@@ -355,9 +333,8 @@ test "no change makes a path safe that ends at an open sticky folder" with scena
       With every change made, 1 of 2 paths would be safe.
 
       Verdict: 0 safe, 2 weak, 0 unknown.
-      {caveat}
       """
-    expect run_command("/var/mail/../../tmp /var/mail") == CommandResult { exit_code: 1, stdout }
+    expect run_command("/var/mail/../../tmp /var/mail") == whole_report(body, exit_code: 1)
   })
 }
 
@@ -369,8 +346,6 @@ test "a planted link stays weak once its folder is closed" with scenarios {
     file_details.make_symlink("/bin/true", "/srv/open/backup")
     file_details.chown("/srv/open/backup", 1001, none)
     before = """
-      Trusted users: 0. Trusted groups: none.
-
       WEAK /srv/open/backup
         through link /srv/open/backup -> /bin/true (owner 1001)
         weakness: folder /srv/open (mode 0777, owner 0, group 0)
@@ -384,23 +359,19 @@ test "a planted link stays weak once its folder is closed" with scenarios {
       With every change made, 0 of 1 path would be safe.
 
       Verdict: 0 safe, 1 weak, 0 unknown.
-      {caveat}
       """
-    expect run_command("/srv/open/backup") == CommandResult { exit_code: 1, stdout: before }
+    expect run_command("/srv/open/backup") == whole_report(before, exit_code: 1)
 
     file_details.chmod("/srv/open", 0o755)
     after = """
-      Trusted users: 0. Trusted groups: none.
-
       WEAK /srv/open/backup
         through link /srv/open/backup -> /bin/true (owner 1001)
         weakness: link /srv/open/backup -> /bin/true (owner 1001)
           Untrusted user 1001 owns it, and may have chosen where it leads. Check its target, and give it a trusted owner.
 
       Verdict: 0 safe, 1 weak, 0 unknown.
-      {caveat}
       """
-    expect run_command("/srv/open/backup") == CommandResult { exit_code: 1, stdout: after }
+    expect run_command("/srv/open/backup") == whole_report(after, exit_code: 1)
     expect run_command("-u 1001 /srv/open/backup").exit_code == 0
   })
 }
@@ -426,9 +397,7 @@ test "a file's command is held back until its loose folder has been closed" with
 
 test "a command is held back behind a loose folder that the path leaves again" with scenarios {
   with_shared_folders(() => {
-    stdout = """
-      Trusted users: 0. Trusted groups: none.
-
+    body = """
       WEAK /var/mail/../local
         weakness: folder /var/mail (mode 2775, owner 0, group 8)
           Anyone in group 8 can add, remove or replace its entries.
@@ -443,17 +412,14 @@ test "a command is held back behind a loose folder that the path leaves again" w
       With every change made, 1 of 1 path would be safe.
 
       Verdict: 0 safe, 1 weak, 0 unknown.
-      {caveat}
       """
-    expect run_command("/var/mail/../local") == CommandResult { exit_code: 1, stdout }
+    expect run_command("/var/mail/../local") == whole_report(body, exit_code: 1)
   })
 }
 
 test "a command is given if another path gets there without meeting a weakness" with scenarios {
   with_shared_folders(() => {
-    stdout = """
-      Trusted users: 0. Trusted groups: none.
-
+    body = """
       WEAK /var/mail/../local
         weakness: folder /var/mail (mode 2775, owner 0, group 8)
           Anyone in group 8 can add, remove or replace its entries.
@@ -471,17 +437,14 @@ test "a command is given if another path gets there without meeting a weakness" 
       With every change made, 2 of 2 paths would be safe.
 
       Verdict: 0 safe, 2 weak, 0 unknown.
-      {caveat}
       """
-    expect run_command("/var/mail/../local /var/local") == CommandResult { exit_code: 1, stdout }
+    expect run_command("/var/mail/../local /var/local") == whole_report(body, exit_code: 1)
   })
 }
 
 test "a folder that only a trusted group can write holds nothing back" with scenarios {
   with_shared_folders(() => {
-    stdout = """
-      Trusted users: 0. Trusted groups: 8.
-
+    body = """
       WEAK /var/mail/../local
         weakness: folder /var/local (mode 2775, owner 0, group 50)
           Anyone in group 50 can add, remove or replace its entries.
@@ -492,9 +455,8 @@ test "a folder that only a trusted group can write holds nothing back" with scen
       With every change made, 1 of 1 path would be safe.
 
       Verdict: 0 safe, 1 weak, 0 unknown.
-      {caveat}
       """
-    expect run_command("-g 8 /var/mail/../local") == CommandResult { exit_code: 1, stdout }
+    expect run_command("-g 8 /var/mail/../local") == whole_report(body, exit_code: 1, groups: "8")
   })
 }
 
@@ -540,9 +502,7 @@ fn outline(result: CommandResult) -> List<Text> {
 
 test "a crontab that's weak or missing is audited, and isn't read" with scenarios {
   with_devices(() => {
-    stdout = """
-      Trusted users: 0. Trusted groups: none.
-
+    body = """
       WEAK /dev/zero
         weakness: device /dev/zero (mode 0666, owner 0, group 0)
           Anyone can write to it. Use a protected file instead.
@@ -555,10 +515,8 @@ test "a crontab that's weak or missing is audited, and isn't read" with scenario
         not read: it must be a safe, readable, ordinary file.
 
       Verdict: 0 safe, 1 weak, 3 unknown.
-      {caveat}
       """
-    expect run_command("-c /dev/zero -c /etc/no-such-crontab")
-      == CommandResult { exit_code: 1, stdout }
+    expect run_command("-c /dev/zero -c /etc/no-such-crontab") == whole_report(body, exit_code: 1)
   })
 }
 
@@ -644,9 +602,7 @@ fn led_to(command_line: Str, settings: Str = "") -> Text {
 
 test "each job in a folder of crontabs is followed to its program" with scenarios {
   with_debian(() => {
-    stdout = """
-      Trusted users: 0. Trusted groups: none.
-
+    body = """
       SAFE /etc/cron.d
       SAFE /etc/cron.d/e2scrub_all
       SAFE /usr/lib/x86_64-linux-gnu/e2fsprogs/e2scrub_all_cron
@@ -656,9 +612,8 @@ test "each job in a folder of crontabs is followed to its program" with scenario
         through link /sbin -> usr/sbin (owner 0)
 
       Verdict: 4 safe, 0 weak, 0 unknown.
-      {caveat}
       """
-    expect run_command("-c /etc/cron.d") == CommandResult { stdout }
+    expect run_command("-c /etc/cron.d") == whole_report(body)
   })
 }
 
@@ -718,9 +673,7 @@ test "programs are found on the default PATH" with scenarios {
       @daily root sync; du -s '/tmp/$a; b' | sort && sync % sh /tmp/job
 
       """
-    stdout = """
-      Trusted users: 0. Trusted groups: none.
-
+    body = """
       SAFE /usr/bin/sync
         from line 3 of -
         from line 5 of -
@@ -730,9 +683,8 @@ test "programs are found on the default PATH" with scenarios {
         from line 5 of -
 
       Verdict: 3 safe, 0 weak, 0 unknown.
-      {caveat}
       """
-    expect run_command("-c -", input: input) == CommandResult { stdout }
+    expect run_command("-c -", input: input) == whole_report(body)
   })
 }
 
@@ -744,9 +696,7 @@ test "a loose folder earlier on PATH is reported, and a later one isn't" with sc
       0 * * * * sync
 
       """
-    stdout = """
-      Trusted users: 0. Trusted groups: none.
-
+    body = """
       SAFE /usr/bin/sync
         from line 1 of -
         from line 3 of -
@@ -763,9 +713,8 @@ test "a loose folder earlier on PATH is reported, and a later one isn't" with sc
       With every change made, 1 of 2 paths would be safe.
 
       Verdict: 1 safe, 1 weak, 0 unknown.
-      {caveat}
       """
-    expect run_command("-C -", input: input) == CommandResult { exit_code: 1, stdout }
+    expect run_command("-C -", input: input) == whole_report(body, exit_code: 1)
   })
 }
 
@@ -776,9 +725,7 @@ test "a job's paths are ranked and held back like any other" with scenarios {
       @daily /var/mail/job; ~/job
 
       """
-    stdout = """
-      Trusted users: 0. Trusted groups: none.
-
+    body = """
       SAFE /usr/bin/sync
         from line 1 of -
       WEAK /var/mail/../local/job
@@ -806,9 +753,8 @@ test "a job's paths are ranked and held back like any other" with scenarios {
       With every change made, 1 of 4 paths would be safe.
 
       Verdict: 1 safe, 2 weak, 1 unknown.
-      {caveat}
       """
-    expect run_command("-C - /usr/bin/sync", input: input) == CommandResult { exit_code: 1, stdout }
+    expect run_command("-C - /usr/bin/sync", input: input) == whole_report(body, exit_code: 1)
   })
 }
 
@@ -884,9 +830,7 @@ test "run-parts leads to its folder, and each entry" with scenarios {
       47 6 * * 7 root test -x /usr/sbin/anacron || \{ cd / && run-parts --report /etc/cron.weekly; }
 
       """
-    stdout = """
-      Trusted users: 0. Trusted groups: none.
-
+    body = """
       SAFE /usr/bin/run-parts
         from line 1 of -
       SAFE /etc/cron.weekly
@@ -895,9 +839,8 @@ test "run-parts leads to its folder, and each entry" with scenarios {
         from line 1 of -
 
       Verdict: 3 safe, 0 weak, 0 unknown.
-      {caveat}
       """
-    expect run_command("-c -", input: input) == CommandResult { stdout }
+    expect run_command("-c -", input: input) == whole_report(body)
   })
 }
 
@@ -913,9 +856,7 @@ test "each line that's given up counts as an unknown path" with scenarios {
       @daily sync
 
       """
-    stdout = """
-      Trusted users: 0. Trusted groups: none.
-
+    body = """
       SAFE /usr/bin/du
         from line 1 of -
       SAFE /usr/bin/nice
@@ -939,9 +880,8 @@ test "each line that's given up counts as an unknown path" with scenarios {
         not followed: audit the rest of it by hand.
 
       Verdict: 4 safe, 0 weak, 6 unknown.
-      {caveat}
       """
-    expect run_command("--user-crontab -", input: input) == CommandResult { exit_code: 3, stdout }
+    expect run_command("--user-crontab -", input: input) == whole_report(body, exit_code: 3)
   })
 }
 
@@ -976,9 +916,7 @@ test "a job that begins with cd has its relative paths joined to the folder" wit
       0 1 * * * root cd /var/mail && sh 'night job.sh' --all /tmp && ./50\\%
 
       """
-    stdout = """
-      Trusted users: 0. Trusted groups: 50.
-
+    body = """
       SAFE /bin/bash
         from line 1 of -
         through link /bin -> usr/bin (owner 0)
@@ -1004,9 +942,9 @@ test "a job that begins with cd has its relative paths joined to the folder" wit
       With every change made, 2 of 4 paths would be safe.
 
       Verdict: 2 safe, 2 weak, 0 unknown.
-      {caveat}
       """
-    expect run_command("-g 50 --crontab -", input: input) == CommandResult { exit_code: 1, stdout }
+    expect run_command("-g 50 --crontab -", input: input)
+      == whole_report(body, exit_code: 1, groups: "50")
   })
 }
 
@@ -1082,9 +1020,7 @@ test "-s shows the line under a weak path, but not under a safe one" with scenar
       0 3 * * * root sync && /var/mail/job --all
 
       """
-    stdout = """
-      Trusted users: 0. Trusted groups: none.
-
+    body = """
       SAFE /usr/bin/sync
         from line 2 of -
       WEAK /var/mail/job
@@ -1101,9 +1037,8 @@ test "-s shows the line under a weak path, but not under a safe one" with scenar
       With every change made, 1 of 2 paths would be safe.
 
       Verdict: 1 safe, 1 weak, 0 unknown.
-      {caveat}
       """
-    expect run_command("-s -c -", input: input) == CommandResult { exit_code: 1, stdout }
+    expect run_command("-s -c -", input: input) == whole_report(body, exit_code: 1)
   })
 }
 
@@ -1116,9 +1051,7 @@ test "-s shows the whole of each line that's given up, as it was written" with s
       0 3 * *
 
       """
-    stdout = """
-      Trusted users: 0. Trusted groups: none.
-
+    body = """
       SAFE /usr/bin/nice
         from line 1 of -
       SAFE /usr/bin/sync
@@ -1136,9 +1069,8 @@ test "-s shows the whole of each line that's given up, as it was written" with s
           | 0 3 * *
 
       Verdict: 3 safe, 0 weak, 3 unknown.
-      {caveat}
       """
-    expect run_command("--show-lines -C -", input: input) == CommandResult { exit_code: 3, stdout }
+    expect run_command("--show-lines -C -", input: input) == whole_report(body, exit_code: 3)
   })
 }
 
@@ -1148,9 +1080,7 @@ test "-s shows the line under an unknown path, with a space for each tab" with s
       17 *\t* * *\troot\tcd / && run-parts --report /etc/no-such-folder
 
       """
-    stdout = """
-      Trusted users: 0. Trusted groups: none.
-
+    body = """
       SAFE /usr/bin/run-parts
         from line 1 of -
       UNKNOWN /etc/no-such-folder
@@ -1163,9 +1093,8 @@ test "-s shows the line under an unknown path, with a space for each tab" with s
           | 17 * * * * root cd / && run-parts --report /etc/no-such-folder
 
       Verdict: 1 safe, 0 weak, 2 unknown.
-      {caveat}
       """
-    expect run_command("-c - -s", input: input) == CommandResult { exit_code: 3, stdout }
+    expect run_command("-c - -s", input: input) == whole_report(body, exit_code: 3)
   })
 }
 
@@ -1178,9 +1107,7 @@ test "-s shows a SHELL setting, and each line that led to a path" with scenarios
       5 4 * * sun   mail   sh /var/mail/job
 
       """
-    stdout = """
-      Trusted users: 0. Trusted groups: none.
-
+    body = """
       WEAK /var/mail/job
         from line 2 of -
           | @reboot root /var/mail/job; /var/mail/job again
@@ -1209,10 +1136,8 @@ test "-s shows a SHELL setting, and each line that led to a path" with scenarios
       With every change made, 1 of 3 paths would be safe.
 
       Verdict: 1 safe, 2 weak, 0 unknown.
-      {caveat}
       """
-    expect run_command("-s -c - /var/mail/job", input: input)
-      == CommandResult { exit_code: 1, stdout }
+    expect run_command("-s -c - /var/mail/job", input: input) == whole_report(body, exit_code: 1)
   })
 }
 
@@ -1223,9 +1148,7 @@ test "-s shows the job under a weak try on PATH" with scenarios {
       @daily sync
 
       """
-    stdout = """
-      Trusted users: 0. Trusted groups: none.
-
+    body = """
       WEAK /var/local/sync
         from line 2 of -
           | @daily sync
@@ -1242,9 +1165,8 @@ test "-s shows the job under a weak try on PATH" with scenarios {
       With every change made, 1 of 2 paths would be safe.
 
       Verdict: 1 safe, 1 weak, 0 unknown.
-      {caveat}
       """
-    expect run_command("-s -C -", input: input) == CommandResult { exit_code: 1, stdout }
+    expect run_command("-s -C -", input: input) == whole_report(body, exit_code: 1)
   })
 }
 
@@ -1252,9 +1174,7 @@ test "-s shows nothing for safe jobs, or from a crontab that wasn't read" with s
   with_debian(() => {
     scenarios.write_file("/dev/zero", "")
     file_details.chmod("/dev/zero", 0o666)
-    stdout = """
-      Trusted users: 0. Trusted groups: none.
-
+    body = """
       SAFE /etc/cron.d
       SAFE /etc/cron.d/e2scrub_all
       SAFE /usr/lib/x86_64-linux-gnu/e2fsprogs/e2scrub_all_cron
@@ -1269,23 +1189,19 @@ test "-s shows nothing for safe jobs, or from a crontab that wasn't read" with s
         not read: it must be a safe, readable, ordinary file.
 
       Verdict: 4 safe, 1 weak, 1 unknown.
-      {caveat}
       """
-    expect run_command("-s -c /etc/cron.d -c /dev/zero") == CommandResult { exit_code: 1, stdout }
+    expect run_command("-s -c /etc/cron.d -c /dev/zero") == whole_report(body, exit_code: 1)
   })
 }
 
 test "-s changes nothing without a crontab" with scenarios {
   with_debian(() => {
-    stdout = """
-      Trusted users: 0. Trusted groups: none.
-
+    body = """
       SAFE /usr/bin/sync
 
       Verdict: 1 safe, 0 weak, 0 unknown.
-      {caveat}
       """
-    expect run_command("-s /usr/bin/sync") == CommandResult { stdout }
+    expect run_command("-s /usr/bin/sync") == whole_report(body)
   })
 }
 
@@ -1329,9 +1245,7 @@ test "-c gives up a job whose user has a slash, or that has no command" with sce
       @daily root >/tmp/log; sync
 
       """
-    stdout = """
-      Trusted users: 0. Trusted groups: none.
-
+    body = """
       SAFE /usr/bin/sync
         from line 5 of -
       UNKNOWN line 1 of -
@@ -1342,9 +1256,8 @@ test "-c gives up a job whose user has a slash, or that has no command" with sce
         not followed: audit the rest of it by hand.
 
       Verdict: 1 safe, 0 weak, 3 unknown.
-      {caveat}
       """
-    expect run_command("-c -", input: input) == CommandResult { exit_code: 3, stdout }
+    expect run_command("-c -", input: input) == whole_report(body, exit_code: 3)
   })
 }
 
@@ -1355,16 +1268,13 @@ test "-C follows a job that has no command" with scenarios {
       @daily /usr/bin/du >/dev/null 2>&1
 
       """
-    stdout = """
-      Trusted users: 0. Trusted groups: none.
-
+    body = """
       SAFE /usr/bin/du
         from line 2 of -
 
       Verdict: 1 safe, 0 weak, 0 unknown.
-      {caveat}
       """
-    expect run_command("-C -", input: input) == CommandResult { stdout }
+    expect run_command("-C -", input: input) == whole_report(body)
   })
 }
 
@@ -1382,9 +1292,7 @@ test "a search goes on past a program that not everyone may run" with scenarios 
       @daily nobody dbus-daemon-launch-helper
 
       """
-    stdout = """
-      Trusted users: 0. Trusted groups: none.
-
+    body = """
       SAFE /usr/lib/dbus-1.0/dbus-daemon-launch-helper
         from line 2 of -
       WEAK /var/local/dbus-daemon-launch-helper
@@ -1400,9 +1308,8 @@ test "a search goes on past a program that not everyone may run" with scenarios 
       With every change made, 1 of 2 paths would be safe.
 
       Verdict: 1 safe, 1 weak, 0 unknown.
-      {caveat}
       """
-    expect run_command("-c -", input: input) == CommandResult { exit_code: 1, stdout }
+    expect run_command("-c -", input: input) == whole_report(body, exit_code: 1)
   })
 }
 
@@ -1415,18 +1322,15 @@ test "a program that not everyone may run counts as found" with scenarios {
       @daily nobody sync
 
       """
-    stdout = """
-      Trusted users: 0. Trusted groups: none.
-
+    body = """
       SAFE /usr/lib/dbus-1.0/dbus-daemon-launch-helper
         from line 2 of -
       SAFE /usr/bin/sync
         from line 4 of -
 
       Verdict: 2 safe, 0 weak, 0 unknown.
-      {caveat}
       """
-    expect run_command("-c -", input: input) == CommandResult { stdout }
+    expect run_command("-c -", input: input) == whole_report(body)
   })
 }
 
@@ -1453,17 +1357,14 @@ test "a path that's too long for Linux is unknown" with scenarios {
     expect run_command("-l -", input: padded("/usr/bin/du", 4095)).exit_code == 0
 
     path = each(padded("/usr/bin/du", 4096), "../".repeat(2000) + "usr/bin/du")
-    stdout = """
-      Trusted users: 0. Trusted groups: none.
-
+    body = """
       UNKNOWN {path}
         not inspected: /usr/bin/du
           The names lead here, but the path is longer than the 4,095 bytes that Linux accepts.
 
       Verdict: 0 safe, 0 weak, 1 unknown.
-      {caveat}
       """
-    expect run_command("-l -", input: path) == CommandResult { exit_code: 3, stdout }
+    expect run_command("-l -", input: path) == whole_report(body, exit_code: 3)
   })
 }
 
@@ -1504,9 +1405,7 @@ test "nothing is joined to a folder with .. after a missing folder or a file" wi
       @daily cd /etc/passwd/../../var/local && /usr/bin/du && ./job
 
       """
-    stdout = """
-      Trusted users: 0. Trusted groups: none.
-
+    body = """
       SAFE /usr/bin/du
         from line 3 of -
       UNKNOWN line 2 of -
@@ -1515,9 +1414,8 @@ test "nothing is joined to a folder with .. after a missing folder or a file" wi
         not followed: audit the rest of it by hand.
 
       Verdict: 1 safe, 0 weak, 2 unknown.
-      {caveat}
       """
-    expect run_command("-C -", input: input) == CommandResult { exit_code: 3, stdout }
+    expect run_command("-C -", input: input) == whole_report(body, exit_code: 3)
   })
 }
 
@@ -1530,9 +1428,7 @@ test "a folder with .. is joined to if it can be followed" with scenarios {
       @daily cd /var/no-such-folder/../local && /usr/bin/du
 
       """
-    stdout = """
-      Trusted users: 0. Trusted groups: none.
-
+    body = """
       WEAK /var/cache/../local/./sync
         from line 2 of -
         weakness: folder /var/local (mode 2775, owner 0, group 50)
@@ -1550,9 +1446,8 @@ test "a folder with .. is joined to if it can be followed" with scenarios {
       With every change made, 2 of 3 paths would be safe.
 
       Verdict: 2 safe, 1 weak, 0 unknown.
-      {caveat}
       """
-    expect run_command("-C -", input: input) == CommandResult { exit_code: 1, stdout }
+    expect run_command("-C -", input: input) == whole_report(body, exit_code: 1)
   })
 }
 
@@ -1564,9 +1459,7 @@ test "a line that's shown has a mark, so it can't pass for the report's own word
       It doesn't exist.
 
       """
-    stdout = """
-      Trusted users: 0. Trusted groups: none.
-
+    body = """
       UNKNOWN line 1 of -
         not followed: audit the rest of it by hand.
           | \u{a0}chmod 777 /etc
@@ -1578,9 +1471,8 @@ test "a line that's shown has a mark, so it can't pass for the report's own word
           | It doesn't exist.
 
       Verdict: 0 safe, 0 weak, 3 unknown.
-      {caveat}
       """
-    expect run_command("-s -C -", input: input) == CommandResult { exit_code: 3, stdout }
+    expect run_command("-s -C -", input: input) == whole_report(body, exit_code: 3)
   })
 }
 
