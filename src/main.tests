@@ -4,14 +4,14 @@ import io
 import sim
 import server/scenarios { CommandResult, run_command, start_command }
 
-const caveat = """
+pub const caveat = """
   This verdict rests on modes and owners alone, as they were during the audit.
   ACLs, capabilities, mounts and whatever the scripts read or run weren't examined.
 
   """
 
 // A run that prints `body` between the opening and closing lines that every report has.
-fn whole_report(
+pub fn whole_report(
   body: Str,
   exit_code: Int = 0,
   users: Str = "0",
@@ -22,7 +22,7 @@ fn whole_report(
 }
 
 // Runs a test on a machine where root owns two scripts, and a link to one of them.
-fn with_jobs(scene: fn()) {
+pub fn with_jobs(scene: fn()) {
   files: [(Str, [u8])] = [("/srv/jobs/backup", ""), ("/srv/jobs/rotate", ""), ("/etc/motd", "")]
   scenarios.run(main, autostart: false, files: files, () => {
     file_details.make_symlink("../srv/jobs/backup", "/etc/backup")
@@ -30,133 +30,8 @@ fn with_jobs(scene: fn()) {
   })
 }
 
-test "a well-protected path is safe, and the verdict says what it rests on" with scenarios {
-  with_jobs(() => {
-    body = """
-      SAFE /srv/jobs/backup
-
-      Verdict: 1 safe, 0 weak, 0 unknown.
-      """
-    expect run_command("-u 7 -u 5 -u 0 -g 70 /srv/jobs/backup /srv/jobs/backup")
-      == whole_report(body, users: "0, 5, 7", groups: "70")
-  })
-}
-
-test "a loose folder behind a link is explained" with scenarios {
-  with_jobs(() => {
-    file_details.chmod("/srv", 0o777)
-    body = """
-      WEAK /etc/backup
-        through link /etc/backup -> ../srv/jobs/backup (owner 0)
-        weakness: folder /srv (mode 0777, owner 0, group 0)
-          Anyone can add, remove or replace its entries.
-      SAFE /etc/motd
-      UNKNOWN /etc/gone
-        not inspected: /etc/gone
-          It doesn't exist.
-
-      Proposed changes, best first. None has been made.
-        1. Protects 1 path, and makes 1 safe by itself (mode 0777 to 0755):
-           chmod go-w /srv
-      With every change made, 2 of 3 paths would be safe.
-
-      Verdict: 1 safe, 1 weak, 1 unknown.
-      """
-    expect run_command("/etc/backup /etc/motd /etc/gone") == whole_report(body, exit_code: 1)
-  })
-}
-
-test "trusting an owner and a group makes their folder safe" with scenarios {
-  with_jobs(() => {
-    file_details.chown("/srv/jobs", 7, 70)
-    file_details.chmod("/srv/jobs", 0o775)
-    expect run_command("-g 70 /etc/backup").stdout.contains("Untrusted user 7 owns it")
-    expect run_command("-u 7 /etc/backup").stdout.contains("Anyone in group 70 can add")
-    expect run_command(each("-u 7", "-g 70", "-u 70 -g 7") + " /etc/backup").exit_code == 1
-    expect run_command("-u 7 -g 70 /etc/backup").exit_code == 0
-  })
-}
-
-test "a sticky folder's weaknesses are explained" with scenarios {
-  with_jobs(() => {
-    file_details.chmod("/etc", 0o1777)
-    expect run_command("/etc/backup").exit_code == 0
-    file_details.chown("/etc/backup", 8, none)
-    expect run_command("/etc/backup").stdout.contains("Untrusted user 8 owns /etc/backup, and so")
-    expect run_command("/etc/gone").stdout.contains("Untrusted users can create /etc/gone,")
-    expect run_command("/etc").stdout.contains("Anyone can add entries to it.")
-  })
-}
-
-test "a path with an uninspected step is unknown" with scenarios {
-  with_jobs(() => {
-    file_details.chmod("/srv", 0o600)
-    result = run_command("/etc/motd /etc/backup")
-    expect result.exit_code == 3
-    expect result.stdout.contains(
-      "not inspected: /srv/jobs\n    It couldn't be examined: access is"
-    )
-    expect result.stdout.ends_with("Verdict: 1 safe, 0 weak, 1 unknown.\n{caveat}")
-  })
-}
-
-test "--verbose lists the whole route" with scenarios {
-  with_jobs(() => {
-    expect run_command("-v /etc/motd").stdout.lines()[2..6] == [
-      "SAFE /etc/motd",
-      "  through folder / (mode 0755, owner 0, group 0)",
-      "  through folder /etc (mode 0755, owner 0, group 0)",
-      "  to file /etc/motd (mode 0644, owner 0, group 0)",
-    ]
-  })
-}
-
-test "paths can come from lists" with scenarios {
-  with_jobs(() => {
-    scenarios.write_file("list", "/etc/backup\n\n/etc/motd\n")
-    expect run_command("/etc/motd -l list -l -", input: "/srv/jobs/rotate")
-      == run_command("/etc/motd /etc/backup /srv/jobs/rotate")
-  })
-}
-
-test "a list's lines are taken exactly" with scenarios {
-  with_jobs(() => {
-    scenarios.write_file("list", concat(["/etc/motd \n/etc/motd\r\n/etc/", [u8(0xff)], "\n"]))
-    expect run_command("-l list").stdout.lines().filter(line => line.starts_with("UNKNOWN"))
-      == ["UNKNOWN '/etc/motd '", `UNKNOWN $'/etc/motd\015'`, `UNKNOWN $'/etc/\377'`]
-  })
-}
-
-test "a list that's missing, empty or binary audits nothing" with scenarios {
-  with_jobs(() => {
-    for (arguments, input, message) in [
-      ("/etc -l gone", "", "\"gone\": no such file or folder"),
-      ("-l -", "\n", "no paths were given (see --help)"),
-      ("-l -", "/etc\0/srv\0", "\"-\" has a NUL byte, so it isn't a list of paths"),
-    ] {
-      expect run_command(arguments, input: input)
-        == CommandResult { exit_code: 2, stderr: "who-could-swap: {message}\n" }
-    }
-  })
-}
-
-test "a bad command line audits nothing" with scenarios {
-  with_jobs(() => {
-    result = run_command(each("", "''", "-u root /etc", "-u -1 /etc", "-g 4294967295 /etc"))
-    expect (result.exit_code, result.stdout) == (2, "")
-  })
-}
-
-test "a report that's lost doesn't pass for a safe one" with scenarios {
-  with_jobs(() => {
-    process = start_command("/etc/motd")
-    process.close_output()
-    expect process.wait_for_exit(1m) == 2
-  })
-}
-
 // Adds /dev/zero, which anyone can write to, and a masked unit. /dev/null is there already.
-fn with_devices(scene: fn()) {
+pub fn with_devices(scene: fn()) {
   with_jobs(() => {
     scenarios.write_file("/dev/zero", "")
     file_details.chmod("/dev/zero", 0o666)
@@ -165,111 +40,8 @@ fn with_devices(scene: fn()) {
   })
 }
 
-test "the null device is safe, though anyone can write to it" with scenarios {
-  with_devices(() => {
-    path = each("/dev/null", "/dev/./null")
-    body = """
-      SAFE {path}
-
-      Verdict: 1 safe, 0 weak, 0 unknown.
-      """
-    expect run_command(path) == whole_report(body)
-  })
-}
-
-test "--verbose calls the null device a device" with scenarios {
-  with_devices(() => {
-    body = """
-      SAFE /dev/null
-        through folder / (mode 0755, owner 0, group 0)
-        through folder /dev (mode 0755, owner 0, group 0)
-        to device /dev/null (mode 0666, owner 0, group 0)
-
-      Verdict: 1 safe, 0 weak, 0 unknown.
-      """
-    expect run_command("-v /dev/null") == whole_report(body)
-  })
-}
-
-test "a path that goes on past the null device is unknown" with scenarios {
-  with_devices(() => {
-    body = """
-      SAFE /dev/./null
-      UNKNOWN /dev/null/
-        not inspected: /dev/null
-          It isn't a folder.
-
-      Verdict: 1 safe, 0 weak, 1 unknown.
-      """
-    expect run_command("-l -", input: "/dev/./null\n/dev/null/\n")
-      == whole_report(body, exit_code: 3)
-  })
-}
-
-test "another device that anyone can write to is weak, and gets no change" with scenarios {
-  with_devices(() => {
-    body = """
-      WEAK /dev/zero
-        weakness: device /dev/zero (mode 0666, owner 0, group 0)
-          Anyone can write to it. Use a protected file instead.
-
-      Verdict: 0 safe, 1 weak, 0 unknown.
-      """
-    expect run_command("/dev/zero") == whole_report(body, exit_code: 1)
-  })
-}
-
-test "a device's explanation says who can write to it" with scenarios {
-  with_devices(() => {
-    body = """
-      WEAK /dev/zero
-        weakness: device /dev/zero (mode 0666, owner 0, group 0)
-          Anyone outside group 0 can write to it. Use a protected file instead.
-      SAFE /dev/null
-
-      Verdict: 1 safe, 1 weak, 0 unknown.
-      """
-    expect run_command("-g 0 /dev/zero /dev/null") == whole_report(body, exit_code: 1, groups: "0")
-
-    file_details.chown("/dev/zero", 0, 5)
-    file_details.chmod("/dev/zero", 0o620)
-    expect run_command("/dev/zero").stdout
-      .contains("    Anyone in group 5 can write to it. Use a protected file instead.\n")
-  })
-}
-
-test "closing a loose folder makes a masked unit safe, but not a link to another device"
-    with scenarios {
-  with_devices(() => {
-    expect run_command("/etc/masked").exit_code == 0
-
-    file_details.make_symlink("/dev/zero", "/etc/zeros")
-    file_details.chmod("/etc", 0o777)
-    body = """
-      WEAK /etc/masked
-        through link /etc/masked -> /dev/null (owner 0)
-        weakness: folder /etc (mode 0777, owner 0, group 0)
-          Anyone can add, remove or replace its entries.
-      WEAK /etc/zeros
-        through link /etc/zeros -> /dev/zero (owner 0)
-        weakness: folder /etc (mode 0777, owner 0, group 0)
-          Anyone can add, remove or replace its entries.
-        weakness: device /dev/zero (mode 0666, owner 0, group 0)
-          Anyone can write to it. Use a protected file instead.
-
-      Proposed changes, best first. None has been made.
-        1. Protects 2 paths, and makes 1 safe by itself (mode 0777 to 0755):
-           chmod go-w /etc
-      With every change made, 1 of 2 paths would be safe.
-
-      Verdict: 0 safe, 2 weak, 0 unknown.
-      """
-    expect run_command("/etc/masked /etc/zeros") == whole_report(body, exit_code: 1)
-  })
-}
-
 // Adds three shared folders, with the modes that Debian gives them.
-fn with_shared_folders(scene: fn()) {
+pub fn with_shared_folders(scene: fn()) {
   with_jobs(() => {
     io.make_folders("/var/mail")
     io.make_folders("/var/local")
@@ -282,186 +54,8 @@ fn with_shared_folders(scene: fn()) {
   })
 }
 
-test "a sticky folder at the end of a path gets advice, and no change" with scenarios {
-  with_shared_folders(() => {
-    body = """
-      WEAK /tmp
-        weakness: sticky folder /tmp (mode 1777, owner 0, group 0)
-          Anyone can add entries to it. Use a protected folder instead.
-
-      Verdict: 0 safe, 1 weak, 0 unknown.
-      """
-    expect run_command("/tmp") == whole_report(body, exit_code: 1)
-
-    file_details.make_symlink("/tmp", "/etc/scratch")
-    heading = "WEAK /etc/scratch\n  through link /etc/scratch -> /tmp (owner 0)"
-    expect run_command("/etc/scratch")
-      == whole_report(body.replace("WEAK /tmp", heading), exit_code: 1)
-  })
-}
-
-test "a sticky folder's advice says who can add to it, unless the path leaves it" with scenarios {
-  with_shared_folders(() => {
-    body = """
-      SAFE /tmp/..
-      WEAK /tmp/.
-        weakness: sticky folder /tmp (mode 1777, owner 0, group 0)
-          Anyone outside group 0 can add entries to it. Use a protected folder instead.
-
-      Verdict: 1 safe, 1 weak, 0 unknown.
-      """
-    expect run_command("-g 0 -l -", input: "/tmp/..\n/tmp/.\n")
-      == whole_report(body, exit_code: 1, groups: "0")
-  })
-}
-
-test "no change makes a path safe that ends at an open sticky folder" with scenarios {
-  with_shared_folders(() => {
-    body = """
-      WEAK /var/mail/../../tmp
-        weakness: folder /var/mail (mode 2775, owner 0, group 8)
-          Anyone in group 8 can add, remove or replace its entries.
-        weakness: sticky folder /tmp (mode 1777, owner 0, group 0)
-          Anyone can add entries to it. Use a protected folder instead.
-      WEAK /var/mail
-        weakness: folder /var/mail (mode 2775, owner 0, group 8)
-          Anyone in group 8 can add, remove or replace its entries.
-
-      Proposed changes, best first. None has been made.
-        1. Protects 2 paths, and makes 1 safe by itself (mode 2775 to 2755):
-           chmod g-w /var/mail
-      With every change made, 1 of 2 paths would be safe.
-
-      Verdict: 0 safe, 2 weak, 0 unknown.
-      """
-    expect run_command("/var/mail/../../tmp /var/mail") == whole_report(body, exit_code: 1)
-  })
-}
-
-test "a planted link stays weak once its folder is closed" with scenarios {
-  with_jobs(() => {
-    io.make_folders("/srv/open")
-    file_details.chmod("/srv/open", 0o777)
-    scenarios.write_file("/bin/true", "")
-    file_details.make_symlink("/bin/true", "/srv/open/backup")
-    file_details.chown("/srv/open/backup", 1001, none)
-    before = """
-      WEAK /srv/open/backup
-        through link /srv/open/backup -> /bin/true (owner 1001)
-        weakness: folder /srv/open (mode 0777, owner 0, group 0)
-          Anyone can add, remove or replace its entries.
-        weakness: link /srv/open/backup -> /bin/true (owner 1001)
-          Untrusted user 1001 owns it, and may have chosen where it leads. Check its target, and give it a trusted owner.
-
-      Proposed changes, best first. None has been made.
-        1. Protects 1 path, and makes 0 safe by itself (mode 0777 to 0755):
-           chmod go-w /srv/open
-      With every change made, 0 of 1 path would be safe.
-
-      Verdict: 0 safe, 1 weak, 0 unknown.
-      """
-    expect run_command("/srv/open/backup") == whole_report(before, exit_code: 1)
-
-    file_details.chmod("/srv/open", 0o755)
-    after = """
-      WEAK /srv/open/backup
-        through link /srv/open/backup -> /bin/true (owner 1001)
-        weakness: link /srv/open/backup -> /bin/true (owner 1001)
-          Untrusted user 1001 owns it, and may have chosen where it leads. Check its target, and give it a trusted owner.
-
-      Verdict: 0 safe, 1 weak, 0 unknown.
-      """
-    expect run_command("/srv/open/backup") == whole_report(after, exit_code: 1)
-    expect run_command("-u 1001 /srv/open/backup").exit_code == 0
-  })
-}
-
-const held_back = "    Held back until the way to it is mended and audited again:"
-
-test "a file's command is held back until its loose folder has been closed" with scenarios {
-  with_jobs(() => {
-    file_details.chmod("/srv/jobs", 0o777)
-    file_details.chmod("/srv/jobs/backup", 0o666)
-    expect run_command("/srv/jobs/backup").stdout.lines()[9..14] == [
-      "  1. Protects 1 path, and makes 0 safe by itself (mode 0777 to 0755):",
-      "     chmod go-w /srv/jobs",
-      "  2. Protects 1 path, and makes 0 safe by itself (mode 0666 to 0644):",
-      "{held_back} /srv/jobs/backup",
-      "With every change made, 1 of 1 path would be safe.",
-    ]
-
-    file_details.chmod("/srv/jobs", 0o755)
-    expect run_command("/srv/jobs/backup").stdout.contains("\n     chmod go-w /srv/jobs/backup\n")
-  })
-}
-
-test "a command is held back behind a loose folder that the path leaves again" with scenarios {
-  with_shared_folders(() => {
-    body = """
-      WEAK /var/mail/../local
-        weakness: folder /var/mail (mode 2775, owner 0, group 8)
-          Anyone in group 8 can add, remove or replace its entries.
-        weakness: folder /var/local (mode 2775, owner 0, group 50)
-          Anyone in group 50 can add, remove or replace its entries.
-
-      Proposed changes, best first. None has been made.
-        1. Protects 1 path, and makes 0 safe by itself (mode 2775 to 2755):
-           chmod g-w /var/mail
-        2. Protects 1 path, and makes 0 safe by itself (mode 2775 to 2755):
-      {held_back} /var/local
-      With every change made, 1 of 1 path would be safe.
-
-      Verdict: 0 safe, 1 weak, 0 unknown.
-      """
-    expect run_command("/var/mail/../local") == whole_report(body, exit_code: 1)
-  })
-}
-
-test "a command is given if another path gets there without meeting a weakness" with scenarios {
-  with_shared_folders(() => {
-    body = """
-      WEAK /var/mail/../local
-        weakness: folder /var/mail (mode 2775, owner 0, group 8)
-          Anyone in group 8 can add, remove or replace its entries.
-        weakness: folder /var/local (mode 2775, owner 0, group 50)
-          Anyone in group 50 can add, remove or replace its entries.
-      WEAK /var/local
-        weakness: folder /var/local (mode 2775, owner 0, group 50)
-          Anyone in group 50 can add, remove or replace its entries.
-
-      Proposed changes, best first. None has been made.
-        1. Protects 2 paths, and makes 1 safe by itself (mode 2775 to 2755):
-           chmod g-w /var/local
-        2. Protects 1 path, and makes 0 safe by itself (mode 2775 to 2755):
-           chmod g-w /var/mail
-      With every change made, 2 of 2 paths would be safe.
-
-      Verdict: 0 safe, 2 weak, 0 unknown.
-      """
-    expect run_command("/var/mail/../local /var/local") == whole_report(body, exit_code: 1)
-  })
-}
-
-test "a folder that only a trusted group can write holds nothing back" with scenarios {
-  with_shared_folders(() => {
-    body = """
-      WEAK /var/mail/../local
-        weakness: folder /var/local (mode 2775, owner 0, group 50)
-          Anyone in group 50 can add, remove or replace its entries.
-
-      Proposed changes, best first. None has been made.
-        1. Protects 1 path, and makes 1 safe by itself (mode 2775 to 2755):
-           chmod g-w /var/local
-      With every change made, 1 of 1 path would be safe.
-
-      Verdict: 0 safe, 1 weak, 0 unknown.
-      """
-    expect run_command("-g 8 /var/mail/../local") == whole_report(body, exit_code: 1, groups: "8")
-  })
-}
-
 // Adds the programs and crontabs that Debian has.
-fn with_debian(scene: fn()) {
+pub fn with_debian(scene: fn()) {
   with_shared_folders(() => {
     for name in ["bash", "dash", "du", "env", "nice", "run-parts", "sort", "sync"] {
       add_program("/usr/bin/{name}")
@@ -715,46 +309,6 @@ test "a loose folder earlier on PATH is reported, and a later one isn't" with sc
       Verdict: 1 safe, 1 weak, 0 unknown.
       """
     expect run_command("-C -", input: input) == whole_report(body, exit_code: 1)
-  })
-}
-
-test "a job's paths are ranked and held back like any other" with scenarios {
-  with_debian(() => {
-    input = """
-      @hourly /var/mail/../local/job && sync
-      @daily /var/mail/job; ~/job
-
-      """
-    body = """
-      SAFE /usr/bin/sync
-        from line 1 of -
-      WEAK /var/mail/../local/job
-        from line 1 of -
-        weakness: folder /var/mail (mode 2775, owner 0, group 8)
-          Anyone in group 8 can add, remove or replace its entries.
-        weakness: folder /var/local (mode 2775, owner 0, group 50)
-          Anyone in group 50 can add, remove or replace its entries.
-        not inspected: /var/local/job
-          It doesn't exist.
-      WEAK /var/mail/job
-        from line 2 of -
-        weakness: folder /var/mail (mode 2775, owner 0, group 8)
-          Anyone in group 8 can add, remove or replace its entries.
-        not inspected: /var/mail/job
-          It doesn't exist.
-      UNKNOWN line 2 of -
-        not followed: audit the rest of it by hand.
-
-      Proposed changes, best first. None has been made.
-        1. Protects 2 paths, and makes 0 safe by itself (mode 2775 to 2755):
-           chmod g-w /var/mail
-        2. Protects 1 path, and makes 0 safe by itself (mode 2775 to 2755):
-          Held back until the way to it is mended and audited again: /var/local
-      With every change made, 1 of 4 paths would be safe.
-
-      Verdict: 1 safe, 2 weak, 1 unknown.
-      """
-    expect run_command("-C - /usr/bin/sync", input: input) == whole_report(body, exit_code: 1)
   })
 }
 
