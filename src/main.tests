@@ -81,180 +81,27 @@ pub fn with_debian(scene: fn()) {
   })
 }
 
-fn add_program(path: Path) {
+pub fn add_program(path: Path) {
   scenarios.write_file(path.display(), "")
   file_details.chmod(path, 0o755)
 }
 
 // The headings of a report, and the lines that say where each path came from.
-fn outline(result: CommandResult) -> List<Text> {
+pub fn outline(result: CommandResult) -> List<Text> {
   starts = ["SAFE", "WEAK", "UNKNOWN", "  from "]
   result.stdout.lines()
     .filter(line => starts.any(start => line.starts_with(start)))
     .map(line => copy line)
 }
 
-test "a crontab that's weak or missing is audited, and isn't read" with scenarios {
-  with_devices(() => {
-    body = """
-      WEAK /dev/zero
-        weakness: device /dev/zero (mode 0666, owner 0, group 0)
-          Anyone can write to it. Use a protected file instead.
-      UNKNOWN /etc/no-such-crontab
-        not inspected: /etc/no-such-crontab
-          It doesn't exist.
-      UNKNOWN jobs in /dev/zero
-        not read: it must be a safe, readable, ordinary file.
-      UNKNOWN jobs in /etc/no-such-crontab
-        not read: it must be a safe, readable, ordinary file.
-
-      Verdict: 0 safe, 1 weak, 3 unknown.
-      """
-    expect run_command("-c /dev/zero -c /etc/no-such-crontab") == whole_report(body, exit_code: 1)
-  })
-}
-
-test "only a safe, readable, ordinary file is read as a crontab" with scenarios {
-  with_jobs(() => {
-    expect run_command("-c /etc/backup").exit_code == 0
-    expect outline(run_command("-c /dev/null")) == ["SAFE /dev/null", "UNKNOWN jobs in /dev/null"]
-
-    file_details.chmod("/srv/jobs/backup", 0o666)
-    result = run_command("-C /etc/backup")
-    expect outline(result) == ["WEAK /etc/backup", "UNKNOWN jobs in /etc/backup"]
-    expect result.stdout.contains("With every change made, 1 of 2 paths would be safe.")
-
-    file_details.chmod("/srv/jobs/backup", 0o000)
-    expect outline(run_command("-C /etc/backup"))
-      == ["SAFE /etc/backup", "UNKNOWN jobs in /etc/backup"]
-    expect run_command("-C /etc/backup").exit_code == 3
-  })
-}
-
-test "a folder of crontabs means itself, and then each entry" with scenarios {
-  with_jobs(() => {
-    scenarios.write_file("/srv/jobs/.hidden", "\n \t# Nothing yet\n0 3 * *")
-    scenarios.write_file("/srv/jobs/Old/job", "")
-    folder = each("/srv/jobs", "/srv/jobs/")
-    expect outline(run_command("-c {folder}")) == [
-      "SAFE {folder}",
-      "SAFE /srv/jobs/.hidden",
-      "SAFE /srv/jobs/Old",
-      "SAFE /srv/jobs/backup",
-      "SAFE /srv/jobs/rotate",
-      "UNKNOWN line 3 of /srv/jobs/.hidden",
-      "UNKNOWN jobs in /srv/jobs/Old",
-    ]
-
-    file_details.chmod("/srv/jobs", 0o311)
-    expect outline(run_command("-c {folder}")) == ["SAFE {folder}", "UNKNOWN jobs in {folder}"]
-  })
-}
-
-test "crontabs follow arguments and lists, -c before -C, and each counts once" with scenarios {
-  with_jobs(() => {
-    arguments = "-C /gone -c /lost -c /etc/motd -c /lost -C /lost -l - /etc/motd"
-    expect outline(run_command(arguments, input: "/srv")) == [
-      "SAFE /etc/motd",
-      "SAFE /srv",
-      "UNKNOWN /lost",
-      "UNKNOWN /gone",
-      "UNKNOWN jobs in /lost",
-      "UNKNOWN jobs in /gone",
-    ]
-  })
-}
-
-test "standard input is read as a crontab, but in only one way" with scenarios {
-  with_jobs(() => {
-    expect outline(run_command("-c - -c -", input: "0 3 * *\n")) == ["UNKNOWN line 1 of -"]
-
-    result = run_command(each("-c - -C -", "-l - -c -", "-C - -l -") + " /etc", input: "/srv\n")
-    expect (result.exit_code, result.stdout) == (2, "")
-    expect result.stderr.contains("only one of -l, -c and -C can read standard input")
-  })
-}
-
-test "a crontab that leads to no path doesn't pass for a safe one" with scenarios {
-  with_jobs(() => {
-    expect run_command("-C -", input: each("", "# Nothing yet\n")) == CommandResult {
-      exit_code: 2,
-      stderr: "who-could-swap: no paths were given (see --help)\n",
-    }
-  })
-}
-
 // The paths that one job leads to, and then `…` if it's given up.
-fn led_to(command_line: Str, settings: Str = "") -> Text {
+pub fn led_to(command_line: Str, settings: Str = "") -> Text {
   lines = outline(run_command("-C - /etc/motd", input: "{settings}\n@daily {command_line}\n"))
   lines[1..]
     .filter(line => not line.starts_with("  from "))
     .map(line => if line.starts_with("UNKNOWN line ") { "…" } else { line.cut(' ').1 else "" })
     .map(path => copy path)
     .join(" ")
-}
-
-test "each job in a folder of crontabs is followed to its program" with scenarios {
-  with_debian(() => {
-    body = """
-      SAFE /etc/cron.d
-      SAFE /etc/cron.d/e2scrub_all
-      SAFE /usr/lib/x86_64-linux-gnu/e2fsprogs/e2scrub_all_cron
-        from line 1 of /etc/cron.d/e2scrub_all
-      SAFE /sbin/e2scrub_all
-        from line 2 of /etc/cron.d/e2scrub_all
-        through link /sbin -> usr/sbin (owner 0)
-
-      Verdict: 4 safe, 0 weak, 0 unknown.
-      """
-    expect run_command("-c /etc/cron.d") == whole_report(body)
-  })
-}
-
-test "a path names each line that led to it once, in whichever crontab" with scenarios {
-  with_debian(() => {
-    scenarios.write_file("/etc/tabs/a b", "@daily root /bin/du; /bin/du\n\nSHELL=/bin/du")
-    scenarios.write_file("/etc/tabs/c", "@daily root /bin/du; /etc/tabs")
-    expect outline(run_command("-c /etc/tabs -c /etc/tabs/c")) == [
-      "SAFE /etc/tabs",
-      "  from line 1 of /etc/tabs/c",
-      "SAFE '/etc/tabs/a b'",
-      "SAFE /bin/du",
-      "  from line 1 of '/etc/tabs/a b'",
-      "  from line 3 of '/etc/tabs/a b'",
-      "  from line 1 of /etc/tabs/c",
-      "SAFE /etc/tabs/c",
-    ]
-  })
-}
-
-test "a SHELL setting is audited, and has to be absolute" with scenarios {
-  with_debian(() => {
-    expect led_to("true", "SHELL = '/var/mail/$sh'") == "'/var/mail/$sh'"
-    expect led_to("/bin/du", each("SHELL=bash", "SHELL=")) == "/bin/du …"
-  })
-}
-
-test "sh's harmless commands are skipped, but not programs with their names" with scenarios {
-  with_debian(() => {
-    expect led_to("cd ~; test -e /a*; [ /b ]; 'echo' /c; true; A=1; exit 1") == ""
-    expect led_to("/bin/echo /a; /bin/[ b ]") == "/bin/echo '/bin/['"
-  })
-}
-
-test "a line that's given up keeps what came before, and nothing after" with scenarios {
-  with_debian(() => {
-    unclear = each("/a*", "/[ab]", "~/a", "./a", "''", "echo $A", "PATH=/a /b", "'", "exec /a")
-    expect led_to("/bin/du; {unclear}; /bin/sort") == "/bin/du …"
-  })
-}
-
-test "a wrapper is audited, and its arguments give up the line" with scenarios {
-  with_debian(() => {
-    name = each("env", "flock", "ionice", "nice", "nohup", "su", "sudo", "timeout", "xargs")
-    expect led_to("/bin/{name} /a; /bin/sort") == "/bin/{name} …"
-    expect led_to("/bin/{name} >/a | /bin/sort") == "/bin/{name} /bin/sort"
-  })
 }
 
 test "programs are found on the default PATH" with scenarios {
@@ -367,203 +214,6 @@ test "a PATH setting ends with its crontab" with scenarios {
     scenarios.write_file("/etc/cron.d/a", "PATH=/tmp")
     scenarios.write_file("/etc/cron.d/b", "@daily root du")
     expect run_command("-c /etc/cron.d").exit_code == 0
-  })
-}
-
-test "sh's own syntax is given up, even if a program has its name" with scenarios {
-  with_debian(() => {
-    name = each("command", "if", "export", "!")
-    add_program("/usr/bin/{name}")
-    expect led_to("{name} /tmp/job") == "…"
-  })
-}
-
-test "run-parts leads to its folder, and each entry" with scenarios {
-  with_debian(() => {
-    input = """
-      47 6 * * 7 root test -x /usr/sbin/anacron || \{ cd / && run-parts --report /etc/cron.weekly; }
-
-      """
-    body = """
-      SAFE /usr/bin/run-parts
-        from line 1 of -
-      SAFE /etc/cron.weekly
-        from line 1 of -
-      SAFE /etc/cron.weekly/man-db
-        from line 1 of -
-
-      Verdict: 3 safe, 0 weak, 0 unknown.
-      """
-    expect run_command("-c -", input: input) == whole_report(body)
-  })
-}
-
-test "each line that's given up counts as an unknown path" with scenarios {
-  with_debian(() => {
-    input = """
-      @daily /usr/bin/du > /tmp/du-$(date +\\%F)
-      @daily cd /usr/bin; ./sync
-      @daily nice /var/mail/job
-      @daily /usr/bin/sh -c sync
-      @daily no-such-program
-      0 3 * *
-      @daily sync
-
-      """
-    body = """
-      SAFE /usr/bin/du
-        from line 1 of -
-      SAFE /usr/bin/nice
-        from line 3 of -
-      SAFE /usr/bin/sh
-        from line 4 of -
-        through link /usr/bin/sh -> dash (owner 0)
-      SAFE /usr/bin/sync
-        from line 7 of -
-      UNKNOWN line 1 of -
-        not followed: audit the rest of it by hand.
-      UNKNOWN line 2 of -
-        not followed: audit the rest of it by hand.
-      UNKNOWN line 3 of -
-        not followed: audit the rest of it by hand.
-      UNKNOWN line 4 of -
-        not followed: audit the rest of it by hand.
-      UNKNOWN line 5 of -
-        not followed: audit the rest of it by hand.
-      UNKNOWN line 6 of -
-        not followed: audit the rest of it by hand.
-
-      Verdict: 4 safe, 0 weak, 6 unknown.
-      """
-    expect run_command("--user-crontab -", input: input) == whole_report(body, exit_code: 3)
-  })
-}
-
-test "an interpreter's first argument is audited, and no other" with scenarios {
-  with_debian(() => {
-    expect led_to("bash </a /b -c /d; du /e") == "/usr/bin/bash /b /usr/bin/du"
-    expect led_to("/opt/python3.11 /a $B") == "/opt/python3.11 /a …"
-    expect led_to("sh {each("", "</a", "-e /a", "'-' /a", "a", "/a*", "''", "$A")}; du")
-      == "/usr/bin/sh …"
-  })
-}
-
-test "run-parts needs one folder that can be listed" with scenarios {
-  with_debian(() => {
-    expect led_to("/bin/run-parts /srv/jobs/ -v --regex=*; du")
-      == "/bin/run-parts /srv/jobs/ /srv/jobs/backup /srv/jobs/rotate /usr/bin/du"
-    expect led_to("run-parts /var/mail") == "/usr/bin/run-parts /var/mail"
-    expect led_to("run-parts {each("", "-v", "/srv /etc", "/sr?", "srv")}; du")
-      == "/usr/bin/run-parts …"
-
-    file_details.chmod("/srv/jobs", 0o311)
-    operand = each("/gone", "/etc/backup", "/srv/jobs")
-    expect led_to("run-parts {operand}; du") == "/usr/bin/run-parts {operand} …"
-  })
-}
-
-test "a job that begins with cd has its relative paths joined to the folder" with scenarios {
-  with_debian(() => {
-    input = """
-      SHELL=/bin/bash
-      PATH=/var/local:/usr/bin
-      0 1 * * * root cd /var/mail && sh 'night job.sh' --all /tmp && ./50\\%
-
-      """
-    body = """
-      SAFE /bin/bash
-        from line 1 of -
-        through link /bin -> usr/bin (owner 0)
-      SAFE /usr/bin/sh
-        from line 3 of -
-        through link /usr/bin/sh -> dash (owner 0)
-      WEAK '/var/mail/night job.sh'
-        from line 3 of -
-        weakness: folder /var/mail (mode 2775, owner 0, group 8)
-          Anyone in group 8 can add, remove or replace its entries.
-        not inspected: '/var/mail/night job.sh'
-          It doesn't exist.
-      WEAK '/var/mail/./50%'
-        from line 3 of -
-        weakness: folder /var/mail (mode 2775, owner 0, group 8)
-          Anyone in group 8 can add, remove or replace its entries.
-        not inspected: '/var/mail/50%'
-          It doesn't exist.
-
-      Proposed changes, best first. None has been made.
-        1. Protects 2 paths, and makes 0 safe by itself (mode 2775 to 2755):
-           chmod g-w /var/mail
-      With every change made, 2 of 4 paths would be safe.
-
-      Verdict: 2 safe, 2 weak, 0 unknown.
-      """
-    expect run_command("-g 50 --crontab -", input: input)
-      == whole_report(body, exit_code: 1, groups: "50")
-  })
-}
-
-test "every kind of relative path is joined to the folder, with one slash" with scenarios {
-  with_debian(() => {
-    expect led_to("cd {each("/srv", "/srv/", "'/srv' 2>&1")} && true && run-parts jobs && ../a")
-      == "/usr/bin/run-parts /srv/jobs /srv/jobs/backup /srv/jobs/rotate /srv/../a"
-    expect led_to("cd /var/mail && du", "PATH=:bin:/bin") == "/var/mail/du /var/mail/bin/du /bin/du"
-    expect led_to("cd /srv && du", "PATH=~/bin:/bin") == "…"
-  })
-}
-
-test "a relative path is given up unless the working folder is certain" with scenarios {
-  with_debian(() => {
-    start = each(
-      "cd /srv;",
-      "cd /srv ||",
-      "cd /srv && true |",
-      "cd /srv && true &",
-      "cd /srv && (",
-      "cd /srv && \{",
-      "cd /srv && cd /etc &&",
-      "cd /srv && cd &&",
-      "cd /srv; true &&",
-      "(cd /srv &&",
-      "true && cd /srv &&",
-      "cd srv &&",
-      "cd /sr? &&",
-      "cd &&",
-      "cd -P /srv &&",
-      "cd /srv /etc &&",
-      "echo /srv &&",
-    )
-    expect led_to("{start} /bin/du && ./job") == "/bin/du …"
-  })
-}
-
-test "nothing is joined to a folder that sh and Linux may find in different places" with scenarios {
-  with_debian(() => {
-    add_program("/usr/job")
-    expect led_to("cd /bin/.. && ./job") == "…"
-    expect led_to("cd /usr/bin/.. && ./job") == "/usr/bin/.././job"
-    expect led_to("cd /bin && ../job") == "/bin/../job"
-  })
-}
-
-test "a crontab that's edited during the audit is reported in just one version" with scenarios {
-  with_jobs(() => {
-    arguments = "-c /tab -C /tab" + each("", " -s")
-    edited = "@daily /c /d\n0 4 * *\n"
-    scenarios.write_file("/tab", edited)
-    after = run_command(arguments)
-    scenarios.write_file("/tab", "0 3 * *\n@daily /a /b\n")
-    before = run_command(arguments)
-
-    operation = each(1..=60)
-    (result, change) = sim.pause_at_file_operation(
-      operation,
-      1m,
-      () => run_command(arguments),
-      _ => io.open_to_write("/tab").write_at(0, edited),
-    )
-
-    if operation == 60 { expect change is none }  // So no operation was left out.
-    expect result == before or result == after
   })
 }
 
@@ -789,49 +439,6 @@ test "a line that's shown can't pass for a command or a heading" with scenarios 
   })
 }
 
-test "-c gives up a job whose user has a slash, or that has no command" with scenarios {
-  with_debian(() => {
-    input = """
-      0 3 * * * /var/mail/job >/dev/null 2>&1
-      @daily /var/mail/job du
-      @hourly backup >/tmp/log # nightly
-      @daily root true
-      @daily root >/tmp/log; sync
-
-      """
-    body = """
-      SAFE /usr/bin/sync
-        from line 5 of -
-      UNKNOWN line 1 of -
-        not followed: audit the rest of it by hand.
-      UNKNOWN line 2 of -
-        not followed: audit the rest of it by hand.
-      UNKNOWN line 3 of -
-        not followed: audit the rest of it by hand.
-
-      Verdict: 1 safe, 0 weak, 3 unknown.
-      """
-    expect run_command("-c -", input: input) == whole_report(body, exit_code: 3)
-  })
-}
-
-test "-C follows a job that has no command" with scenarios {
-  with_debian(() => {
-    input = """
-      @daily >/tmp/log
-      @daily /usr/bin/du >/dev/null 2>&1
-
-      """
-    body = """
-      SAFE /usr/bin/du
-        from line 2 of -
-
-      Verdict: 1 safe, 0 weak, 0 unknown.
-      """
-    expect run_command("-C -", input: input) == whole_report(body)
-  })
-}
-
 test "a job that's given up for its user leaves PATH as it was" with scenarios {
   with_debian(() => {
     expect outline(run_command("-c -", input: "@daily /srv/PATH du\n@daily root sync\n"))
@@ -950,61 +557,6 @@ test "a try that's too long for Linux doesn't end a search" with scenarios {
   })
 }
 
-test "nothing is joined to a folder with .. after a missing folder or a file" with scenarios {
-  with_debian(() => {
-    scenarios.write_file("/etc/passwd", "")
-    input = """
-      PATH=.:/usr/bin
-      @daily cd /var/no-such-folder/../local && sync
-      @daily cd /etc/passwd/../../var/local && /usr/bin/du && ./job
-
-      """
-    body = """
-      SAFE /usr/bin/du
-        from line 3 of -
-      UNKNOWN line 2 of -
-        not followed: audit the rest of it by hand.
-      UNKNOWN line 3 of -
-        not followed: audit the rest of it by hand.
-
-      Verdict: 1 safe, 0 weak, 2 unknown.
-      """
-    expect run_command("-C -", input: input) == whole_report(body, exit_code: 3)
-  })
-}
-
-test "a folder with .. is joined to if it can be followed" with scenarios {
-  with_debian(() => {
-    io.make_folders("/var/cache")
-    input = """
-      PATH=.:/usr/bin
-      @daily cd /var/cache/../local && sync
-      @daily cd /var/no-such-folder/../local && /usr/bin/du
-
-      """
-    body = """
-      WEAK /var/cache/../local/./sync
-        from line 2 of -
-        weakness: folder /var/local (mode 2775, owner 0, group 50)
-          Anyone in group 50 can add, remove or replace its entries.
-        not inspected: /var/local/sync
-          It doesn't exist.
-      SAFE /usr/bin/sync
-        from line 2 of -
-      SAFE /usr/bin/du
-        from line 3 of -
-
-      Proposed changes, best first. None has been made.
-        1. Protects 1 path, and makes 0 safe by itself (mode 2775 to 2755):
-           chmod g-w /var/local
-      With every change made, 2 of 3 paths would be safe.
-
-      Verdict: 2 safe, 1 weak, 0 unknown.
-      """
-    expect run_command("-C -", input: input) == whole_report(body, exit_code: 1)
-  })
-}
-
 test "a line that's shown has a mark, so it can't pass for the report's own words" with scenarios {
   with_debian(() => {
     input = """
@@ -1027,12 +579,5 @@ test "a line that's shown has a mark, so it can't pass for the report's own word
       Verdict: 0 safe, 0 weak, 3 unknown.
       """
     expect run_command("-s -C -", input: input) == whole_report(body, exit_code: 3)
-  })
-}
-
-test "a here-document's delimiter isn't taken for the program or script" with scenarios {
-  with_debian(() => {
-    expect led_to("<<- true du", "PATH=/tmp:/bin") == "/tmp/du /bin/du"
-    expect led_to("sh <<- /srv/jobs/backup /tmp/job") == "/usr/bin/sh /tmp/job"
   })
 }
