@@ -1,7 +1,7 @@
 // Options, lists of paths, and errors.
 import file_details
 import server/scenarios { CommandResult, run_command, start_command }
-import ../main { whole_report, with_jobs }
+import ../main { whole_report, with_jobs, with_shared_folders }
 
 test "a well-protected path is safe, and the verdict says what it rests on" with scenarios {
   with_jobs(() => {
@@ -78,5 +78,47 @@ test "a report that's lost doesn't pass for a safe one" with scenarios {
     process = start_command("/etc/motd")
     process.close_output()
     expect process.wait_for_exit(1m) == 2
+  })
+}
+
+test "trusted numbers can be repeated, in either spelling" with scenarios {
+  with_shared_folders(() => {
+    body = """
+      SAFE /var/mail
+      SAFE /var/local
+
+      Verdict: 2 safe, 0 weak, 0 unknown.
+      """
+    expect run_command(
+      "-u 7 --trust-user 5 -u 7 -g 50 --trust-group 8 /var/mail /var/local /var/mail"
+    ) == whole_report(body, users: "0, 5, 7", groups: "8, 50")
+  })
+}
+
+test "a list's odd names are quoted in the report" with scenarios {
+  with_shared_folders(() => {
+    input = """
+      /etc/it's gone
+
+      /etc/passwd\r
+      /tmp/no-such-folder/job
+
+      """
+    body = """
+      UNKNOWN '/etc/it'\\''s gone'
+        not inspected: '/etc/it'\\''s gone'
+          It doesn't exist.
+      UNKNOWN $'/etc/passwd\\015'
+        not inspected: $'/etc/passwd\\015'
+          It doesn't exist.
+      WEAK /tmp/no-such-folder/job
+        weakness: sticky folder /tmp (mode 1777, owner 0, group 0)
+          Untrusted users can create /tmp/no-such-folder, which is missing. Use a protected folder instead.
+        not inspected: /tmp/no-such-folder
+          It doesn't exist.
+
+      Verdict: 0 safe, 1 weak, 2 unknown.
+      """
+    expect run_command("--list -", input: input) == whole_report(body, exit_code: 1)
   })
 }

@@ -164,3 +164,40 @@ test "a here-document's delimiter isn't taken for the program or script" with sc
     expect led_to("sh <<- /srv/jobs/backup /tmp/job") == "/usr/bin/sh /tmp/job"
   })
 }
+
+test "a here-document, a bare wrapper and a versioned interpreter are followed" with scenarios {
+  with_debian(() => {
+    add_program("/usr/bin/perl5.36.0")
+    scenarios.write_file("/etc/passwd", "")
+    input = """
+      @daily <<- true /var/mail/job
+      @daily env | perl5.36.0 /etc/passwd
+      @daily exec /usr/bin/du
+
+      """
+    body = """
+      WEAK /var/mail/job
+        from line 1 of -
+        weakness: folder /var/mail (mode 2775, owner 0, group 8)
+          Anyone in group 8 can add, remove or replace its entries.
+        not inspected: /var/mail/job
+          It doesn't exist.
+      SAFE /usr/bin/env
+        from line 2 of -
+      SAFE /usr/bin/perl5.36.0
+        from line 2 of -
+      SAFE /etc/passwd
+        from line 2 of -
+      UNKNOWN line 3 of -
+        not followed: audit the rest of it by hand.
+
+      Proposed changes, best first. None has been made.
+        1. Protects 1 path, and makes 0 safe by itself (mode 2775 to 2755):
+           chmod g-w /var/mail
+      With every change made, 3 of 5 paths would be safe.
+
+      Verdict: 3 safe, 1 weak, 1 unknown.
+      """
+    expect run_command("-C -", input: input) == whole_report(body, exit_code: 1)
+  })
+}

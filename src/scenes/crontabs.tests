@@ -80,7 +80,8 @@ test "standard input is read as a crontab, but in only one way" with scenarios {
   with_jobs(() => {
     expect outline(run_command("-c - -c -", input: "0 3 * *\n")) == ["UNKNOWN line 1 of -"]
 
-    result = run_command(each("-c - -C -", "-l - -c -", "-C - -l -") + " /etc", input: "/srv\n")
+    readers = each("-c - -C -", "-l - -c -", "-C - -l -")
+    result = run_command(readers + each("", " /etc"), input: each("/srv\n", "@daily root sync\n"))
     expect (result.exit_code, result.stdout) == (2, "")
     expect result.stderr.contains("only one of -l, -c and -C can read standard input")
   })

@@ -1,5 +1,6 @@
 // When a change's command is given, and when it's held back.
 import file_details
+import io
 import server/scenarios { run_command }
 import ../main { whole_report, with_debian, with_jobs, with_shared_folders }
 
@@ -124,5 +125,38 @@ test "a job's paths are ranked and held back like any other" with scenarios {
       Verdict: 1 safe, 2 weak, 1 unknown.
       """
     expect run_command("-C - /usr/bin/sync", input: input) == whole_report(body, exit_code: 1)
+  })
+}
+
+test "a command is held back behind a loose folder that a link leads into" with scenarios {
+  with_shared_folders(() => {
+    io.make_folders("/var/spool")
+    file_details.make_symlink("../mail", "/var/spool/mail")
+    body = """
+      WEAK /var/spool/mail/../local
+        through folder / (mode 0755, owner 0, group 0)
+        through folder /var (mode 0755, owner 0, group 0)
+        through folder /var/spool (mode 0755, owner 0, group 0)
+        through link /var/spool/mail -> ../mail (owner 0)
+        through folder /var/spool (mode 0755, owner 0, group 0)
+        through folder /var (mode 0755, owner 0, group 0)
+        through folder /var/mail (mode 2775, owner 0, group 8)
+        through folder /var (mode 0755, owner 0, group 0)
+        to folder /var/local (mode 2775, owner 0, group 50)
+        weakness: folder /var/mail (mode 2775, owner 0, group 8)
+          Anyone in group 8 can add, remove or replace its entries.
+        weakness: folder /var/local (mode 2775, owner 0, group 50)
+          Anyone in group 50 can add, remove or replace its entries.
+
+      Proposed changes, best first. None has been made.
+        1. Protects 1 path, and makes 0 safe by itself (mode 2775 to 2755):
+           chmod g-w /var/mail
+        2. Protects 1 path, and makes 0 safe by itself (mode 2775 to 2755):
+      {held_back} /var/local
+      With every change made, 1 of 1 path would be safe.
+
+      Verdict: 0 safe, 1 weak, 0 unknown.
+      """
+    expect run_command("-v /var/spool/mail/../local") == whole_report(body, exit_code: 1)
   })
 }

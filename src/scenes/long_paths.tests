@@ -33,3 +33,34 @@ test "a path that's too long can be weak, and no change makes it safe" with scen
     expect result.stdout.contains("With every change made, 0 of 1 path would be safe.")
   })
 }
+
+test "a path that's too long still gets the change for its target" with scenarios {
+  with_debian(() => {
+    dots = "/.".repeat(2042)
+    input = """
+      {dots}/usr/bin/du
+      /{dots}/usr/bin/du
+      /{dots}/./var/mail
+
+      """
+    body = """
+      SAFE {dots}/usr/bin/du
+      UNKNOWN /{dots}/usr/bin/du
+        not inspected: /usr/bin/du
+          The names lead here, but the path is longer than the 4,095 bytes that Linux accepts.
+      WEAK /{dots}/./var/mail
+        weakness: folder /var/mail (mode 2775, owner 0, group 8)
+          Anyone in group 8 can add, remove or replace its entries.
+        not inspected: /var/mail
+          The names lead here, but the path is longer than the 4,095 bytes that Linux accepts.
+
+      Proposed changes, best first. None has been made.
+        1. Protects 1 path, and makes 0 safe by itself (mode 2775 to 2755):
+           chmod g-w /var/mail
+      With every change made, 1 of 3 paths would be safe.
+
+      Verdict: 1 safe, 1 weak, 1 unknown.
+      """
+    expect run_command("-l -", input: input) == whole_report(body, exit_code: 1)
+  })
+}

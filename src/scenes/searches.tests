@@ -197,3 +197,78 @@ test "a try that's too long for Linux doesn't end a search" with scenarios {
     expect led_to("du", "PATH={folder}:/tmp") == "{folder}/du /tmp/du"
   })
 }
+
+test "a program that a try is too long to run is audited, and so is the next try" with scenarios {
+  with_debian(() => {
+    dots = "/.".repeat(2042)
+    input = """
+      PATH={dots}/usr/bin:/var/local
+      @daily du
+      @daily sort
+      PATH={dots}/usr/bin/:/var/local
+      @daily du
+
+      """
+    body = """
+      SAFE {dots}/usr/bin/du
+        from line 2 of -
+        from line 5 of -
+      UNKNOWN {dots}/usr/bin/sort
+        from line 3 of -
+        not inspected: /usr/bin/sort
+          The names lead here, but the path is longer than the 4,095 bytes that Linux accepts.
+      WEAK /var/local/sort
+        from line 3 of -
+        weakness: folder /var/local (mode 2775, owner 0, group 50)
+          Anyone in group 50 can add, remove or replace its entries.
+        not inspected: /var/local/sort
+          It doesn't exist.
+      WEAK /var/local/du
+        from line 5 of -
+        weakness: folder /var/local (mode 2775, owner 0, group 50)
+          Anyone in group 50 can add, remove or replace its entries.
+        not inspected: /var/local/du
+          It doesn't exist.
+
+      Proposed changes, best first. None has been made.
+        1. Protects 2 paths, and makes 0 safe by itself (mode 2775 to 2755):
+           chmod g-w /var/local
+      With every change made, 1 of 4 paths would be safe.
+
+      Verdict: 1 safe, 2 weak, 1 unknown.
+      """
+    expect run_command("-C -", input: input) == whole_report(body, exit_code: 1)
+  })
+}
+
+test "PATH is forgotten after an unclear line, but not after a job of the wrong kind"
+    with scenarios {
+  with_debian(() => {
+    input = """
+      @daily /srv/PATH du
+      @daily root sync
+      'PATH'=/tmp
+      @daily root /usr/bin/du; sort
+      PATH=/usr/bin
+      @daily root sort
+
+      """
+    body = """
+      SAFE /usr/bin/sync
+        from line 2 of -
+      SAFE /usr/bin/du
+        from line 4 of -
+      SAFE /usr/bin/sort
+        from line 6 of -
+      UNKNOWN line 1 of -
+        not followed: audit the rest of it by hand.
+      UNKNOWN line 3 of -
+        not followed: audit the rest of it by hand.
+      UNKNOWN line 4 of -
+        not followed: audit the rest of it by hand.
+
+      Verdict: 3 safe, 0 weak, 3 unknown.
+      """
+    expect run_command("-c -", input: input) == whole_report(body, exit_code: 3)
+  })
+}
