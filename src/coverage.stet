@@ -56,13 +56,16 @@ spec fn Jobs.covers(self, from: Line, entry: Entry) -> Bool {
   }
 }
 
+spec fn Jobs.accounts_for_line(self, from: Line, line: [u8], format: Format) -> Bool {
+  @omissions.has(:given_up(from)) or @covers(from, crontabs.entry_of(line, format))
+}
+
 // Whether each line was followed or is among the omissions, as a crontab that wasn't read has to
 // be.
 spec fn Jobs.accounts_for(self, crontab: Str, contents: [u8]?, format: Format) -> Bool {
   text = contents else return @omissions.has(:unread(crontab))
   every at, line in text.split('\n').list() {
-    from = Line { crontab, number: at + 1 }
-    @omissions.has(:given_up(from)) or @covers(from, crontabs.entry_of(line, format))
+    @accounts_for_line(Line { crontab, number: at + 1 }, line, format)
   }
 }
 

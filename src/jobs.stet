@@ -2,9 +2,10 @@
 part coverage
 
 import ./audit { Audited }
+import ./auditor { Auditor }
 import ./commands { Command, Script, Word }
 import ./crontabs { Entry, Format }
-import ./disk { Inspector }
+import ./disk
 import ./nodes { Trust }
 import ./permissions { Person, can_run, can_tamper, is_stranger }
 import ./programs
@@ -18,18 +19,39 @@ pub data Line { crontab: Text, number: Size }
 pub type Omission = given_up(Line) | unread(crontab: Text)
 
 // All are in the order found.
-pub data Jobs {
-  paths: Map<Text, Set<Line>> = Map(),  // each with the lines that led to it
-  omissions: Set<Omission> = Set(),
-  contents: Map<Text, Frozen<List<u8>?>> = Map(),  // of each crontab, or none if it wasn't read
+pub type Jobs {
+  pub readonly paths: Map<Text, Set<Line>> = Map(),  // each with the lines that led to it
+  pub readonly omissions: Set<Omission> = Set(),
+  pub readonly contents: Map<Text, Frozen<List<u8>?>> = Map(),  // of each crontab, if it was read
+}
+  // Nothing that has been found is ever dropped.
+  claim every method { @includes(old self) }
+
+pub fn Jobs.new() -> Jobs { Jobs {} }
+
+// Has a path audited that a line leads to.
+pub fn Jobs.record(edit self, path: Str, from: Line) {
+  claim @leads(from, path)
+
+  @paths.get_or_insert(path, Set()).add(from)
+}
+
+// Has a crontab, or a folder of them, audited for its own sake. Some line may have led to it too.
+pub fn Jobs.record_source(edit self, path: Str) {
+  claim @paths.has(path)
+
+  if not @paths.has(path) { @paths[path] = Set() }
+}
+
+pub fn Jobs.omit(edit self, take omission: Omission) { @omissions.put(omission) }
+
+// A crontab that's met again may have been edited since, but a `Line` has to name just one text.
+pub fn Jobs.read_once(edit self, crontab: Str, read: fn() -> List<u8>?) -> Frozen<List<u8>?> {
+  @contents.get_or_insert_by(crontab, () => Frozen.of(read()))
 }
 
 // The path `-` is standard input.
 pub data Source { path: Text, format: Format }
-
-type Follower { inspector: Inspector, trust: Trust, jobs: Jobs = Jobs {} }
-  // Nothing that has been found is ever dropped.
-  claim every method { @jobs.includes(old @jobs) and @trust == old @trust }
 
 // Ends the work on one line. What it has led to so far is kept.
 type GiveUp {}
@@ -59,26 +81,6 @@ fn Context.locate(self, path: Str) -> Text {
 fn literal(word: Word) -> Text {
   if word.is_pattern or word.text.is_empty() { fail GiveUp {} }
   word.text
-}
-
-fn Follower.record(edit self, path: Str, from: Line) {
-  claim @jobs.leads(from, path)
-
-  @jobs.paths.get_or_insert(path, Set()).add(from)
-}
-
-fn Follower.judge(edit self, path: Str) -> Audited {
-  claim result.path == path, identical(@jobs, old @jobs)
-  claim if result.trail.is_complete() { linux_accepts(path) }
-  claim Inspector.trace.calls.size == 1
-  claim last Inspector.trace(_, asked, _) returned trail and asked == path and result.trail == trail
-  claim every person: Person {
-    if is_stranger(person, @trust) and can_tamper(person, result.trail) {
-      result.finding.verdict == :weak
-    }
-  }
-
-  Audited.of(path, @inspector.trace(path, @trust), @trust)
 }
 
 // The paths of a folder's entries, if it can be listed.
@@ -127,45 +129,46 @@ fn Context.try_in(self, folder: Str, name: Str) -> Text {
   @locate(if folder.is_empty() { name } else { join(folder, name) })
 }
 
-fn Follower.search(edit self, name: Str, context: Context) {
+fn search(name: Str, context: Context, edit jobs: Jobs, edit auditor: Auditor) {
   proved require not name.has('/')
-  claim if succeeds { @jobs.leads_to_word(context.from, name) }
+  claim jobs.includes(old jobs), auditor.trust == old auditor.trust
+  claim if succeeds { jobs.leads_to_word(context.from, name) }
 
   // The folders are tried in order, with none left out, and it only succeeds with a program.
-  claim before Follower.judge(_, path) {
+  claim before Auditor.audit(_, path) {
     context.search_path is some(setting)
-      and setting.bytes.parts(':').get(Follower.judge.calls.size) is some(folder)
+      and setting.bytes.parts(':').get(Auditor.audit.calls.size) is some(folder)
       and is_try(path, folder, name, context)
   }
 
   claim if succeeds {
-    any Follower.judge returned found { ends_at_program(found.trail) }
+    any Auditor.audit returned found { ends_at_program(found.trail) }
   }
 
   // Each program that it comes to is recorded, since it may be the one that runs.
-  claim every Follower.judge(_, path) returned seen {
-    if ends_at_program(seen.trail) { @jobs.leads(context.from, path) }
+  claim every Auditor.audit(_, path) returned seen {
+    if ends_at_program(seen.trail) { jobs.leads(context.from, path) }
   }
 
   // Whoever runs the job, their shell comes to no folder that the search didn't.
   claim if succeeds {
     context.search_path is some(setting)
-      and (Follower.judge.calls.size == setting.bytes.parts(':').size
-        or (last Follower.judge(_, path) returned final
+      and (Auditor.audit.calls.size == setting.bytes.parts(':').size
+        or (last Auditor.audit(_, path) returned final
           and linux_accepts(path)
           and every person: Person { can_run(person, final.trail) }))
   }
 
   // No try is passed by if a stranger could plant the program there.
-  claim every Follower.judge(_, path) returned seen {
-    @jobs.leads(context.from, path) or is_beyond_planting(seen.trail, @trust)
+  claim every Auditor.audit(_, path) returned seen {
+    jobs.leads(context.from, path) or is_beyond_planting(seen.trail, auditor.trust)
   }
 
   search_path = context.search_path else fail GiveUp {}
   var is_found = false
   for folder in search_path.split(':').list() {
-    tried = @judge(context.try_in(folder, name))
-    if not is_ruled_out(tried) { @record(tried.path, context.from) }
+    tried = auditor.audit(context.try_in(folder, name))
+    if not is_ruled_out(tried) { jobs.record(tried.path, context.from) }
     if tried.is_program() { is_found = true }
 
     // dash puts a slash after a folder that already ends in one, which may be a byte too many.
@@ -175,38 +178,41 @@ fn Follower.search(edit self, name: Str, context: Context) {
   if not is_found { fail GiveUp {} }
 }
 
-fn Follower.follow_script(edit self, arguments: [Word], context: Context) {
+fn follow_script(arguments: [Word], context: Context, edit jobs: Jobs) {
+  claim jobs.includes(old jobs)
   claim if succeeds {
-    arguments.size > 0 and @jobs.leads_to_word(context.from, arguments[0].text)
+    arguments.size > 0 and jobs.leads_to_word(context.from, arguments[0].text)
   }
 
   script = arguments.first() else fail GiveUp {}
   if script.text.starts_with("-") { fail GiveUp {} }
-  @record(context.locate(literal(script)), context.from)
+  jobs.record(context.locate(literal(script)), context.from)
 }
 
-fn Follower.follow_parts(edit self, arguments: [Word], context: Context) {
+fn follow_parts(arguments: [Word], context: Context, edit jobs: Jobs, edit auditor: Auditor) {
+  claim jobs.includes(old jobs), auditor.trust == old auditor.trust
   claim if succeeds {
     every word in arguments {
-      word.text.starts_with("-") or @jobs.leads_to_word(context.from, word.text)
+      word.text.starts_with("-") or jobs.leads_to_word(context.from, word.text)
     }
   }
 
   claim if succeeds {
     last entries_of returned some(listed)
-      and every entry in listed { @jobs.leads(context.from, entry) }
+      and every entry in listed { jobs.leads(context.from, entry) }
   }
 
   [operand] = arguments.filter(word => not word.text.starts_with("-")) else fail GiveUp {}
   folder = context.locate(literal(operand))
-  @record(folder, context.from)
+  jobs.record(folder, context.from)
 
-  entries = entries_of(@judge(folder)) else fail GiveUp {}
-  for entry in entries { @record(entry, context.from) }
+  entries = entries_of(auditor.audit(folder)) else fail GiveUp {}
+  for entry in entries { jobs.record(entry, context.from) }
 }
 
-fn Follower.follow_command(edit self, command: Command, context: Context) {
-  claim if succeeds { @jobs.covers_command(context.from, command) }
+fn follow_command(command: Command, context: Context, edit jobs: Jobs, edit auditor: Auditor) {
+  claim jobs.includes(old jobs), auditor.trust == old auditor.trust
+  claim if succeeds { jobs.covers_command(context.from, command) }
 
   program = literal(command.words.first() else return)
   role = programs.role_of(program)
@@ -214,15 +220,15 @@ fn Follower.follow_command(edit self, command: Command, context: Context) {
   if role == :shell_syntax { fail GiveUp {} }
 
   if program.has('/') {
-    @record(context.locate(program), context.from)
+    jobs.record(context.locate(program), context.from)
   } else {
-    @search(program, context)
+    search(program, context, edit jobs, edit auditor)
   }
 
   arguments = command.words[1..]
   match role {
-    :interpreter => @follow_script(arguments, context)
-    :run_parts => @follow_parts(arguments, context)
+    :interpreter => follow_script(arguments, context, edit jobs)
+    :run_parts => follow_parts(arguments, context, edit jobs, edit auditor)
     :wrapper => if not arguments.is_empty() { fail GiveUp {} }
     :plain | :harmless | :shell_syntax => {}
   }
@@ -231,137 +237,163 @@ fn Follower.follow_command(edit self, command: Command, context: Context) {
 fn is_cd(command: Command) -> Bool { command.words.first()?.text == "cd" }
 
 // The folder that a job's first command goes to, if that's certain.
-fn Follower.folder_after(edit self, command: Command) -> Text? {
+fn folder_after(command: Command, edit auditor: Auditor) -> Text? {
+  claim auditor.trust == old auditor.trust
+
   [_, folder] = command.words else return none
   if not is_cd(command) or folder.is_pattern or not folder.text.starts_with("/") { return none }
 
   // sh drops `name/..` without looking at it. Linux only agrees if the name is a real folder.
   if folder.text.split('/').has("..") {
-    entered = @judge(folder.text)
+    entered = auditor.audit(folder.text)
     if entered.has_link() or not entered.is_folder() { return none }
   }
 
   folder.text
 }
 
-fn Follower.follow_job(edit self, script: Script, context: Context) {
-  claim if succeeds { @jobs.covers_script(context.from, script) }
+fn follow_job(script: Script, context: Context, edit jobs: Jobs, edit auditor: Auditor) {
+  claim jobs.includes(old jobs), auditor.trust == old auditor.trust
+  claim if succeeds { jobs.covers_script(context.from, script) }
 
   var folder: Text? = none
   for at, command in script.commands {
     if at == 0 {
-      folder = @folder_after(command)
+      folder = folder_after(command, edit auditor)
     } else if is_cd(command) or not command.is_chained {
       folder = none
     }
 
-    @follow_command(command, Context { ..context, folder })
+    follow_command(command, Context { ..context, folder }, edit jobs, edit auditor)
   }
 
   if not script.is_whole { fail GiveUp {} }
 }
 
-fn Follower.follow_entry(edit self, entry: Entry, context: Context) {
-  claim if succeeds { @jobs.covers(context.from, entry) }
+fn follow_entry(entry: Entry, context: Context, edit jobs: Jobs, edit auditor: Auditor) {
+  claim jobs.includes(old jobs), auditor.trust == old auditor.trust
+  claim if succeeds { jobs.covers(context.from, entry) }
 
   match entry {
-    :setting("SHELL", shell) => @record(context.locate(shell), context.from)
+    :setting("SHELL", shell) => jobs.record(context.locate(shell), context.from)
     :setting(_, _) | :nothing => {}
-    :job(script) => @follow_job(script, context)
+    :job(script) => follow_job(script, context, edit jobs, edit auditor)
     :wrong_kind | :unclear => fail GiveUp {}
   }
 }
 
-// A crontab that's met again may have been edited since, but a `Line` has to name just one text.
-fn Follower.read_once(edit self, crontab: Str, read: fn() -> List<u8>?) -> Frozen<List<u8>?> {
-  @jobs.contents.get_or_insert_by(crontab, () => Frozen.of(read()))
+// Records what a line leads to, and the line itself if it can't be followed to its end.
+fn follow_line(entry: Entry, context: Context, edit jobs: Jobs, edit auditor: Auditor) {
+  claim jobs.includes(old jobs), auditor.trust == old auditor.trust
+  claim jobs.omissions.has(:given_up(context.from)) or jobs.covers(context.from, entry)
+
+  follow_entry(entry, context, edit jobs, edit auditor) catch _ {
+    jobs.omit(:given_up(context.from))
+  }
 }
 
-fn Follower.follow_crontab(edit self, crontab: Str, contents: [u8]?, format: Format) {
-  claim @jobs.accounts_for(crontab, contents, format)
+fn follow_crontab(
+  crontab: Str,
+  contents: [u8]?,
+  format: Format,
+  edit jobs: Jobs,
+  edit auditor: Auditor,
+) {
+  claim jobs.includes(old jobs), auditor.trust == old auditor.trust
+  claim jobs.accounts_for(crontab, contents, format)
 
   text = contents else {
-    @jobs.omissions.put(:unread(crontab))
+    jobs.omit(:unread(crontab))
     return
   }
 
   var search_path: Text? = default_search_path
-  for at, line in text.split('\n').list() {
+  lines = text.split('\n').list()
+  for at, line in lines {
+    invariant every earlier in 0..at {
+      jobs.accounts_for_line(Line { crontab, number: earlier + 1 }, lines[earlier], format)
+    }
+
     from = Line { crontab, number: at + 1 }
     entry = crontabs.entry_of(line, format)
     if entry is :setting("PATH", value) { search_path = value }
     if entry is :unclear and crontabs.may_set_path(line) { search_path = none }
 
-    @follow_entry(entry, Context { from, search_path }) catch _ {
-      @jobs.omissions.put(:given_up(from))
-    }
+    follow_line(entry, Context { from, search_path }, edit jobs, edit auditor)
   }
 }
 
-fn Follower.follow_file(edit self, path: Str, format: Format) {
-  claim @jobs.paths.has(path)
+fn follow_file(path: Str, format: Format, edit jobs: Jobs, edit auditor: Auditor) {
+  claim jobs.includes(old jobs), auditor.trust == old auditor.trust
+  claim jobs.paths.has(path)
 
   // What's kept is what was followed, and what the file held when it was first met.
-  claim @jobs.contents.get(path) is some(kept) and @jobs.accounts_for(path, kept.value, format)
-  claim if not (old @jobs).contents.has(path) {
+  claim jobs.contents.get(path) is some(kept) and jobs.accounts_for(path, kept.value, format)
+  claim if not (old jobs).contents.has(path) {
     last contents_of(file) returned held
       and file.path == path
-      and @jobs.contents.get(path) is some(kept)
+      and jobs.contents.get(path) is some(kept)
       and kept.value == held
   }
 
-  _ = @jobs.paths.get_or_insert(path, Set())
-  crontab = @judge(path)
-  contents = @read_once(path, () => contents_of(crontab))
-  @follow_crontab(path, contents.value, format)
+  jobs.record_source(path)
+  crontab = auditor.audit(path)
+  contents = jobs.read_once(path, () => contents_of(crontab))
+  follow_crontab(path, contents.value, format, edit jobs, edit auditor)
 }
 
-fn Follower.follow_folder(edit self, folder: Str, files: [Text], format: Format) {
-  claim @jobs.paths.has(folder)
+fn follow_folder(
+  folder: Str,
+  files: [Text],
+  format: Format,
+  edit jobs: Jobs,
+  edit auditor: Auditor,
+) {
+  claim jobs.includes(old jobs), auditor.trust == old auditor.trust
+  claim jobs.paths.has(folder)
   claim every file in files {
-    any Follower.follow_file(_, path, read_as) returned _ { path == file and read_as == format }
+    any follow_file(path, read_as, _, _) returned _ { path == file and read_as == format }
   }
 
-  _ = @jobs.paths.get_or_insert(folder, Set())
-  for file in files { @follow_file(file, format) }
+  jobs.record_source(folder)
+  for file in files { follow_file(file, format, edit jobs, edit auditor) }
 }
 
-fn Follower.follow_source(edit self, source: Source) {
-  claim source.path == "-" or @jobs.paths.has(source.path)
+fn follow_source(source: Source, edit jobs: Jobs, edit auditor: Auditor) {
+  claim jobs.includes(old jobs), auditor.trust == old auditor.trust
+  claim source.path == "-" or jobs.paths.has(source.path)
   claim if source.path == "-" {
-    @jobs.contents.get("-") is some(kept)
-      and @jobs.accounts_for("-", kept.value, source.format)
-      and ((old @jobs).contents.has("-")
+    jobs.contents.get("-") is some(kept)
+      and jobs.accounts_for("-", kept.value, source.format)
+      and ((old jobs).contents.has("-")
         or (last disk.read_input returned held and kept.value == held))
   } else {
-    Follower.follow_file(_, source.path, source.format) returned _
+    follow_file(source.path, source.format, _, _) returned _
       or any entries_of(given) returned listed {
         given.path == source.path
           and listed is some(files)
-          and Follower.follow_folder(_, source.path, files, source.format) returned _
+          and follow_folder(source.path, files, source.format, _, _) returned _
       }
   }
 
   if source.path == "-" {
-    contents = @read_once("-", () => disk.read_input())
-    @follow_crontab("-", contents.value, source.format)
-  } else if entries_of(@judge(source.path)) is some(entries) {
-    @follow_folder(source.path, entries, source.format)
+    contents = jobs.read_once("-", () => disk.read_input())
+    follow_crontab("-", contents.value, source.format, edit jobs, edit auditor)
+  } else if entries_of(auditor.audit(source.path)) is some(entries) {
+    follow_folder(source.path, entries, source.format, edit jobs, edit auditor)
   } else {
-    @follow_file(source.path, source.format)
+    follow_file(source.path, source.format, edit jobs, edit auditor)
   }
 }
 
-// The inspector keeps what was seen, so the paths are later judged by the facts that chose them.
-pub fn follow(sources: [Source], edit inspector: Inspector, trust: Trust) -> Jobs {
+pub fn follow(sources: [Source], edit auditor: Auditor) -> Jobs {
+  claim auditor.trust == old auditor.trust
   claim every source in sources { source.path == "-" or result.paths.has(source.path) }
   claim every source in sources {
-    any Follower.follow_source(_, followed) returned _ { followed == source }
+    any follow_source(followed, _, _) returned _ { followed == source }
   }
 
-  var follower = Follower { inspector: replace(edit inspector, Inspector.new()), trust }
-  for source in sources { follower.follow_source(source) }
-
-  inspector = take follower.inspector
-  follower.jobs
+  var jobs = Jobs.new()
+  for source in sources { follow_source(source, edit jobs, edit auditor) }
+  jobs
 }

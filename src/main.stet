@@ -3,8 +3,8 @@ import cli
 import error
 import io
 import system
-import ./audit { Audited }
-import ./disk
+import ./audit
+import ./auditor { Auditor }
 import ./jobs { Jobs, Source }
 import ./nodes { Id, Trust }
 import ./report
@@ -131,13 +131,13 @@ fn main() -> u8 {
 
   options = cli.read<Options>("who-could-swap") catch e { return cli.report(e) }
   trust = Trust { users: options.users, groups: options.groups }
-  var inspector = disk.Inspector.new()
-  found = jobs.follow(sources_of(options), edit inspector, trust)
+  var auditor = Auditor.new(trust)
+  found = jobs.follow(sources_of(options), edit auditor)
   paths = paths_to_audit(options, found) catch e {
     return io.report(error_code, "who-could-swap: {e}")
   }
 
-  audited = paths.map(path => Audited.of(path, inspector.trace(path, trust), trust))
+  audited = paths.map(path => auditor.audit(path))
 
   worded = report.render(audited, found, trust, options.verbose, options.show_lines)
   io.write_stdout(worded.text) catch e {
