@@ -1,16 +1,16 @@
 // Follows the jobs in crontabs to the paths that they run, and records what it couldn't follow.
-part coverage
-
 import ./audit { Audited }
 import ./auditor { Auditor }
 import ./commands { Command, Script, Word }
+import ./contexts { Context, GiveUp, folder_after, stays_in_folder }
+import ./coverage {
+  accounts_for, accounts_for_line, covers, covers_command, covers_script, leads_to_word,
+}
 import ./crontabs { Entry, Format }
 import ./disk
-import ./nodes { Trust }
-import ./permissions { Person, can_run, can_tamper, is_stranger }
+import ./folders { entries_of }
 import ./programs
-import ./resolution { linux_accepts, target_of }
-import ./trails { Trail }
+import ./searches { search }
 
 // `crontab` is spelled as it was given, and the first line is 1.
 pub data Line { crontab: Text, number: Size }
@@ -50,44 +50,40 @@ pub fn Jobs.read_once(edit self, crontab: Str, read: fn() -> List<u8>?) -> Froze
   @contents.get_or_insert_by(crontab, () => Frozen.of(read()))
 }
 
+pub spec fn Jobs.includes(self, earlier: Jobs) -> Bool {
+  (every omission: Omission {
+    if earlier.omissions.has(omission) { @omissions.has(omission) }
+  })
+    and (every path: Text {
+      if earlier.paths.has(path) { @paths.has(path) }
+    })
+    and (every crontab: Text {
+      if earlier.contents.has(crontab) { @contents.get(crontab) == earlier.contents.get(crontab) }
+    })
+    and every path: Text, from: Line {
+      if earlier.leads(from, path) { @leads(from, path) }
+    }
+}
+
+pub spec fn Jobs.leads(self, from: Line, path: Text) -> Bool {
+  @paths.get(path) is some(origins) and origins.has(from)
+}
+
+// The line as it was when its crontab was read.
+pub spec fn Jobs.text_of(self, from: Line) -> [u8]? {
+  contents = try @contents.get(from.crontab)
+  text = try contents.value
+  text.split('\n').list().get(from.number - 1)
+}
+
 // The path `-` is standard input.
 pub data Source { path: Text, format: Format }
 
-// Ends the work on one line. What it has led to so far is kept.
-type GiveUp {}
-
-// What a command's words are read against.
-data Context {
-  from: Line,
-  search_path: Str?,    // the PATH setting, if it's known
-  folder: Str? = none,  // the working folder, if it's known
-}
-
 const default_search_path = "/usr/bin:/bin"
-
-fn join(folder: Str, name: Str) -> Text {
-  if folder.ends_with("/") { "{folder}{name}" } else { "{folder}/{name}" }
-}
-
-fn Context.locate(self, path: Str) -> Text {
-  claim if succeeds {
-    if path.starts_with("/") { result == path } else { result.ends_with(path) }
-  }
-
-  if path.starts_with("/") { return path }
-  join(@folder else fail GiveUp {}, path)
-}
 
 fn literal(word: Word) -> Text {
   if word.is_pattern or word.text.is_empty() { fail GiveUp {} }
   word.text
-}
-
-// The paths of a folder's entries, if it can be listed.
-fn entries_of(folder: Audited) -> List<Text>? {
-  if not folder.is_folder() { return none }
-  names = try disk.list(folder.path)
-  names.map(name => join(folder.path, name))
 }
 
 // A stranger could choose what any other file holds, or make the read last forever.
@@ -106,82 +102,10 @@ fn contents_of(crontab: Audited) -> List<u8>? {
   }
 }
 
-// Whether a search can pass this try by: no program is there, and no stranger could put one there.
-fn is_ruled_out(tried: Audited) -> Bool {
-  is_examined = match tried.trail.end {
-    :reached(_) | :too_long(_) => true
-    :stopped(gap) => gap.obstacle is :missing | :not_folder
-  }
-
-  is_examined and tried.finding.verdict != :weak and not tried.is_program()
-}
-
-// Where a shell looks for `name` in one folder of its PATH. An empty one is the working folder.
-fn Context.try_in(self, folder: Str, name: Str) -> Text {
-  claim if succeeds and not name.has('/') { is_try(result, folder, name, self) }
-  claim if succeeds and not name.has('/') { result.ends_with(name) }
-
-  // bash expands the first of these, and dash takes the others as options.
-  if folder.starts_with("~") or folder.contains("%builtin") or folder.contains("%func") {
-    fail GiveUp {}
-  }
-
-  @locate(if folder.is_empty() { name } else { join(folder, name) })
-}
-
-fn search(name: Str, context: Context, edit jobs: Jobs, edit auditor: Auditor) {
-  proved require not name.has('/')
-  claim jobs.includes(old jobs), auditor.trust == old auditor.trust
-  claim if succeeds { jobs.leads_to_word(context.from, name) }
-
-  // The folders are tried in order, with none left out, and it only succeeds with a program.
-  claim before Auditor.audit(_, path) {
-    context.search_path is some(setting)
-      and setting.bytes.parts(':').get(Auditor.audit.calls.size) is some(folder)
-      and is_try(path, folder, name, context)
-  }
-
-  claim if succeeds {
-    any Auditor.audit returned found { ends_at_program(found.trail) }
-  }
-
-  // Each program that it comes to is recorded, since it may be the one that runs.
-  claim every Auditor.audit(_, path) returned seen {
-    if ends_at_program(seen.trail) { jobs.leads(context.from, path) }
-  }
-
-  // Whoever runs the job, their shell comes to no folder that the search didn't.
-  claim if succeeds {
-    context.search_path is some(setting)
-      and (Auditor.audit.calls.size == setting.bytes.parts(':').size
-        or (last Auditor.audit(_, path) returned final
-          and linux_accepts(path)
-          and every person: Person { can_run(person, final.trail) }))
-  }
-
-  // No try is passed by if a stranger could plant the program there.
-  claim every Auditor.audit(_, path) returned seen {
-    jobs.leads(context.from, path) or is_beyond_planting(seen.trail, auditor.trust)
-  }
-
-  search_path = context.search_path else fail GiveUp {}
-  var is_found = false
-  for folder in search_path.split(':').list() {
-    tried = auditor.audit(context.try_in(folder, name))
-    if not is_ruled_out(tried) { jobs.record(tried.path, context.from) }
-    if tried.is_program() { is_found = true }
-
-    // dash puts a slash after a folder that already ends in one, which may be a byte too many.
-    if tried.runs_for_everyone() and not disk.is_too_long("{folder}/{name}") { return }
-  }
-
-  if not is_found { fail GiveUp {} }
-}
-
 fn follow_script(arguments: [Word], context: Context, edit jobs: Jobs) {
   claim jobs.includes(old jobs)
   claim if succeeds {
-    arguments.size > 0 and jobs.leads_to_word(context.from, arguments[0].text)
+    arguments.size > 0 and leads_to_word(jobs, context.from, arguments[0].text)
   }
 
   script = arguments.first() else fail GiveUp {}
@@ -193,7 +117,7 @@ fn follow_parts(arguments: [Word], context: Context, edit jobs: Jobs, edit audit
   claim jobs.includes(old jobs), auditor.trust == old auditor.trust
   claim if succeeds {
     every word in arguments {
-      word.text.starts_with("-") or jobs.leads_to_word(context.from, word.text)
+      word.text.starts_with("-") or leads_to_word(jobs, context.from, word.text)
     }
   }
 
@@ -212,7 +136,7 @@ fn follow_parts(arguments: [Word], context: Context, edit jobs: Jobs, edit audit
 
 fn follow_command(command: Command, context: Context, edit jobs: Jobs, edit auditor: Auditor) {
   claim jobs.includes(old jobs), auditor.trust == old auditor.trust
-  claim if succeeds { jobs.covers_command(context.from, command) }
+  claim if succeeds { covers_command(jobs, context.from, command) }
 
   program = literal(command.words.first() else return)
   role = programs.role_of(program)
@@ -234,33 +158,15 @@ fn follow_command(command: Command, context: Context, edit jobs: Jobs, edit audi
   }
 }
 
-fn is_cd(command: Command) -> Bool { command.words.first()?.text == "cd" }
-
-// The folder that a job's first command goes to, if that's certain.
-fn folder_after(command: Command, edit auditor: Auditor) -> Text? {
-  claim auditor.trust == old auditor.trust
-
-  [_, folder] = command.words else return none
-  if not is_cd(command) or folder.is_pattern or not folder.text.starts_with("/") { return none }
-
-  // sh drops `name/..` without looking at it. Linux only agrees if the name is a real folder.
-  if folder.text.split('/').has("..") {
-    entered = auditor.audit(folder.text)
-    if entered.has_link() or not entered.is_folder() { return none }
-  }
-
-  folder.text
-}
-
 fn follow_job(script: Script, context: Context, edit jobs: Jobs, edit auditor: Auditor) {
   claim jobs.includes(old jobs), auditor.trust == old auditor.trust
-  claim if succeeds { jobs.covers_script(context.from, script) }
+  claim if succeeds { covers_script(jobs, context.from, script) }
 
   var folder: Text? = none
   for at, command in script.commands {
     if at == 0 {
       folder = folder_after(command, edit auditor)
-    } else if is_cd(command) or not command.is_chained {
+    } else if not stays_in_folder(command) {
       folder = none
     }
 
@@ -272,7 +178,7 @@ fn follow_job(script: Script, context: Context, edit jobs: Jobs, edit auditor: A
 
 fn follow_entry(entry: Entry, context: Context, edit jobs: Jobs, edit auditor: Auditor) {
   claim jobs.includes(old jobs), auditor.trust == old auditor.trust
-  claim if succeeds { jobs.covers(context.from, entry) }
+  claim if succeeds { covers(jobs, context.from, entry) }
 
   match entry {
     :setting("SHELL", shell) => jobs.record(context.locate(shell), context.from)
@@ -285,7 +191,7 @@ fn follow_entry(entry: Entry, context: Context, edit jobs: Jobs, edit auditor: A
 // Records what a line leads to, and the line itself if it can't be followed to its end.
 fn follow_line(entry: Entry, context: Context, edit jobs: Jobs, edit auditor: Auditor) {
   claim jobs.includes(old jobs), auditor.trust == old auditor.trust
-  claim jobs.omissions.has(:given_up(context.from)) or jobs.covers(context.from, entry)
+  claim jobs.omissions.has(:given_up(context.from)) or covers(jobs, context.from, entry)
 
   follow_entry(entry, context, edit jobs, edit auditor) catch _ {
     jobs.omit(:given_up(context.from))
@@ -300,7 +206,7 @@ fn follow_crontab(
   edit auditor: Auditor,
 ) {
   claim jobs.includes(old jobs), auditor.trust == old auditor.trust
-  claim jobs.accounts_for(crontab, contents, format)
+  claim accounts_for(jobs, crontab, contents, format)
 
   text = contents else {
     jobs.omit(:unread(crontab))
@@ -311,7 +217,7 @@ fn follow_crontab(
   lines = text.split('\n').list()
   for at, line in lines {
     invariant every earlier in 0..at {
-      jobs.accounts_for_line(Line { crontab, number: earlier + 1 }, lines[earlier], format)
+      accounts_for_line(jobs, Line { crontab, number: earlier + 1 }, lines[earlier], format)
     }
 
     from = Line { crontab, number: at + 1 }
@@ -328,7 +234,7 @@ fn follow_file(path: Str, format: Format, edit jobs: Jobs, edit auditor: Auditor
   claim jobs.paths.has(path)
 
   // What's kept is what was followed, and what the file held when it was first met.
-  claim jobs.contents.get(path) is some(kept) and jobs.accounts_for(path, kept.value, format)
+  claim jobs.contents.get(path) is some(kept) and accounts_for(jobs, path, kept.value, format)
   claim if not (old jobs).contents.has(path) {
     last contents_of(file) returned held
       and file.path == path
@@ -364,7 +270,7 @@ fn follow_source(source: Source, edit jobs: Jobs, edit auditor: Auditor) {
   claim source.path == "-" or jobs.paths.has(source.path)
   claim if source.path == "-" {
     jobs.contents.get("-") is some(kept)
-      and jobs.accounts_for("-", kept.value, source.format)
+      and accounts_for(jobs, "-", kept.value, source.format)
       and ((old jobs).contents.has("-")
         or (last disk.read_input returned held and kept.value == held))
   } else {
