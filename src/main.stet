@@ -5,9 +5,10 @@ import io
 import system
 import ./audit
 import ./auditor { Auditor }
-import ./jobs { Jobs, Source }
+import ./jobs { Jobs }
 import ./nodes { Id, Trust }
 import ./report
+import ./sources { Source }
 import ./weaknesses { Verdict }
 
 // Finds the loosely protected folders and links on the way to each PATH, by modes and owners alone.
@@ -122,7 +123,7 @@ fn main() -> u8 {
 
   // It has all that the crontabs led to, and all that was left out of them.
   claim before report.render(reported, followed, _, _, _) {
-    last jobs.follow returned gathered
+    last sources.follow returned gathered
       and identical(followed, gathered)
       and every path, _ in followed.paths {
         any each in reported { each.path == path }
@@ -132,7 +133,7 @@ fn main() -> u8 {
   options = cli.read<Options>("who-could-swap") catch e { return cli.report(e) }
   trust = Trust { users: options.users, groups: options.groups }
   var auditor = Auditor.new(trust)
-  found = jobs.follow(sources_of(options), edit auditor)
+  found = sources.follow(sources_of(options), edit auditor)
   paths = paths_to_audit(options, found) catch e {
     return io.report(error_code, "who-could-swap: {e}")
   }
