@@ -5,12 +5,13 @@ import ./commands { Script, blanks, is_name }
 // A system crontab has a user between each job's times and its command line.
 pub type Format = system | user
 
+// The last two are both given up, but they differ in what they say about the lines that follow.
 pub type Entry =
   | nothing  // a blank line or a comment
   | setting(name: Text, value: Text)
   | job(Script)
-  | wrong_kind  // a job in a system crontab that seems to have no user
-  | unclear
+  | wrong_kind  // a job in a system crontab that seems to have no user. It sets nothing.
+  | unclear     // It may be a setting that cron understands, even of PATH.
 
 fn setting_of(name: [u8], value: [u8]) -> Entry {
   if not is_name(name) { return :unclear }

@@ -9,6 +9,7 @@ import ./jobs { Jobs }
 import ./programs
 import ./searches { search }
 
+// The word as a path or a name. What sh would make of a pattern isn't known.
 fn literal(word: Word) -> Text {
   if word.is_pattern or word.text.is_empty() { fail GiveUp {} }
   word.text

@@ -17,14 +17,14 @@ pub type Jobs {
 
 pub fn Jobs.new() -> Jobs { Jobs {} }
 
-// Has a path audited that a line leads to.
+// Adds a path that a line leads to.
 pub fn Jobs.record(edit self, path: Str, from: Line) {
   claim @leads(from, path)
 
   @paths.get_or_insert(path, Set()).add(from)
 }
 
-// Has a crontab, or a folder of them, audited for its own sake. Some line may have led to it too.
+// Adds a crontab, or a folder of them, which is audited even if no line leads to it.
 pub fn Jobs.record_source(edit self, path: Str) {
   claim @paths.has(path)
 

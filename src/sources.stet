@@ -54,8 +54,12 @@ fn follow_crontab(
 
     from = Line { crontab, number: at + 1 }
     entry = crontabs.entry_of(line, format)
-    if entry is :setting("PATH", value) { search_path = value }
-    if entry is :unclear and crontabs.may_set_path(line) { search_path = none }
+    match entry {
+      :setting("PATH", value) => search_path = value
+      :unclear => if crontabs.may_set_path(line) { search_path = none }
+      // A job of the wrong kind is still a job, so PATH stays known even if the line mentions it.
+      :wrong_kind | :job(_) | :setting(_, _) | :nothing => {}
+    }
 
     follow_line(entry, Context { from, search_path }, edit jobs, edit auditor)
   }
