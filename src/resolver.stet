@@ -16,12 +16,17 @@ const max_links = 40
 // since a stranger chooses how long the names in each step are.
 const max_route_bytes = 16_384
 
+// Whether a stranger has had a say in where a walk goes. Only then is its route limited.
+type Steering = no_strangers_link | past_strangers_link(route_bytes: Size)
+
 // A resolution that's under way.
 type Walk {
+  trust: read Trust,
   root: Frozen<Node>,
   below_root: List<Frozen<Node>> = [],  // the folders down to the current one
   names_left: List<Text> = [],          // the next one is last
   links_followed: Size = 0,
+  steering: Steering = :no_strangers_link,
   crossings: List<Crossing> = [],
 }
 
@@ -47,6 +52,32 @@ fn Walk.follow(edit self, path: Str) {
   for name in reverse path.split('/').list() {
     if not name.is_empty() { @names_left.push(name) }
   }
+}
+
+// What a step counts toward the limit on a route.
+fn bytes_of(crossing: Crossing) -> Size {
+  folder_bytes = crossing.folder.path.size
+  if crossing.lookup is :found(entry) and entry.kind is :link(target) {
+    folder_bytes + target.size
+  } else {
+    folder_bytes
+  }
+}
+
+// Records a step, and counts it if it finds a stranger's link or comes after one.
+fn Walk.cross(edit self, take crossing: Crossing) {
+  match @steering {
+    :past_strangers_link(bytes) => @steering = :past_strangers_link(bytes + bytes_of(crossing))
+    :no_strangers_link => if crossing.strangers_link(@trust) is not none {
+      @steering = :past_strangers_link(bytes_of(crossing))
+    }
+  }
+
+  @crossings.push(crossing)
+}
+
+fn Walk.is_over_route_limit(self) -> Bool {
+  @steering is :past_strangers_link(bytes) and bytes > max_route_bytes
 }
 
 // Moves on to an entry of the current folder. Returns the end of the trail, if this is it.
@@ -79,10 +110,10 @@ fn Walk.enter(edit self, entry: Frozen<Node>) -> End? {
 
 // Looks up the next name. Returns the end of the trail, once it has come to that.
 fn Walk.step(edit self, edit survey: Survey, look: fn(Str) -> Sight) -> End? {
-  proved require @is_on(survey)
-  claim @is_on(survey), survey.includes(old survey)
+  proved require @is_on(survey), @is_steering_on_record()
+  claim @is_on(survey), @is_steering_on_record(), survey.includes(old survey)
   claim (old @crossings).is_prefix_of(@crossings)
-  claim if result is some(end) { not end.is_cut_short() and end is not :too_long(_) }
+  claim result is not some(:too_long(_)), @trust == old @trust
   claim every added in @crossings[(old @crossings).size..] {
     added.folder == (old self).folder() and (was_inspected(added) or result is some(:stopped(_)))
   }
@@ -98,9 +129,13 @@ fn Walk.step(edit self, edit survey: Survey, look: fn(Str) -> Sight) -> End? {
       or (@crossings.last() is some(last) and last.lookup == :found(target))
   }
 
-  claim every disk: Survey {
-    if disk.includes(survey) {
-      @whole_route(disk, result) == (old self).whole_route(disk, none)
+  claim if result is some(end) and end.is_cut_short() {
+    has_strangers_link(@crossings, @trust) and @crossings == old @crossings
+  } else {
+    every disk: Survey {
+      if disk.includes(survey) {
+        @whole_route(disk, result) == (old self).whole_route(disk, none)
+      }
     }
   }
 
@@ -108,8 +143,10 @@ fn Walk.step(edit self, edit survey: Survey, look: fn(Str) -> Sight) -> End? {
   spec here = folder.path
   name = @names_left.pop() else return :reached(folder)
   prove (old @names_left).reversed() == [name] + @names_left.reversed()
+  if @is_over_route_limit() { return stop(@path_of(name), :cut_short) }
+
   if name == "." or name == ".." {
-    @crossings.push(Crossing { folder, lookup: :dots })
+    @cross(Crossing { folder, lookup: :dots })
     if name == ".." { _ = @below_root.pop() }
     prove @folder().path == if name == ".." { parent(here) } else { here }
     return none
@@ -120,7 +157,7 @@ fn Walk.step(edit self, edit survey: Survey, look: fn(Str) -> Sight) -> End? {
   prove path == child(folder.path, name)
   match survey.at(path, look) {
     :found(entry) => {
-      @crossings.push(Crossing { folder, lookup: :found(entry) })
+      @cross(Crossing { folder, lookup: :found(entry) })
       prove every disk: Survey {
         if disk.includes(survey) {
           (old self).route_ahead(disk, none)
@@ -132,11 +169,11 @@ fn Walk.step(edit self, edit survey: Survey, look: fn(Str) -> Sight) -> End? {
       @enter(entry)
     }
     :missing => {
-      @crossings.push(Crossing { folder, lookup: :missing(path) })
+      @cross(Crossing { folder, lookup: :missing(path) })
       stop(path, :missing)
     }
     :unreadable(reason) => {
-      @crossings.push(Crossing { folder, lookup: :unreadable })
+      @cross(Crossing { folder, lookup: :unreadable })
       stop(path, :unreadable(reason))
     }
   }
@@ -169,16 +206,6 @@ pub spec fn is_unbroken(trail: Trail) -> Bool {
     and if target_of(trail.end) is some(target) {
       has_known_way_in(target, first.folder, trail.crossings)
     }
-}
-
-// What a step adds to the length of a route, which is none until it comes to a stranger's link.
-fn lengthen(route_bytes: Size?, crossing: Crossing, trust: Trust) -> Size? {
-  if crossing.lookup is :found(entry) and entry.kind is :link(target) {
-    if route_bytes is none and trust.has_user(entry.owner) { return none }
-    return (route_bytes else 0) + crossing.folder.path.size + target.size
-  }
-
-  (try route_bytes) + crossing.folder.path.size
 }
 
 // Resolves `path` from the root folder. It calls `look` for the places that the survey lacks.
@@ -216,16 +243,16 @@ pub fn resolve(path: Str, trust: Trust, edit survey: Survey, look: fn(Str) -> Si
     :unreadable(reason) => return Trail { crossings: [], end: stop("/", :unreadable(reason)) }
   }
 
-  var walk = Walk { root }, route_bytes: Size? = none
+  var walk = Walk { trust, root }
   walk.follow(path)
   loop {
     // The steps so far, and Linux's from here on, make up Linux's whole route.
-    invariant walk.is_on(survey), survey.includes(old survey)
+    invariant walk.is_on(survey), walk.is_steering_on_record(), survey.includes(old survey)
     invariant every disk: Survey {
       if disk.includes(survey) { walk.whole_route(disk, none) == linux_route(disk, path) }
     }
 
-    invariant if route_bytes is not none { has_strangers_link(walk.crossings, trust) }
+    invariant walk.trust == trust
     invariant every crossing in walk.crossings { was_inspected(crossing) }
     invariant every crossing in walk.crossings { finds_in_own_folder(crossing) }
     invariant if walk.crossings.first() is some(first) {
@@ -250,12 +277,5 @@ pub fn resolve(path: Str, trust: Trust, edit survey: Survey, look: fn(Str) -> Si
     }
 
     if outcome is some(end) { return Trail { crossings: walk.crossings, end } }
-
-    route_bytes = lengthen(route_bytes, walk.crossings[walk.crossings.size - 1], trust)
-    if route_bytes is some(bytes)
-        and bytes > max_route_bytes
-        and walk.names_left.last() is some(next) {
-      return Trail { crossings: walk.crossings, end: stop(walk.path_of(next), :cut_short) }
-    }
   }
 }

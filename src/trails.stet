@@ -1,6 +1,6 @@
 // The record of how a path was resolved, which is all that a verdict is based on.
 import system { FsError }
-import ./nodes { Node }
+import ./nodes { Node, Trust }
 
 // What looking up one name in a folder came to.
 pub type Lookup =
@@ -11,13 +11,19 @@ pub type Lookup =
 
 pub data Crossing { folder: Frozen<Node>, lookup: Lookup }
 
+// The link that was found, if a stranger owns it.
+pub fn Crossing.strangers_link(self, trust: Trust) -> Frozen<Node>? {
+  :found(entry) = @lookup else return none
+  if entry.kind is :link(_) and not trust.has_user(entry.owner) { entry } else { none }
+}
+
 pub type Obstacle =
   | missing
   | not_folder
   | too_many_links
   | unreadable(reason: FsError)
   | unconfirmed  // The names led to this file, but Linux didn't reach it by the whole path.
-  | cut_short    // The route past a stranger's link has grown too long to go on with.
+  | cut_short    // The walk has used up its limit on the route past a stranger's link.
 
 // The step at which the inspection had to stop. Nothing is known of what lies past it.
 pub data Gap { path: Text, obstacle: Obstacle }

@@ -43,9 +43,7 @@ fn target_flaw(target: Node, trust: Trust) -> Flaw? {
 
 // A stranger may have chosen where their link leads, whoever can write its folder now.
 fn link_weakness(crossing: Crossing, trust: Trust) -> Weakness? {
-  :found(entry) = crossing.lookup else return none
-  if entry.kind is not :link(_) or trust.has_user(entry.owner) { return none }
-  Weakness { node: entry, flaw: :untrusted_owner }
+  Weakness { node: try crossing.strangers_link(trust), flaw: :untrusted_owner }
 }
 
 fn add_weaknesses(edit found: Set<Weakness>, node: Frozen<Node>, of_mode: Flaw?, trust: Trust) {

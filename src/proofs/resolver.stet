@@ -15,6 +15,10 @@ spec fn Walk.is_on(self, survey: Survey) -> Bool {
     }
 }
 
+spec fn Walk.is_steering_on_record(self) -> Bool {
+  if @steering is :past_strangers_link(_) { has_strangers_link(@crossings, @trust) }
+}
+
 spec fn Walk.links_left(self) -> Int { max(40 - @links_followed, 0) }
 
 // The rest of Linux's route from where the walk is, unless it has come to an `end`.
