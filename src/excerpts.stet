@@ -31,15 +31,18 @@ pub fn Excerpts.of(jobs: Jobs) -> Excerpts {
   Excerpts { by_crontab }
 }
 
+const mark = "    | "
+
+// The whole line of the report.
 pub fn Excerpts.show(self, from: Line) -> Text {
-  claim @text_of(from) is some(line) and result == "| " + make_printable(line)
+  claim @text_of(from) is some(line) and result == "    | " + make_printable(line)
   claim is_printable(result)
 
   // No caller gets a crontab's words without a mark in front.
-  claim result.starts_with("| ")
+  claim result.starts_with("    | ")
 
   texts = @by_crontab.get(from.crontab) else panic("only a crontab that was read has lines")
-  "| {make_printable(texts[from.number - 1])}"
+  "{mark}{make_printable(texts[from.number - 1])}"
 }
 
 // Leading blanks are left out, as cron ignores them too.

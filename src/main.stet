@@ -96,25 +96,24 @@ fn main() -> u8 {
   // Once the command line is accepted, 0 means that a report was written, with every path safe
   // and no line or crontab left out.
   claim if result == 0 and cli.read never failed {
-    io.write_stdout returned _ and any report.render(reported, followed, _, _, _) returned _ {
+    io.write_stdout returned _ and any report.render(reported, followed, _, _) returned _ {
       followed.omissions.is_empty() and every each in reported { each.finding.verdict == :safe }
     }
   }
 
   // Once a report is written, 1 means that a path is weak, and 3 that none is but not all are safe.
-  claim not (io.write_stdout returned _)
-    or any report.render(reported, followed, _, _, _) returned _ {
-      has_weak = any each in reported { each.finding.verdict == :weak }
-      are_all_safe = followed.omissions.is_empty()
-        and every each in reported { each.finding.verdict == :safe }
-      result == if has_weak { 1 } else if are_all_safe { 0 } else { 3 }
-    }
+  claim not (io.write_stdout returned _) or any report.render(reported, followed, _, _) returned _ {
+    has_weak = any each in reported { each.finding.verdict == :weak }
+    are_all_safe = followed.omissions.is_empty()
+      and every each in reported { each.finding.verdict == :safe }
+    result == if has_weak { 1 } else if are_all_safe { 0 } else { 3 }
+  }
 
   // An accepted command line gets a report, or else the code for an error.
   claim cli.read failed _ or io.write_stdout returned _ or result == 2
 
   // The report has every path that was read, in order, and trusts just the numbers that were read.
-  claim before report.render(reported, _, trusted, _, _) {
+  claim before report.render(reported, _, trusted, _) {
     last paths_to_audit(given, _) returned wanted
       and trusted == Trust { users: given.users, groups: given.groups }
       and reported.size == wanted.size
@@ -122,7 +121,7 @@ fn main() -> u8 {
   }
 
   // It has all that the crontabs led to, and all that was left out of them.
-  claim before report.render(reported, followed, _, _, _) {
+  claim before report.render(reported, followed, _, _) {
     last sources.follow returned gathered
       and identical(followed, gathered)
       and every path, _ in followed.paths {
@@ -140,7 +139,8 @@ fn main() -> u8 {
 
   audited = paths.map(path => auditor.audit(path))
 
-  worded = report.render(audited, found, trust, options.verbose, options.show_lines)
+  detail = report.Detail { is_verbose: options.verbose, shows_lines: options.show_lines }
+  worded = report.render(audited, found, trust, detail)
   io.write_stdout(worded.text) catch e {
     return io.report(error_code, "who-could-swap: the report is incomplete: {e}")
   }

@@ -197,7 +197,7 @@ fn add_excerpt(edit report: Lines, from: Line, excerpts: Excerpts?) {
   claim headings(report) == headings(old report), commands(report) == commands(old report)
   claim every line in report.all[(old report).all.size..] { is_excerpt(line) }
 
-  if excerpts is some(kept) { report.add("    {kept.show(from)}") }
+  if excerpts is some(kept) { report.add(kept.show(from)) }
 }
 
 fn add_origins(edit report: Lines, origins: Set<Line>, verdict: Verdict, excerpts: Excerpts?) {
@@ -328,13 +328,13 @@ fn tally(paths: [Audited], omissions: Size) -> Text {
   "{safe} safe, {weak} weak, {unknown} unknown"
 }
 
-pub fn render(
-  paths: [Audited],
-  jobs: Jobs,
-  trust: Trust,
-  is_verbose: Bool,
-  shows_lines: Bool,
-) -> Lines {
+// What a report shows besides its verdicts and changes.
+pub data Detail {
+  is_verbose: Bool = false,   // every folder that's crossed, and the target
+  shows_lines: Bool = false,  // each crontab line that needs a look
+}
+
+pub fn render(paths: [Audited], jobs: Jobs, trust: Trust, detail: Detail = Detail {}) -> Lines {
   proved require every audited in paths { audited.trust == trust }
   claim result.text.ends_with(basis)
 
@@ -348,19 +348,21 @@ pub fn render(
   }
 
   // A job may hold a password.
-  claim if not shows_lines { Excerpts.show never called }
+  claim if not detail.shows_lines { Excerpts.show never called }
 
   // A line that's shown comes from the contents that were audited.
   claim before Excerpts.show(kept, from) { kept.text_of(from) == jobs.text_of(from) }
 
-  excerpts = if shows_lines { Excerpts.of(jobs) } else { none }
+  excerpts = if detail.shows_lines { Excerpts.of(jobs) } else { none }
   var report = Lines.new()
   add_prose(
     edit report,
     "Trusted users: {id_list([0] + trust.users)}. Trusted groups: {id_list(trust.groups)}.",
   )
   add_prose(edit report, "")
-  for audited in paths { add_path(edit report, audited, jobs, is_verbose, excerpts) }
+  for audited in paths {
+    add_path(edit report, audited, jobs, detail.is_verbose, excerpts)
+  }
 
   omissions = jobs.omissions.keys()
   for at, omission in omissions {

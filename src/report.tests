@@ -12,7 +12,7 @@ test "a report gives the right owner, group and reason for each place" {
 
   trust = Trust { users: [7], groups: [70] }
   paths = ["/tmp/job", "/log"].map(path => Audited.of(path, resolve_in(tree, path), trust))
-  expect render(paths, Jobs.new(), trust, false, false).text == """
+  expect render(paths, Jobs.new(), trust).text == """
     Trusted users: 0, 7. Trusted groups: 70.
 
     WEAK /tmp/job
@@ -44,7 +44,7 @@ test "a report gives the right owner, group and reason for each place" {
 test "a stranger's maze is weak, and the report says where it stopped and why" {
   tree = [folder("/"), link("/maze", "./".repeat(2000) + "maze", owner: 8)]
   audited = Audited.of("/maze", resolve_in(tree, "/maze"), Trust {})
-  lines = render([audited], Jobs.new(), Trust {}, false, false).text.lines().map(line => copy line)
+  lines = render([audited], Jobs.new(), Trust {}).text.lines().map(line => copy line)
   expect lines[2] == "WEAK /maze"
   expect lines.last_items(6)[..2] == [
     "  not inspected: /.",
@@ -62,6 +62,6 @@ test "a report says why a path with a loop, or one that changed, wasn't inspecte
   )
 
   trail = Trail { crossings: [], end: :stopped(Gap { path: "/b", obstacle }) }
-  expect render([Audited.of("/a", trail, Trust {})], Jobs.new(), Trust {}, false, false).text
+  expect render([Audited.of("/a", trail, Trust {})], Jobs.new(), Trust {}).text
     .contains("UNKNOWN /a\n  not inspected: /b\n    {reason}\n")
 }
