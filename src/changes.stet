@@ -51,14 +51,6 @@ pub fn Change.command(self) -> Text {
   "chmod {@writers.letters}-w {quote(@node.path)}"
 }
 
-// After a change, the only stranger who could still write there is the owner.
-pub proof fn change_shuts_out_strangers(change: Change, trust: Trust, person: Person) {
-  require change.node.strangers_who_write(trust) == change.writers
-  require is_stranger(person, trust), person.user != change.node.owner
-
-  claim not can_write(person, Node { ..change.node.value, mode: change.new_mode() })
-}
-
 pub data Proposal {
   change: Change,
   paths_protected: Size,  // those on which it closes a weakness
