@@ -1,18 +1,20 @@
 #!/usr/bin/env python3
 """Checks that a step of a route costs no more for the steps that came before it.
 
-A stranger can make a route very long, so an audit mustn't slow down faster than the route grows.
+A route through trusted links has no limit, so an audit mustn't slow down faster than it grows.
 Each kind of place is met as often on one long route as on many short ones, and the times compared.
+mazes.py tries a stranger's links, past which a route is cut short.
 """
 import os
 import resource
-import subprocess
 
-LINKS, FOLDERS_PER_LINK, STRANGER = 39, 500, 60002
+from harness import FRIEND, IS_ROOT, STRANGER, audit
+
+LINKS, FOLDERS_PER_LINK = 39, 500
 
 # The mode of the folder that holds a link, and the mode and owner of those that the link visits.
 KINDS = {"protected": (0o755, 0o755, -1), "writable": (0o755, 0o777, -1)}
-if os.getuid() == 0:  # Nobody else can give a folder away.
+if IS_ROOT:
     KINDS |= {"owned": (0o755, 0o755, STRANGER), "sticky": (0o1777, 0o777, STRANGER)}
 
 
@@ -28,13 +30,16 @@ def build(top, outer_mode, mode, owner):
             os.chown(f"{outer}/{name}", owner, -1)
         os.symlink(visits, f"{outer}/short")
         os.symlink(visits + (f"../{number - 1}/long" if number else ""), f"{outer}/long")
+        if IS_ROOT:  # The links get an ordinary owner, as they have when anyone else runs this.
+            for link in ("short", "long"):
+                os.lchown(f"{outer}/{link}", FRIEND, -1)
 
 
 def cpu_seconds(paths):
     before = resource.getrusage(resource.RUSAGE_CHILDREN)
-    run = subprocess.run([os.environ["PROGRAM"], "-v", *paths], capture_output=True)
+    report = audit("-v", *paths).stdout
     after = resource.getrusage(resource.RUSAGE_CHILDREN)
-    assert run.stdout.count(b"through link") == LINKS and b"not inspected" not in run.stdout
+    assert report.count("through link") == LINKS and "not inspected" not in report
     return after.ru_utime + after.ru_stime - before.ru_utime - before.ru_stime
 
 

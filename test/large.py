@@ -1,23 +1,21 @@
 #!/usr/bin/env python3
-"""Audits very many paths, and the longest routes that a stranger could build."""
+"""Audits very many paths and jobs, and the longest routes through trusted links.
+
+Those routes are followed to their ends. mazes.py tries a stranger's links, which have a limit.
+"""
 import itertools
 import os
 import string
 import subprocess
 import time
 
-HELD_BACK = "Held back until the way to it is mended and audited again:"
-ABOVE = [os.stat("./" + "../" * up) for up in range(os.getcwd().count("/") + 1)]
-TRUST = [f"-u{folder.st_uid}" for folder in ABOVE]
-TRUST += [f"-g{folder.st_gid}" for folder in ABOVE if folder.st_gid != os.getgid()]
+from harness import HELD_BACK, audit
 
 
-def audit(lines, seconds=120, option="--list"):
+def weak_report(lines, seconds=120, option="--list"):
+    """Audits these lines as standard input, and expects some path to be weak."""
     started = time.monotonic()
-    run = subprocess.run(
-        [os.environ["PROGRAM"], *TRUST, option, "-"],
-        input="\n".join(lines), capture_output=True, text=True, timeout=seconds,
-    )
+    run = audit(option, "-", input="\n".join(lines), timeout=seconds)
     print(f"{len(lines)} lines took {time.monotonic() - started:.1f} s")
     assert run.returncode == 1, run.stderr
     return run.stdout
@@ -32,23 +30,23 @@ for group in range(100):
     for job in range(1000):
         paths.append(f"many/{group}/{job}")
         os.close(os.open(paths[-1], os.O_CREAT, 0o755))
-report = audit(paths)
+report = weak_report(paths)
 assert "Verdict: 0 safe, 100000 weak, 0 unknown." in report
 assert report.count("Protects 1000 paths") == 100
 
 # As many jobs, which all lead to one program too, and then as many commands in one job.
 jobs = [f"@daily cd '{top}' && sh {path} >/dev/null; $given_up" for path in paths]
-report = audit(jobs, option="-C")
+report = weak_report(jobs, option="-C")
 assert "Verdict: 1 safe, 100000 weak, 100000 unknown." in report
 assert report.count("  from line ") == 200000
-report = audit(jobs, option="-sC")
+report = weak_report(jobs, option="-sC")
 assert [line[6:] for line in report.splitlines() if line.startswith("    | ")] == jobs + jobs
 job = " && ".join([f"@daily cd '{top}'", *paths, *(f"true {path}" for path in paths)])
-assert "Verdict: 0 safe, 100000 weak, 0 unknown." in audit([job], option="-C")
+assert "Verdict: 0 safe, 100000 weak, 0 unknown." in weak_report([job], option="-C")
 
 # A line is shown whole, however long it is.
 job = f"@daily '{top}/{paths[0]}' $given_up %" + "é \\ " * 2_000_000
-assert audit([job], option="-sC").splitlines().count(f"    | {job}") == 2
+assert weak_report([job], option="-sC").splitlines().count(f"    | {job}") == 2
 
 # Forty links, each of which goes in and out of as many loose folders of its own as it can name.
 names = ["".join(pair) for pair in itertools.product(string.ascii_lowercase, repeat=2)]
@@ -57,7 +55,7 @@ for number in range(40):
         os.makedirs(f"wide/{number}/{name}")
     onward = f"../{number - 1}/link" if number else "."
     os.symlink("".join(f"{name}/../" for name in names) + onward, f"wide/{number}/link")
-report = audit([f"wide/39/link/{name}" for name in names[:10]], seconds=20)
+report = weak_report([f"wide/39/link/{name}" for name in names[:10]], seconds=20)
 assert report.count("chmod") == 1 and f"chmod go-w {top}/wide\n" in report
 assert report.count(f"{HELD_BACK} {top}/wide/") == 40 * (len(names) + 1)
 
@@ -78,10 +76,10 @@ os.symlink(long_name, "beyond")
 os.chdir(top)
 
 try:
-    report = audit([f"{bottom}/39"])
+    report = weak_report([f"{bottom}/39"])
     assert report.count("through link") == 40 and "not inspected" not in report
     assert report.count("chmod") == 1 and f"chmod go-w {top}/d\n" in report
     assert report.count(f"{HELD_BACK} {top}/d/") == depth - 1
-    assert f"not inspected: {bottom}/{long_name}\n" in audit([f"{bottom}/beyond"])
+    assert f"not inspected: {bottom}/{long_name}\n" in weak_report([f"{bottom}/beyond"])
 finally:
     subprocess.run(["rm", "-rf", "d"], check=True)  # It's too deep for some tools to remove.

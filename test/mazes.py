@@ -8,10 +8,9 @@ import subprocess
 import sys
 from pathlib import Path
 
-STRANGER = 1001
+from harness import IS_ROOT, STRANGER, audit_command
+
 TOP = os.getcwd()
-ABOVE = [os.stat("./" + "../" * up) for up in range(TOP.count("/") + 1)]
-TRUST = [f"-u{folder.st_uid}" for folder in ABOVE]
 PAIRS = ["".join(pair) for pair in itertools.product(string.ascii_lowercase, repeat=2)]
 
 
@@ -41,15 +40,14 @@ def plant_depths(folder, name, size, mode=0o755):
     return folder
 
 
-def audit(entrance, count, *options):
+def report_size(entrance, count, *options):
     """Puts `count` links to the maze in a loose folder. Returns the size of the report."""
     os.mkdir("open", 0o777)
     for number in range(count):
         plant_link(entrance, f"open/{number}")
     Path("crontab").write_text(f"@daily run-parts '{TOP}/open'\n")
     with open("crontab") as crontab, open("report", "w") as report:
-        command = [os.environ["PROGRAM"], *TRUST, *options, "-C", "-"]
-        child = subprocess.Popen(command, stdin=crontab, stdout=report)
+        child = subprocess.Popen(audit_command(*options, "-C", "-"), stdin=crontab, stdout=report)
     _, status, usage = os.wait4(child.pid, 0)
     seconds, megabytes = usage.ru_utime + usage.ru_stime, usage.ru_maxrss / 1000
     assert os.waitstatus_to_exitcode(status) == 1, status
@@ -62,11 +60,11 @@ def audit(entrance, count, *options):
 
 def check(entrance):
     # A few links come first, so that a fault doesn't take all of this machine's memory.
-    assert audit(entrance, 4) < 4 * 200_000
-    audit(entrance, 2000)
+    assert report_size(entrance, 4) < 4 * 200_000
+    report_size(entrance, 2000)
 
 
-if os.getuid() != 0:
+if not IS_ROOT:
     Path(os.environ["SKIP_FILE"]).write_text("only root can give a link away")
     sys.exit()
 
@@ -97,6 +95,6 @@ for number, (name, size, mode, detour) in enumerate(itertools.product(
         "descents": f"{bottom}/",
     }
     try:
-        assert audit(plant_chain(bottom, detours[detour], 39), 1, "-v") < 400_000, number
+        assert report_size(plant_chain(bottom, detours[detour], 39), 1, "-v") < 400_000, number
     finally:
         subprocess.run(["rm", "-rf", str(number)], check=True)  # It's too deep for some tools.

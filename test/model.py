@@ -9,23 +9,21 @@ import random
 import re
 import stat
 import subprocess
-import tempfile
 from collections import Counter
 from functools import cache
 from pathlib import Path
 
-ME, FRIEND, STRANGER, PASSERBY = os.getuid(), 60001, 60002, 60003
-MY_GROUP, FRIENDS, STRANGERS = os.getgid(), 60011, 60012
+from harness import (
+    FRIEND, FRIENDS, HELD_BACK, IS_ROOT, ME, MY_GROUP, PASSERBY, STRANGER, STRANGERS, TRUSTED_USERS,
+    audit, open_scratch_folder,
+)
+
 TOP = Path.cwd()
-ABOVE = [os.stat(folder) for folder in [TOP, *TOP.parents]]
-TRUSTED_USERS = {0, ME, FRIEND} | {folder.st_uid for folder in ABOVE}
-TRUSTED_GROUPS = {FRIENDS} | {folder.st_gid for folder in ABOVE if folder.st_gid != MY_GROUP}
 PEOPLE = [
     (user, groups)
     for user in (STRANGER, PASSERBY)
     for groups in ((), (STRANGERS,), (MY_GROUP,))
 ]
-HELD_BACK = "Held back until the way to it is mended and audited again:"
 LIMIT = 16384
 NAMES = ["a", "b", "c"]
 NULL = (stat.S_IFCHR, os.makedev(1, 3))
@@ -160,7 +158,7 @@ def fill(rng, top, folder, depth, special_files=SPECIAL_FILES):
             path.mkdir()
             fill(rng, top, path, depth + 1, special_files)
             path.chmod(rng.choice([0o755] * 8 + [0o1777] * 3 + [0o777, 0o2775, 0o757, 0o766, 0o1770]))
-        if ME == 0:  # Nobody else can give a file away.
+        if IS_ROOT:
             owner = rng.choice([ME, FRIEND] * (1 if kind == "link" else 5) + [STRANGER])
             os.lchown(path, owner, rng.choice([MY_GROUP, FRIENDS, STRANGERS]))
 
@@ -186,15 +184,9 @@ def add_hard_links(rng, top):
 def add_maze(rng, top):
     """Adds a link whose route is near the limit, and returns some paths through it."""
     os.symlink("./" * (LIMIT // len(f"{top}./") - rng.randint(0, 4)), top / "maze")
-    if ME == 0:
+    if IS_ROOT:
         os.lchown(top / "maze", rng.choice([FRIEND, STRANGER, STRANGER]), -1)
     return [f"{top}/maze/{random_path(rng)}" for _ in range(2)]
-
-
-def audit(paths, *options, crontab=""):
-    trust = [f"-u{user}" for user in TRUSTED_USERS] + [f"-g{group}" for group in TRUSTED_GROUPS]
-    command = [os.environ["PROGRAM"], *trust, *options, *paths]
-    return subprocess.run(command, input=crontab, capture_output=True, text=True)
 
 
 def sections_of(report):
@@ -281,7 +273,7 @@ def check_searches(rng, top):
         endings.append("found late" if is_found and tries[1:] else f"found: {is_found}")
         endings += ["went past a program"] * (is_found and programs[0] != tries[-1])
         endings += ["ended at a program"] * has_ended
-    report = audit([], "-C", "-", crontab=crontab).stdout
+    report = audit("-C", "-", input=crontab).stdout
     assert [
         (verdict, path, re.findall(r"^  from line (\d+) of -$", details, re.M))
         for verdict, path, details in sections_of(report)
@@ -352,7 +344,7 @@ def check_changes(report, before):
     if changes:
         after = {path: model(path) for path in before}
         assert f"every change made, {count_safe(after)} of" in report
-    assert "Proposed changes" not in audit(before).stdout
+    assert "Proposed changes" not in audit(*before).stdout
     return ["command" if command else "held back" for *_, command, _ in changes]
 
 
@@ -388,18 +380,17 @@ for seed in range(120):
     starts = [f"{top}/"] * 40 + [os.path.relpath(top) + "/"] * 10 + [""] * 10
     paths = [start + random_path(rng) for start in starts] + linked[:20] + add_maze(rng, top)
     expected = {path: model(path) for path in paths}
-    run = audit(expected)
+    run = audit(*expected)
     check_verdicts(run, expected)
-    check_routes(audit(expected, "--verbose").stdout)
+    check_routes(audit("--verbose", *expected).stdout)
     seen.update(check_searches(rng, top))
     seen.update(check_changes(run.stdout, expected))
     seen.update(features(expected))
     seen.update(re.findall("link is too long", run.stdout))
 
-    # No search ends below a private folder, so this tree is an open one, and has no devices.
-    with tempfile.TemporaryDirectory(dir="/tmp") as scratch:
-        os.chmod(scratch, 0o755)
-        top = Path(scratch).resolve() / "1/2/3/4/5/6"
+    # Anyone can get into this tree, so it has no devices.
+    with open_scratch_folder() as scratch:
+        top = scratch / "1/2/3/4/5/6"
         top.mkdir(parents=True)
         fill(rng, top, top, 0, [(stat.S_IFIFO, 0)])
         seen.update(check_searches(rng, top))
