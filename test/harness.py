@@ -2,7 +2,6 @@
 import os
 import subprocess
 import tempfile
-from contextlib import contextmanager
 from pathlib import Path
 
 ME, FRIEND, STRANGER, PASSERBY = os.getuid(), 60001, 60002, 60003
@@ -32,9 +31,8 @@ def audit(*arguments, input="", timeout=None):
     return run
 
 
-@contextmanager
 def open_scratch_folder():
     """No search of PATH ends below a private folder, such as the one that scripts start in."""
-    with tempfile.TemporaryDirectory(dir=OPEN_FOLDER) as folder:
-        os.chmod(folder, 0o755)
-        yield Path(folder)
+    folder = tempfile.TemporaryDirectory(dir=OPEN_FOLDER)
+    os.chmod(folder.name, 0o755)
+    return folder

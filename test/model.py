@@ -390,7 +390,7 @@ for seed in range(120):
 
     # Anyone can get into this tree, so it has no devices.
     with open_scratch_folder() as scratch:
-        top = scratch / "1/2/3/4/5/6"
+        top = Path(scratch, "1/2/3/4/5/6")
         top.mkdir(parents=True)
         fill(rng, top, top, 0, [(stat.S_IFIFO, 0)])
         seen.update(check_searches(rng, top))

@@ -6,19 +6,16 @@ import re
 import shlex
 import shutil
 import subprocess
-import tempfile
 from collections import defaultdict
 from pathlib import Path
 
-# A search of PATH never ends below a private folder, such as the one that scripts start in.
-SCRATCH = tempfile.TemporaryDirectory(dir="/tmp")
-TOP = Path(SCRATCH.name).resolve()
-TOP.chmod(0o755)
+from harness import audit, open_scratch_folder
+
+SCRATCH = open_scratch_folder()
+TOP = Path(SCRATCH.name)
 PATH = f"{TOP}/first:{TOP}/second"
 NAMES = ["a", "b", "a b", "it's", 'q"', "$a", "a;b", "#a", "{", "50%", "a\\b", "*", "~", "A=1", "é"]
 SHELLS = [shutil.which(name) for name in ("dash", "bash") if shutil.which(name)]
-ABOVE = [os.stat(folder) for folder in [TOP, *TOP.parents]]
-TRUST = [f"-u{folder.st_uid}" for folder in ABOVE] + [f"-g{folder.st_gid}" for folder in ABOVE]
 
 
 def add_programs(folder, names):
@@ -43,13 +40,11 @@ def ran(shell, job, search_path=PATH):
     return programs
 
 
-def audit(jobs, search_path=PATH):
+def found_in(jobs, search_path=PATH):
     """For each job, the files that were found, or None if it was given up."""
     crontab = f"PATH={search_path}\n"
     crontab += "".join("@daily " + job.replace("%", "\\%") + "\n" for job in jobs)
-    run = subprocess.run(
-        [os.environ["PROGRAM"], *TRUST, "-C", "-"], input=crontab, capture_output=True, text=True,
-    )
+    run = audit("-C", "-", input=crontab)
     found = defaultdict(set)
     for word, origins in re.findall(r"^[A-Z]+ (.*)\n((?:  from .*\n)+)", run.stdout, re.M):
         path = re.sub(r"'([^']*)'|\\(.)", lambda part: part[1] or part[2] or "", word)
@@ -116,72 +111,92 @@ def random_long_folder(rng):
     return start + "/" * (room % len(filler)) + filler * (room // len(filler)) + end
 
 
-os.umask(0o022)
-add_programs("first", NAMES[::2])
-for folder in ("second", "work", "home", "work/inner"):
-    add_programs(folder, NAMES)
-(TOP / "first/b").touch()  # The search goes past it, since it has no execute bit.
-(TOP / "second/sh").symlink_to("/bin/sh")
-(TOP / "link").symlink_to("work/inner")
-(TOP / "é").mkdir()
-shutil.copy(TOP / "work/a", TOP / "a")
-rng = random.Random(1)
+def build_tree():
+    add_programs("first", NAMES[::2])
+    for folder in ("second", "work", "home", "work/inner"):
+        add_programs(folder, NAMES)
+    (TOP / "first/b").touch()  # The search goes past it, since it has no execute bit.
+    (TOP / "second/sh").symlink_to("/bin/sh")
+    (TOP / "link").symlink_to("work/inner")
+    (TOP / "é").mkdir()
+    shutil.copy(TOP / "work/a", TOP / "a")
 
-jobs = ["a&>/dev/null b"] + [random_job(rng) for _ in range(400)]
-for job, found in zip(jobs, audit(jobs)):
-    assert found is not None, job
-    for shell in SHELLS:
-        # To sh, whose reading the audit follows, `&>` is a separator and then a redirection.
-        meant = job.replace("&>", "& >") if shell.endswith("bash") else job
-        assert ran(shell, meant) == found - {os.path.realpath("/bin/sh")}, (shell, job, found)
 
-# Whatever a job holds, it's given up or else everything that it runs is found.
-jobs = [random_scraps(rng) for _ in range(2500)]
-running = 0
-for job, found in zip(jobs, audit(jobs)):
-    if found is not None:
+def check_plain_jobs(rng):
+    """A job that keeps to the rules is followed to its end, and just what it runs is found."""
+    jobs = ["a&>/dev/null b"] + [random_job(rng) for _ in range(400)]
+    for job, found in zip(jobs, found_in(jobs)):
+        assert found is not None, job
         for shell in SHELLS:
-            programs = ran(shell, job)
-            assert programs <= found, (shell, job, programs, found)
-        running += bool(programs)
-print(running, "jumbles were followed, and ran something")
-assert running >= 300
+            # To sh, whose reading the audit follows, `&>` is a separator and then a redirection.
+            meant = job.replace("&>", "& >") if shell.endswith("bash") else job
+            assert ran(shell, meant) == found - {os.path.realpath("/bin/sh")}, (shell, job, found)
 
-# However a folder on PATH is spelled, the search goes just as far as some shell's does.
-for _ in range(200):
-    search_path = f"{random_long_folder(rng)}:{TOP}/second"
-    programs = {f"{TOP}/first/a"}.union(*(ran(shell, "a", search_path) for shell in SHELLS))
-    assert audit(["a"], search_path) == [programs], search_path
 
-# Wherever a cd takes a shell, the job is given up or else what runs from there is found.
-jobs = [
-    f"cd {TOP}/{way_in}{up * count}{onward} && {word}"
-    for way_in in ("work", "work/inner", "work/a", "work/gone", "link", "link/a", "a", "gone/gone")
-    for up in ("/..", "/.//..")
-    for count in range(way_in.count("/") + 2)
-    for onward in ("", "/", "/work", "/link", "/gone")
-    for word in ("a", "./a")
-]
-followed = 0
-for search_path in (f".:{PATH}", f":{PATH}"):
-    for job, found in zip(jobs, audit(jobs, search_path)):
+def check_jumbles(rng):
+    """Whatever a job holds, it's given up or else everything that it runs is found."""
+    jobs = [random_scraps(rng) for _ in range(2500)]
+    running = 0
+    for job, found in zip(jobs, found_in(jobs)):
         if found is not None:
-            followed += ".." in job
             for shell in SHELLS:
-                programs = ran(shell, job, search_path)
+                programs = ran(shell, job)
                 assert programs <= found, (shell, job, programs, found)
-assert followed >= 40, followed
+            running += bool(programs)
+    print(running, "jumbles were followed, and ran something")
+    assert running >= 300
 
-# Each of sh's redirections takes one word with it, wherever it stands and however it's spaced.
-words = {"<<": "true", "<<-": "true", "<&": "0", ">&": "2"}
-words |= dict.fromkeys(["<", ">", ">>", ">|", "<>"], "/dev/null")
-jobs = [
-    job % f"{number}{operator}{blank}{word}"
-    for operator, word in words.items()
-    for number in ("", "3")
-    for blank in ("", " ")
-    for job in ("%s a", f"sh %s {TOP}/work/b", "a %s; b")
-]
-for job, found in zip(jobs, audit(jobs)):
-    for shell in SHELLS:
-        assert found and ran(shell, job) == found - {os.path.realpath("/bin/sh")}, (shell, job, found)
+
+def check_long_folders_on_path(rng):
+    """However a folder on PATH is spelled, the search goes just as far as some shell's does."""
+    for _ in range(200):
+        search_path = f"{random_long_folder(rng)}:{TOP}/second"
+        programs = {f"{TOP}/first/a"}.union(*(ran(shell, "a", search_path) for shell in SHELLS))
+        assert found_in(["a"], search_path) == [programs], search_path
+
+
+def check_cd():
+    """Wherever a cd takes a shell, the job is given up or else what runs from there is found."""
+    jobs = [
+        f"cd {TOP}/{way_in}{up * count}{onward} && {word}"
+        for way_in in ("work", "work/inner", "work/a", "work/gone", "link", "link/a", "a", "gone/gone")
+        for up in ("/..", "/.//..")
+        for count in range(way_in.count("/") + 2)
+        for onward in ("", "/", "/work", "/link", "/gone")
+        for word in ("a", "./a")
+    ]
+    followed = 0
+    for search_path in (f".:{PATH}", f":{PATH}"):
+        for job, found in zip(jobs, found_in(jobs, search_path)):
+            if found is not None:
+                followed += ".." in job
+                for shell in SHELLS:
+                    programs = ran(shell, job, search_path)
+                    assert programs <= found, (shell, job, programs, found)
+    assert followed >= 40, followed
+
+
+def check_redirections():
+    """Each of sh's redirections takes one word with it, wherever it stands and however it's spaced."""
+    words = {"<<": "true", "<<-": "true", "<&": "0", ">&": "2"}
+    words |= dict.fromkeys(["<", ">", ">>", ">|", "<>"], "/dev/null")
+    jobs = [
+        job % f"{number}{operator}{blank}{word}"
+        for operator, word in words.items()
+        for number in ("", "3")
+        for blank in ("", " ")
+        for job in ("%s a", f"sh %s {TOP}/work/b", "a %s; b")
+    ]
+    for job, found in zip(jobs, found_in(jobs)):
+        for shell in SHELLS:
+            assert found and ran(shell, job) == found - {os.path.realpath("/bin/sh")}, (shell, job, found)
+
+
+os.umask(0o022)
+build_tree()
+rng = random.Random(1)
+check_plain_jobs(rng)
+check_jumbles(rng)
+check_long_folders_on_path(rng)
+check_cd()
+check_redirections()
