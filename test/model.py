@@ -46,6 +46,19 @@ NOUNS = {
     stat.S_IFIFO: "pipe",
     stat.S_IFSOCK: "socket",
 }
+# The trees have to be varied enough to show something, so each of these has to come up often.
+FEATURES = {
+    # of paths
+    "SAFE", "WEAK", "UNKNOWN", "relative and SAFE", "relative and WEAK", "relative and UNKNOWN",
+    "slash after a folder", "slash after a file", "device", "weak, and only advised on",
+    "weak, by a second name",
+    # of changes
+    "command", "held back",
+    # of searches of PATH
+    "found at once", "found late", "not found", "went past a program", "ended at a program",
+}
+if IS_ROOT:  # It takes a stranger's link.
+    FEATURES.add("cut short")
 
 
 def may(person, info, wanted):
@@ -270,7 +283,7 @@ def check_searches(rng, top):
         for path in dict.fromkeys(tries):
             origins.setdefault(path, []).append(str(number))
         given_up += [("UNKNOWN", f"line {number} of -", [])] * (not is_found)
-        endings.append("found late" if is_found and tries[1:] else f"found: {is_found}")
+        endings.append("not found" if not is_found else "found late" if tries[1:] else "found at once")
         endings += ["went past a program"] * (is_found and programs[0] != tries[-1])
         endings += ["ended at a program"] * has_ended
     report = audit("-C", "-", input=crontab).stdout
@@ -386,7 +399,7 @@ for seed in range(120):
     seen.update(check_searches(rng, top))
     seen.update(check_changes(run.stdout, expected))
     seen.update(features(expected))
-    seen.update(re.findall("link is too long", run.stdout))
+    seen.update(["cut short"] * run.stdout.count("link is too long"))
 
     # Anyone can get into this tree, so it has no devices.
     with open_scratch_folder() as scratch:
@@ -395,6 +408,6 @@ for seed in range(120):
         fill(rng, top, top, 0, [(stat.S_IFIFO, 0)])
         seen.update(check_searches(rng, top))
 
-# The trees have to be varied enough to show something.
 print(seen)
-assert len(seen) == 18 + (ME == 0) and min(seen.values()) >= 40
+assert set(seen) == FEATURES, set(seen) ^ FEATURES
+assert min(seen.values()) >= 40, seen
