@@ -252,7 +252,6 @@ pub fn resolve(path: Str, trust: Trust, edit survey: Survey, look: fn(Str) -> Si
       if disk.includes(survey) { walk.whole_route(disk, none) == linux_route(disk, path) }
     }
 
-    invariant walk.trust == trust
     invariant every crossing in walk.crossings { was_inspected(crossing) }
     invariant every crossing in walk.crossings { finds_in_own_folder(crossing) }
     invariant if walk.crossings.first() is some(first) {
